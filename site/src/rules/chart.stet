@@ -1,0 +1,77 @@
+// A chart is everything that the village can see or has found out. It has no thickness cards in it,
+// so code that's given only a chart can't peek at one.
+import ./ice { Burden, Clue, Sound, Weight }
+import ./river { Spot, card_count, stretch_count }
+import ./route { Route }
+import ./team { Bell, Team }
+
+pub const days_to_thaw = 7
+pub const purse = 12
+
+// A hole costs one coin within this many stretches of the sledge, and two beyond that.
+pub const cheap_reach = 3
+
+pub type Fate = crossing | delivered | sunk | thawed
+
+// A card that the sledge has been on. `worst` is the most that it had to bear, and `sound` is what
+// it made of that.
+pub data Visit { spot: Spot, strain: Weight = 0, worst: Burden, sound: Sound }
+
+pub data Chart {
+  bell: Bell,
+  horses: Team = 1,
+  days_used: Int = 0,
+  coins: Int = purse,
+  clues: List<Clue> = List.filled(card_count, Clue {}),
+  holes: List<Spot> = [],
+  // This has a visit for each stretch that the sledge has reached, in order.
+  trail: List<Visit> = [],
+  fate: Fate = :crossing,
+} where clues.size == card_count and trail.size <= stretch_count
+
+pub fn Chart.clue(self, spot: Spot) -> Clue { @clues[spot.index()] }
+pub fn Chart.is_over(self) -> Bool { @fate != :crossing }
+pub fn Chart.days_left(self) -> Int { days_to_thaw - @days_used }
+
+// The far bank is one step past the last stretch.
+pub fn Chart.steps_left(self) -> Int { stretch_count + 1 - @trail.size }
+
+// The card under the sledge, which is none on either bank.
+pub fn Chart.underfoot(self) -> Visit? {
+  if @fate == :delivered or @trail.is_empty() { none } else { @trail[@trail.size - 1] }
+}
+
+// Whether the sledge is on this card, or could still get to it.
+pub fn Chart.can_reach(self, spot: Spot) -> Bool {
+  here = @trail.last() else return true
+  here.spot == spot or here.spot.leads_to(spot)
+}
+
+pub fn Chart.can_follow(self, route: Route) -> Bool {
+  here = @trail.last() else return true
+  route.passes(here.spot)
+}
+
+// What a card would have to bear, if this team were on it now.
+pub fn Chart.burden(self, spot: Spot, horses: Team) -> Burden {
+  load = team.load(@bell, horses)
+  if @trail.get(spot.stretch) is some(visit) and visit.spot == spot {
+    return Burden { load, strain: visit.strain }
+  }
+
+  Burden { load }
+}
+
+pub fn Chart.drill_price(self, spot: Spot) -> Int {
+  if spot.stretch < @trail.size + cheap_reach { 1 } else { 2 }
+}
+
+pub type Refusal = over | out_of_reach | already_known | too_poor
+
+// Why a hole can't be drilled here, or none if it can.
+pub fn Chart.drill_refusal(self, spot: Spot) -> Refusal? {
+  if @is_over() { return :over }
+  if not @can_reach(spot) { return :out_of_reach }
+  if @clue(spot).is_exact() { return :already_known }
+  if @coins < @drill_price(spot) { :too_poor } else { none }
+}
