@@ -15,7 +15,12 @@ pub type Fate = crossing | delivered | sunk | thawed
 
 // A card that the sledge has been on. `worst` is the most that it had to bear, and `sound` is what
 // it made of that.
-pub data Visit { spot: Spot, strain: Weight = 0, worst: Burden, sound: Sound }
+pub data Visit {
+  spot: Spot,
+  strain: Weight = 0,
+  worst: Burden = Burden { load: 0 },
+  sound: Sound = :quiet,
+}
 
 pub data Chart {
   bell: Bell,
@@ -60,6 +65,16 @@ pub fn Chart.burden(self, spot: Spot, horses: Team) -> Burden {
   }
 
   Burden { load }
+}
+
+// Notes the sound that the card under the sledge has made.
+pub fn Chart.hear(edit self, burden: Burden, sound: Sound) {
+  require not @trail.is_empty()
+
+  edit here = @trail[@trail.size - 1]
+  if burden.total() > here.worst.total() { (here.worst, here.sound) = (burden, sound) }
+  @clues[here.spot.index()] = @clues[here.spot.index()].after(burden, sound)
+  if sound == :crack { @fate = :sunk }
 }
 
 pub fn Chart.drill_price(self, spot: Spot) -> Int {

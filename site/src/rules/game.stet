@@ -1,13 +1,27 @@
 // A game joins the hidden river to the village's chart of it. Only this file can see both.
-import ./chart { Chart, Refusal }
-import ./ice { Clue }
-import ./river { River, Spot, card_count }
-import ./team { Bell }
+import ./chart { Chart, Refusal, Visit, days_to_thaw }
+import ./ice { Burden, Clue, strain_per_stop }
+import ./river { River, Spot, card_count, stretch_count }
+import ./route { Route }
+import ./team { Bell, Roll, Team }
 
 pub type Game { river: River, pub readonly chart: Chart }
   // No clue is ever false.
   claim every i in 0..card_count { @chart.clues[i].allows(@river.cards[i]) }
   claim @chart.coins >= 0
+  // At every moment, the ice is broken exactly if the load exceeds thickness minus strain.
+  claim (@chart.fate == :sunk) == is_overloaded(@river, @chart)
+  claim every stretch in 0..@chart.trail.size { @chart.trail[stretch].spot.stretch == stretch }
+  // In the record that the ending shows, no card bore more than its thickness and still held.
+  claim every stretch, visit in @chart.trail {
+    has_broken = @chart.fate == :sunk and stretch == @chart.trail.size - 1
+    has_broken == (visit.worst.total() > @river.thickness(visit.spot))
+  }
+
+spec fn is_overloaded(river: River, chart: Chart) -> Bool {
+  here = chart.underfoot() else return false
+  team.load(chart.bell, chart.horses) > river.thickness(here.spot) - here.strain
+}
 
 pub fn Game.new(take river: River, bell: Bell) -> Game {
   claim result.river == river
@@ -49,4 +63,111 @@ pub fn Game.drill(edit self, spot: Spot) {
   @chart.coins -= @chart.drill_price(spot)
   @chart.clues[spot.index()] = Clue.exactly(@river.thickness(spot))
   @chart.holes.push(spot)
+}
+
+// Whether a day's haul asks too much of any card: the one where the team is hitched, one that it
+// passes over, or the one that it strains by stopping.
+spec fn is_too_much(river: River, chart: Chart, roll: Roll, route: Route) -> Bool {
+  load = team.load(chart.bell, roll.horses())
+  from = chart.trail.size
+  to = from + roll.distance()
+  strain_so_far = if from == 0 { 0 } else { chart.trail[from - 1].strain }
+  strain_at_stop = strain_per_stop + (if to == from { strain_so_far } else { 0 })
+
+  (from > 0 and load > river.thickness(route.spot(from - 1)) - strain_so_far)
+    or (any next in from..min(to, stretch_count) { load > river.thickness(route.spot(next)) })
+    or (0 < to <= stretch_count and load > river.thickness(route.spot(to - 1)) - strain_at_stop)
+}
+
+spec fn has_ample_ice(river: River, chart: Chart, horses: Team, route: Route) -> Bool {
+  every stretch in 0..stretch_count {
+    spot = route.spot(stretch)
+    river.thickness(spot) >= chart.burden(spot, horses).total() + strain_per_stop
+  }
+}
+
+// Plays a day. The sledge can't brake, so it goes the whole distance that was rolled. The result
+// has the chart as it stood after each thing that happened, for the page to show one at a time.
+pub fn Game.haul(edit self, roll: Roll, route: Route) -> List<Chart> {
+  claim @river == old @river
+  claim fails == (old @chart.is_over() or not old @chart.can_follow(route))
+  claim if fails { identical(self, old self) }
+  claim if succeeds {
+    (@chart.fate == :sunk) == is_too_much(@river, old @chart, roll, route)
+  }
+
+  // Nobody sinks on a route whose cards could all bear the team and a night's strain.
+  claim if succeeds and has_ample_ice(@river, old @chart, roll.horses(), route) {
+    @chart.fate != :sunk
+  }
+
+  claim if succeeds and @chart.fate != :sunk {
+    reached = old @chart.trail.size + roll.distance()
+    @chart.trail.size == min(reached, stretch_count)
+      and (@chart.fate == :delivered) == (reached > stretch_count)
+      and (@chart.fate == :thawed)
+        == (reached <= stretch_count and @chart.days_used >= days_to_thaw)
+  }
+
+  claim if succeeds { @chart.days_used == old @chart.days_used + 1 }
+  claim @chart.coins == old @chart.coins
+
+  // Nothing is learned about a card that the sledge hasn't been on.
+  claim every spot: Spot {
+    (route.passes(spot) and spot.stretch < @chart.trail.size)
+      or @chart.clue(spot) == old @chart.clue(spot)
+  }
+
+  if @chart.is_over() { fail Refusal.over }
+  if not @chart.can_follow(route) { fail Refusal.out_of_reach }
+
+  @hitch(roll.horses())
+  var moments: List<Chart> = [@chart]
+  for _ in 0..roll.distance() {
+    if @chart.is_over() { break }
+    @advance(route)
+    moments.push(@chart)
+  }
+
+  if not @chart.is_over() {
+    @stop()
+    moments.push(@chart)
+  }
+
+  moments
+}
+
+fn Game.hitch(edit self, horses: Team) {
+  require @chart.fate == :crossing
+
+  @chart.days_used += 1
+  @chart.horses = horses
+  weigh(edit @chart, @river)
+}
+
+fn Game.advance(edit self, route: Route) {
+  require @chart.fate == :crossing
+
+  if @chart.trail.size == stretch_count {
+    @chart.fate = :delivered
+    return
+  }
+
+  @chart.trail.push(Visit { spot: route.spot(@chart.trail.size) })
+  weigh(edit @chart, @river)
+}
+
+fn Game.stop(edit self) {
+  require @chart.fate == :crossing
+
+  if edit @chart.trail.last() is some(here) { here.strain += strain_per_stop }
+  weigh(edit @chart, @river)
+  if @chart.fate == :crossing and @chart.days_used >= days_to_thaw { @chart.fate = :thawed }
+}
+
+// The card under the sledge takes the load, and the village learns only what sound it makes.
+fn weigh(edit chart: Chart, river: River) {
+  here = chart.underfoot() else return
+  burden = Burden { load: team.load(chart.bell, chart.horses), strain: here.strain }
+  chart.hear(burden, ice.bear(river.thickness(here.spot), burden))
 }
