@@ -1,0 +1,67 @@
+// What's kept in the browser: the moves of the latest crossing, and a tally of the earlier ones.
+// The game is always worked out again from its moves, so nothing that's saved can break its rules.
+import json { Json }
+import ./deal { RiverNumber }
+import ./game { Game }
+import ./river { Spot }
+import ./route { Route }
+import ./team { Bell, Roll, Team }
+
+pub type Move = drill(Spot) | haul(Team, Route)
+
+pub data Crossing { river: RiverNumber, bell: Bell, moves: List<Move> = [] }
+
+// How a crossing ended.
+pub data Result { river: RiverNumber, bell: Bell, is_delivered: Bool }
+
+pub data Logbook { crossing: Crossing, results: List<Result> = [] }
+pub Logbook is Json
+
+pub fn Crossing.roll(self, game: Game, horses: Team) -> Roll {
+  team.roll(@river, game.chart.days_used, horses)
+}
+
+// A move that the rules refuse can only have been saved by hand, and is passed over.
+pub fn Crossing.game(self) -> Game {
+  var game = Game(deal.deal(@river), @bell)
+  for move in @moves { _ = @play(edit game, move) }
+  game
+}
+
+// Returns false if the rules refuse the move.
+fn Crossing.play(self, edit game: Game, move: Move) -> Bool {
+  match move {
+    :drill(spot) => game.drill(spot) catch _ { return false }
+    :haul(horses, route) => _ = game.haul(@roll(game, horses), route) catch _ { return false }
+  }
+
+  true
+}
+
+// Adds a move that was chosen while looking at `seen`. It's refused if the rules refuse it, or if
+// another tab has moved on since.
+pub fn Logbook.record(edit self, seen: Crossing, move: Move) -> Bool {
+  claim if result {
+    old @crossing == seen and @crossing.moves == seen.moves + [move]
+  }
+
+  claim if not result { identical(self, old self) }
+
+  var game = seen.game()
+  if @crossing != seen or not seen.play(edit game, move) { return false }
+  @crossing.moves.push(move)
+  if game.chart.is_over() { @note_result(game.chart.fate == :delivered) }
+  true
+}
+
+// Only the first try at a river counts, since its cards have been seen after that.
+fn Logbook.note_result(edit self, is_delivered: Bool) {
+  if @results.any(earlier => earlier.river == @crossing.river) { return }
+  @results.push(Result { river: @crossing.river, bell: @crossing.bell, is_delivered })
+}
+
+// How many of this bell's crossings succeeded, and how many were played to the end.
+pub fn Logbook.tally(self, bell: Bell) -> (Int, Int) {
+  tries = @results.filter(it => it.bell == bell)
+  (tries.count(it => it.is_delivered), tries.size)
+}
