@@ -1,0 +1,75 @@
+// The canvas, with a clear button over each card for the pointer, the keyboard and screen readers.
+import browser
+import ./picture/layout { Layout }
+import ./picture/motion { Motion }
+import ./picture/picture
+import ./picture/scene { Scene }
+import ./play
+import ./rules/river { Spot }
+import ./words
+
+const narrow_screen = "(max-width: 720px)"
+
+var layout = fitting_layout()
+
+live scene = Scene { layout: @layout, chart: play.chart, belief: play.belief, horses: play.horses }
+
+fn fitting_layout() -> Layout {
+  if Window.matches_media(narrow_screen) { :tall } else { :wide }
+}
+
+task follow_window {
+  loop {
+    await Window.wait_for(["resize"])
+    @layout = fitting_layout()
+  }
+}
+
+fn animate(canvas: HTMLCanvasElement) {
+  pen = canvas.get_context("2d") else return
+  var motion = Motion {}
+  var last_frame = await Window.next_frame()
+  loop {
+    now = await Window.next_frame()
+    motion.follow(@scene, (now - last_frame) / 1000.0)
+    last_frame = now
+    scale = fit(canvas, @layout)
+    pen.set_transform(scale, 0, 0, scale, 0, 0)
+    picture.paint(pen, @scene, motion)
+  }
+}
+
+// Gives the canvas a pixel for each of the screen's, and returns how many go to a unit of the
+// layout.
+fn fit(canvas: HTMLCanvasElement, shape: Layout) -> F64 {
+  scale = F64(canvas.client_width) * window.device_pixel_ratio / shape.width
+  width = (shape.width * scale).round().to_int_clamped(1, 8192)
+  height = (shape.height * scale).round().to_int_clamped(1, 8192)
+  if canvas.width != width { canvas.width = width }
+  if canvas.height != height { canvas.height = height }
+  scale
+}
+
+pub view Board() {
+  <div class="board" style.aspect-ratio="{@layout.width} / {@layout.height}">
+    <canvas role="img" aria-label="The frozen river" on.mount={await animate(element)}></canvas>
+    <div role="group" aria-label="Thickness cards">
+      for i, spot in river.spots key i { <Card spot={spot}/> }
+    </div>
+  </div>
+}
+
+view Card(spot: Spot) {
+  center = @layout.center(spot)
+
+  <button
+    id="card-{spot.index()}"
+    class="plain ice-card"
+    aria-label="{spot.name()}: {words.card(play.chart, play.belief, spot, play.horses)}"
+    style.left="{center.x / @layout.width * 100.0}%"
+    style.top="{center.y / @layout.height * 100.0}%"
+    style.width="{@layout.cell_width / @layout.width * 100.0}%"
+    style.height="{@layout.cell_height / @layout.height * 100.0}%"
+    on.click={play.drill(spot)}
+  ></button>
+}

@@ -1,0 +1,102 @@
+// The thickness cards, face down and face up.
+import browser
+import math { pi }
+import ../rules/river { Spot }
+import ../words
+import ./ink { Color, Pen, at, rgb }
+import ./layout { Point }
+import ./motion { Motion }
+import ./scene { Scene }
+
+// From the thinnest ice to the thickest. A card's back is tinted by the ferryman's guess at it.
+const face_colors: List<Color> = [
+  rgb(52, 40, 84), rgb(66, 104, 160), rgb(166, 214, 236), rgb(255, 255, 255),
+]
+
+const back_colors: List<Color> = [
+  rgb(58, 28, 58), rgb(48, 48, 96), rgb(40, 92, 142), rgb(52, 140, 178), rgb(96, 186, 208),
+]
+
+pub fn face_color(thickness: Int) -> Text { ink.along(face_colors, share(F64(thickness))).css() }
+
+fn share(thickness: F64) -> F64 { (thickness - 6.0) / 17.0 }
+
+pub fn draw(pen: Pen, scene: Scene, motion: Motion) {
+  for i, spot in river.spots {
+    at(pen, scene.layout.center(spot), () => {
+      flip = motion.flips[i]
+      pen.global_alpha = dealt_share(spot, motion)
+      pen.scale((flip * pi).cos().abs(), 1.0 + 0.12 * (flip * pi).sin())
+      if flip > 0.5 and scene.face(spot) is some(thickness) {
+        draw_face(pen, scene, spot, thickness)
+      } else {
+        draw_back(pen, scene, spot)
+      }
+    })
+  }
+}
+
+// The cards are laid down in a wave from the near bank.
+fn dealt_share(spot: Spot, motion: Motion) -> F64 {
+  (motion.time * 4.0 - F64(spot.stretch) * 0.18 - F64(spot.lane) * 0.06).clamp(0.0, 1.0)
+}
+
+fn draw_back(pen: Pen, scene: Scene, spot: Spot) {
+  (width, height) = (scene.layout.card_width(), scene.layout.card_height())
+  guess = scene.belief.guess(spot)
+  ink.tile(pen, width, height, ink.along(back_colors, share(guess.mean)).css())
+  ink.outline(pen, 1.0, "rgb(200 230 255 / 0.35)")
+  ink.tile(pen, width - 9.0, height - 9.0, "transparent")
+  ink.outline(pen, 1.0, "rgb(200 230 255 / 0.14)")
+
+  clue = scene.chart.clue(spot)
+  if not clue.is_blank() {
+    ink.write(pen, words.clue_label(clue), 0.0, 0.0, 18.0, ink.snow)
+  } else if words.guess_at(guess) is some(thickness) {
+    ink.write(pen, "{thickness}?", 0.0, 0.0, 17.0, "rgb(235 246 255 / 0.8)")
+  } else {
+    draw_snowflake(pen, height * 0.21)
+  }
+}
+
+fn draw_snowflake(pen: Pen, radius: F64) {
+  pen.begin_path()
+  for _ in 0..6 {
+    pen.rotate(pi / 3.0)
+    pen.move_to(0, 0)
+    pen.line_to(0, radius)
+    pen.move_to(-radius * 0.22, radius * 0.82)
+    pen.line_to(0, radius * 0.58)
+    pen.line_to(radius * 0.22, radius * 0.82)
+  }
+
+  ink.outline(pen, 1.3, "rgb(200 230 255 / 0.3)")
+}
+
+fn draw_face(pen: Pen, scene: Scene, spot: Spot, thickness: Int) {
+  (width, height) = (scene.layout.card_width(), scene.layout.card_height())
+  ink.tile(pen, width, height, face_color(thickness))
+  ink.outline(pen, 1.0, "rgb(255 255 255 / 0.6)")
+  pen.clip()
+  number_color = if thickness < 14 { ink.snow } else { ink.night }
+  ink.write(pen, "{thickness}", 0.0, -6.0, height * 0.2 + 14.0, number_color)
+  if scene.chart.holes.has(spot) {
+    draw_hole(pen, Point { x: 10.0 - width / 2.0, y: 10.0 - height / 2.0 })
+  }
+
+  if words.footing(scene.chart, spot, scene.horses) is some(footing) {
+    ink.block(pen, -width / 2.0, height / 2.0 - 16.0, width, 16.0, footing_color(footing))
+    ink.write(pen, footing.label, 0.0, height / 2.0 - 8.0, 11.0, ink.night)
+  }
+}
+
+table footing_color(footing: words.Footing) -> Str {
+  :firm     => ink.safe
+  :passable => ink.wary
+  :rotten   => ink.danger
+}
+
+fn draw_hole(pen: Pen, center: Point) {
+  ink.disc(pen, center.x, center.y, 4.0, ink.night)
+  ink.outline(pen, 1.5, ink.snow)
+}

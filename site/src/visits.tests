@@ -1,0 +1,37 @@
+// Helpers for the page's tests, most of which play river 7. These are its cards, and each day's
+// dice. A team rolls the first few of those.
+//
+//        1  2  3  4  5  6  7  8  9 10 11 12      Day 1: 5 2 6 6 6
+//     A 22 18 17 19 19 15 11 12 15 13 10 10      Day 2: 5 4 4 2 4
+//     B 23 21 20 20 20 17 15 15 16 14  8  6      Day 3: 5 2 3 4 3
+//     C 19 18 19 20 21 19 18 18 18 15 11  9      Day 4: 6 4 3 5 6
+//     D 12 13 16 19 22 21 18 18 19 17 14 14      Day 5: 6 3 3 5 5
+//     E  9 13 16 18 20 18 16 17 19 17 15 16      Day 6: 4 4 1 6 3
+//     F 11 18 21 19 16 14 14 17 19 16 13 15      Day 7: 3 6 5 3 3
+import json
+import test_tabs { BrowserTab, css, open_tab }
+import ./rules/deal { RiverNumber }
+import ./rules/logbook { Crossing, Logbook }
+import ./rules/samples { at }
+import ./rules/team { Bell }
+
+pub fn open_river(river: RiverNumber, bell: Bell = :church) -> BrowserTab {
+  tab = open_tab("/")
+  tab.set_frame_rate(4)
+  tab.store(:local, "logbook", json.encode(Logbook { crossing: Crossing { river, bell } }))
+  tab
+}
+
+pub fn card(name: Str) -> Text { css("#card-{at(name).index()}") }
+
+pub fn text_of(tab: BrowserTab, selector: Str) -> Text { tab.texts(css(selector)).join(" | ") }
+
+// The canvas's color, this far from the middle of a card's button in the wide layout's units.
+pub fn color_on(tab: BrowserTab, name: Str, right: F64, down: F64) -> Text {
+  (board, cell) = (tab.bounding_box(css(".board")), tab.bounding_box(card(name)))
+  scale = board.width / 1280.0
+  x = cell.x - board.x + cell.width / 2.0 + right * scale
+  y = cell.y - board.y + cell.height / 2.0 + down * scale
+  color = tab.color_at(css(".board canvas"), x, y)
+  "#{color.r.hex(2)}{color.g.hex(2)}{color.b.hex(2)}"
+}
