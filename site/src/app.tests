@@ -31,3 +31,13 @@ test "the purse runs out" {
   expect text_of(tab, ".news") == "A hole at F9 costs 2 coins, and you have 1."
   expect text_of(tab, ".purse") == "1 coin"
 }
+
+test "on a phone the river is crossed downward, and fits the screen" {
+  tab = open_river(7)
+  expect tab.bounding_box(card("A12")).x > tab.bounding_box(card("A1")).x
+  tab.resize(390, 800)
+  wait(1s)
+  (first, last) = (tab.bounding_box(card("A1")), tab.bounding_box(card("A12")))
+  expect last.x == first.x and last.y > first.y and first.height >= 44.0
+  expect not tab.overflows_horizontally(test_tabs.css("html"))
+}

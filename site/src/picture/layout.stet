@@ -9,7 +9,7 @@ pub Point is vector
 pub table Layout | width: F64 | height: F64 | cell_width: F64 | cell_height: F64 | left: F64
     | top: F64 {
   wide | 1280.0 | 500.0 | 80.0 | 77.0 | 160.0 | 27.0
-  tall | 420.0  | 900.0 | 64.0 | 54.0 | 26.0  | 118.0
+  tall | 420.0  | 964.0 | 64.0 | 54.0 | 26.0  | 128.0
 }
 
 // Whole numbers give the middle of a card. Stretch -1 is the near bank, and 12 the far one.

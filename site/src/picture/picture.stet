@@ -4,8 +4,10 @@ import ./cards
 import ./ink { Pen }
 import ./motion { Motion }
 import ./scene { Scene }
+import ./scenery
 
 pub fn paint(pen: Pen, scene: Scene, motion: Motion) {
-  ink.block(pen, 0.0, 0.0, scene.layout.width, scene.layout.height, ink.night)
+  scenery.draw(pen, scene, motion)
   cards.draw(pen, scene, motion)
+  scenery.draw_snowfall(pen, scene, motion.time)
 }
