@@ -5,10 +5,18 @@
 :root {
   --font-heading: "Iowan Old Style", Palatino, "Palatino Linotype", Georgia, serif;
   --radius: 10px;
+  --night: #0a1525;
+  --panel: #13243d;
+  --panel-edge: #2b4468;
+  --faint: #a3b9d4;
+  --gold: #ffc94d;
+  --safe: #57d69b;
+  --wary: #ffab4a;
+  --peril: #ff8a82;
 }
 
 body {
-  background: #0a1525;
+  background: var(--night);
 }
 
 .game {

@@ -1,4 +1,6 @@
+import widgets/tooltips
 import ./board { Board }
+import ./controls { Controls }
 import ./play
 import ./words
 
@@ -10,5 +12,7 @@ view Page() {
     </header>
     <Board/>
     <p class="news" role="status">{play.news else "Choose a card to drill a test hole in it."}</p>
+    <Controls/>
+    <tooltips.Tooltips/>
   </main>
 }

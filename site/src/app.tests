@@ -1,15 +1,15 @@
 // Most of these play river 7, whose cards and dice are written out in visits.tests.
-import test_tabs { wait }
-import ./visits { card, color_on, open_river, text_of }
+import test_tabs { css, wait }
+import ./visits { card, color_on, open_river, route_shown, team, text_of }
 
 with test_tabs
 
 test "drilling shows a card's thickness, and is paid for once" {
   tab = open_river(7)
-  expect tab.name_of(card("C2")) == "C2: face down"
+  expect tab.name_of(card("C2")) == "C2: face down, on the route"
   tab.click(card("C2"))
-  expect tab.name_of(card("C2")) == "C2: 18 thick, holds"
-  expect tab.name_of(card("C3")) == "C3: perhaps 17 thick"
+  expect tab.name_of(card("C2")) == "C2: 18 thick, holds, on the route"
+  expect tab.name_of(card("C3")) == "C3: perhaps 17 thick, on the route"
   expect text_of(tab, ".news") == "The drill shows that C2 is 18 thick."
   tab.click(card("C2"))
   expect text_of(tab, ".news") == "You already know that C2 is 18 thick."
@@ -39,5 +39,40 @@ test "on a phone the river is crossed downward, and fits the screen" {
   wait(1s)
   (first, last) = (tab.bounding_box(card("A1")), tab.bounding_box(card("A12")))
   expect last.x == first.x and last.y > first.y and first.height >= 44.0
-  expect not tab.overflows_horizontally(test_tabs.css("html"))
+  expect not tab.overflows_horizontally(css("html"))
+}
+
+test "each team shows its load, and the chosen one says what ice it needs" {
+  tab = open_river(7, :great)
+  expect text_of(tab, ".team span:nth-of-type(1) b") == "10 | 12 | 14 | 16 | 18"
+  tab.click(team(2))
+  expect text_of(tab, ".needs") == "This team needs ice 12 thick to pass over, and 14 to stop on."
+}
+
+test "a team's risk and pace are those of its dice, once the cards ahead are known" {
+  tab = open_river(7)
+  for name in ["F1", "E2", "D3"] { tab.click(card(name)) }
+  tab.click("Steer")
+  for name in ["F1", "E2", "D3"] { tab.click(card(name)) }
+
+  // F1 is 11 thick. Two horses break it only by stopping there, with 18 of their 36 rolls. Three
+  // break it unless they're stuck on the bank, with 1 of their 216.
+  risks = tab.texts(css(".team span:nth-of-type(2) b"))
+  expect risks == ["0%", "50%", ">99%", "100%", "100%"]
+  expect text_of(tab, ".team span:nth-of-type(3) b") == "0% | 4% | 94% | >99% | >99%"
+  tab.click(team(2))
+  expect tab.attribute(card("F1"), "data-tip") == "F1 holds 2 horses: 100% passing, 0% stopping."
+}
+
+test "flags bend the route for free, and clearing them gives it back" {
+  tab = open_river(7)
+  expect route_shown(tab) == "CCCCCCCCCCCC"
+  tab.click("Steer")
+  for name in ["A1", "F6", "A11"] { tab.click(card(name)) }
+  expect route_shown(tab) == "ABCDEFEDCBAA" and text_of(tab, ".purse") == "12 coins"
+  wait(2s)
+  expect color_on(tab, "E5", -36.5, 10.0) == "#ffc94d"
+    and color_on(tab, "C5", -36.5, 10.0) != "#ffc94d"
+  tab.click("Clear flags")
+  expect route_shown(tab) == "CCCCCCCCCCCC"
 }

@@ -12,7 +12,13 @@ const narrow_screen = "(max-width: 720px)"
 
 var layout = fitting_layout()
 
-live scene = Scene { layout: @layout, chart: play.chart, belief: play.belief, horses: play.horses }
+live scene = Scene {
+  layout: @layout,
+  chart: play.chart,
+  belief: play.belief,
+  plan: play.plan,
+  flags: play.flags_ahead,
+}
 
 fn fitting_layout() -> Layout {
   if Window.matches_media(narrow_screen) { :tall } else { :wide }
@@ -61,15 +67,34 @@ pub view Board() {
 
 view Card(spot: Spot) {
   center = @layout.center(spot)
+  face = words.card(play.chart, play.belief, spot, play.horses)
+  is_on_route = play.plan.route.passes(spot) and spot.stretch >= play.chart.trail.size
+  role_in_plan = if play.flags_ahead.has(spot) {
+    ", flagged"
+  } else if is_on_route {
+    ", on the route"
+  } else {
+    ""
+  }
 
   <button
     id="card-{spot.index()}"
     class="plain ice-card"
-    aria-label="{spot.name()}: {words.card(play.chart, play.belief, spot, play.horses)}"
+    class.on-route={is_on_route}
+    aria-label="{spot.name()}: {face}{role_in_plan}"
+    data-tip={tip(spot)}
     style.left="{center.x / @layout.width * 100.0}%"
     style.top="{center.y / @layout.height * 100.0}%"
     style.width="{@layout.cell_width / @layout.width * 100.0}%"
     style.height="{@layout.cell_height / @layout.height * 100.0}%"
-    on.click={play.drill(spot)}
+    on.click={play.choose(spot)}
   ></button>
+}
+
+fn tip(spot: Spot) -> Text? {
+  chart = play.chart
+  if chart.is_over() or not chart.can_reach(spot) { return none }
+  odds = words.odds(chart, play.belief, spot, play.horses)
+  if play.tool == :flag or chart.drill_refusal(spot) is not none { return odds }
+  "{odds} Drill for {words.coins(chart.drill_price(spot))}."
 }

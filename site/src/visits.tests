@@ -12,13 +12,14 @@ import json
 import test_tabs { BrowserTab, css, open_tab }
 import ./rules/deal { RiverNumber }
 import ./rules/logbook { Crossing, Logbook }
+import ./rules/river
 import ./rules/samples { at }
 import ./rules/team { Bell }
 
-pub fn open_river(river: RiverNumber, bell: Bell = :church) -> BrowserTab {
+pub fn open_river(number: RiverNumber, bell: Bell = :church) -> BrowserTab {
   tab = open_tab("/")
   tab.set_frame_rate(4)
-  tab.store(:local, "logbook", json.encode(Logbook { crossing: Crossing { river, bell } }))
+  tab.store(:local, "logbook", json.encode(Logbook { crossing: Crossing { river: number, bell } }))
   tab
 }
 
@@ -34,4 +35,12 @@ pub fn color_on(tab: BrowserTab, name: Str, right: F64, down: F64) -> Text {
   y = cell.y - board.y + cell.height / 2.0 + down * scale
   color = tab.color_at(css(".board canvas"), x, y)
   "#{color.r.hex(2)}{color.g.hex(2)}{color.b.hex(2)}"
+}
+
+pub fn team(horses: Int) -> Text { css("#team-{horses}") }
+
+// The lanes' letters along the route ahead.
+pub fn route_shown(tab: BrowserTab) -> Text {
+  on_route = river.spots.filter(spot => tab.count(css("#card-{spot.index()}.on-route")) == 1)
+  on_route.map(spot => river.lane_letter(spot.lane)).join("")
 }

@@ -8,6 +8,16 @@ import ./rules/team { Team }
 
 pub fn coins(count: Int) -> Text { count.with_noun("coin", "coins") }
 
+pub fn horses(count: Int) -> Text { count.with_noun("horse", "horses") }
+
+// Only what is certain, to within the error of adding up floats, is shown as 0% or 100%.
+pub fn percent(chance: F64) -> Text {
+  if chance < 1e-12 { return "0%" }
+  if chance > 1.0 - 1e-12 { return "100%" }
+  if chance < 0.01 { return "<1%" }
+  if chance > 0.99 { ">99%" } else { "{(chance * 100.0).to_fixed(0)}%" }
+}
+
 // A clue, in few enough characters to go on a card.
 pub fn clue_label(clue: Clue) -> Text {
   if clue.is_blank() { return "?" }
@@ -28,20 +38,27 @@ pub table Footing | label: Str {
 }
 
 // What a card is good for with this team. It's none unless the card is known and lies ahead.
-pub fn footing(chart: Chart, spot: Spot, horses: Team) -> Footing? {
+pub fn footing(chart: Chart, spot: Spot, team: Team) -> Footing? {
   clue = chart.clue(spot)
   if chart.is_over() or not chart.can_reach(spot) or not clue.is_exact() { return none }
-  burden = chart.burden(spot, horses)
+  burden = chart.burden(spot, team)
   if clue.verdict(burden) == :breaks { return :rotten }
   if clue.verdict(burden.stopped()) == :breaks { :passable } else { :firm }
 }
 
 // All that a card shows, for someone who can't see the picture.
-pub fn card(chart: Chart, belief: Belief, spot: Spot, horses: Team) -> Text {
+pub fn card(chart: Chart, belief: Belief, spot: Spot, team: Team) -> Text {
   clue = chart.clue(spot)
-  if footing(chart, spot, horses) is some(known) { return "{clue.least} thick, {known.label}" }
+  if footing(chart, spot, team) is some(known) { return "{clue.least} thick, {known.label}" }
   if not clue.is_blank() { return "{clue_label(clue)} thick" }
   if guess_at(belief.guess(spot)) is some(guess) { "perhaps {guess} thick" } else { "face down" }
+}
+
+pub fn odds(chart: Chart, belief: Belief, spot: Spot, team: Team) -> Text {
+  burden = chart.burden(spot, team)
+  passing = percent(belief.chance_to_hold(spot, burden))
+  stopping = percent(belief.chance_to_hold(spot, burden.stopped()))
+  "{spot.name()} holds {horses(team)}: {passing} passing, {stopping} stopping."
 }
 
 pub fn refusal(why: Refusal, chart: Chart, spot: Spot) -> Text {

@@ -10,8 +10,8 @@ import ./suggestion
 pub data Forecast {
   key horses: Team,
   route: Route,
-  // The chance of going each distance today.
-  distances: List<F64>,
+  // The chance of ending today each number of steps from here, as far as the far bank.
+  stops: List<F64>,
   // The ferryman's estimate of the chance that the ice breaks today.
   risk: F64,
   // The chance that the dice get this team over before the thaw, if the ice holds.
@@ -23,7 +23,7 @@ pub fn forecast(chart: Chart, belief: Belief, horses: Team, flags: [Spot]) -> Fo
   Forecast {
     horses,
     route,
-    distances: pace.distance_chances(horses),
+    stops: pace.distance_chances_up_to(horses, chart.steps_left()),
     risk: risk_today(chart, belief, horses, route),
     in_time: pace.chance_in_time(horses, chart.steps_left(), chart.days_left()),
   }

@@ -9,6 +9,12 @@ pub fn distance_chances(horses: Team) -> List<F64> {
   ways.chunks(pips_per_stretch).list().map(totals => F64(totals.sum()) / rolls)
 }
 
+// The same, where any longer roll ends at this many steps.
+pub fn distance_chances_up_to(horses: Team, steps: Int) -> List<F64> {
+  chances = distance_chances(horses)
+  if chances.size <= steps { chances } else { chances[..steps].list() + [chances[steps..].sum()] }
+}
+
 // Given the ways to roll each total, this finds the ways with one more die.
 fn with_another_die(ways: [Int]) -> List<Int> {
   List.filled_by(ways.size + 6, total => ways[max(total - 6, 0)..min(total, ways.size)].sum())

@@ -1,6 +1,9 @@
 expect distance_chances(1) == [0.5, 0.5]
 expect distance_chances(2) == [3.0 / 36.0, 18.0 / 36.0, 14.0 / 36.0, 1.0 / 36.0]
 
+expect distance_chances_up_to(2, 1) == [3.0 / 36.0, 33.0 / 36.0]
+expect distance_chances_up_to(2, 4) == distance_chances(2)
+
 test "the chances match a count of every roll" {
   horses = each(1, 2, 3, 4, 5)
   rolls = 6.pow(horses)

@@ -84,7 +84,7 @@ fn draw_face(pen: Pen, scene: Scene, spot: Spot, thickness: Int) {
     draw_hole(pen, Point { x: 10.0 - width / 2.0, y: 10.0 - height / 2.0 })
   }
 
-  if words.footing(scene.chart, spot, scene.horses) is some(footing) {
+  if words.footing(scene.chart, spot, scene.plan.horses) is some(footing) {
     ink.block(pen, -width / 2.0, height / 2.0 - 16.0, width, 16.0, footing_color(footing))
     ink.write(pen, footing.label, 0.0, height / 2.0 - 8.0, 11.0, ink.night)
   }

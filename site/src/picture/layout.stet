@@ -20,6 +20,15 @@ pub fn Layout.point(self, stretch: F64, lane: F64) -> Point {
 
 pub fn Layout.center(self, spot: Spot) -> Point { @point(F64(spot.stretch), F64(spot.lane)) }
 
+// Where the sledge stands before it sets out, and once it has arrived.
+pub fn Layout.near_bank(self) -> Point {
+  @point(if self == :wide { -1.7 } else { -1.75 }, 2.55)
+}
+
+pub fn Layout.far_bank(self) -> Point {
+  @point(if self == :wide { 12.5 } else { 12.7 }, 2.65)
+}
+
 const card_gap = 7.0
 
 pub fn Layout.card_width(self) -> F64 { @cell_width - card_gap }

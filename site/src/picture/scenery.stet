@@ -65,14 +65,19 @@ fn draw_bank(pen: Pen, layout: Layout, shore: F64, inland: F64, thawed: F64) {
     size = 12.0 + 16.0 * scatter(patch, 2)
     ink.oval(pen, center.x, center.y, size * 1.5, size * 0.4, "#e9f1fa")
     bare = size * (thawed * 1.8 - scatter(patch, 3) * 0.9)
-    if bare > 3.0 { ink.oval(pen, center.x, center.y, bare, bare * 0.32, "#9db887") }
+    if bare > 3.0 {
+      ink.oval(pen, center.x, center.y, bare, bare * 0.32, "#9db887")
+    }
   }
 
   pen.restore()
 }
 
 fn bank_corners(layout: Layout, shore: F64, inland: F64, phase: F64) -> List<(F64, F64)> {
-  var corners: List<Point> = [layout.point(shore + inland * 5.0, 7.0), layout.point(shore + inland * 5.0, -2.0)]
+  var corners: List<Point> = [
+    layout.point(shore + inland * 5.0, 7.0),
+    layout.point(shore + inland * 5.0, -2.0),
+  ]
   for step in 0..=64 {
     lane = F64(step) / 8.0 - 1.0
     wander = 0.05 * (lane * 2.6 + phase).sin() + 0.025 * (lane * 6.1 + shore).sin()

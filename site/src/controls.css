@@ -1,0 +1,100 @@
+.controls {
+  display: grid;
+  grid-template-columns: minmax(0, 2.3fr) minmax(0, 1fr) minmax(0, 1.1fr);
+  gap: 10px;
+}
+
+section {
+  display: flex;
+  flex-direction: column;
+  gap: 8px;
+  padding: 10px 14px 12px;
+  border-radius: 14px;
+  background: var(--panel);
+}
+
+h2 {
+  display: flex;
+  align-items: center;
+  gap: 8px;
+  font-size: 1.1rem;
+  white-space: nowrap;
+}
+
+h2 b {
+  display: grid;
+  place-items: center;
+  width: 1.4rem;
+  height: 1.4rem;
+  border-radius: 50%;
+  background: var(--panel-edge);
+  font: 700 0.8rem var(--font-sans);
+}
+
+.hint {
+  color: var(--faint);
+  font-size: 0.85rem;
+  line-height: 1.35;
+}
+
+.hint strong {
+  color: var(--foreground);
+}
+
+.teams {
+  flex-flow: row wrap;
+  align-items: center;
+  justify-content: space-between;
+}
+
+.choices {
+  display: grid;
+  grid-template-columns: repeat(5, minmax(0, 1fr));
+  gap: 6px;
+  width: 100%;
+}
+
+.team {
+  display: grid;
+  grid-template-columns: minmax(0, 1fr);
+  gap: 1px;
+  padding: 7px 10px;
+  border: 2px solid var(--panel-edge);
+  border-radius: 10px;
+  white-space: nowrap;
+  text-align: start;
+}
+
+.team[aria-pressed="true"] {
+  border-color: var(--gold);
+  background: rgb(255 201 77 / 0.12);
+}
+
+.team span {
+  display: flex;
+  justify-content: space-between;
+  color: var(--faint);
+  font-size: 0.85rem;
+}
+
+.team b {
+  color: var(--foreground);
+  font-variant-numeric: tabular-nums;
+}
+
+.team .good { color: var(--safe); }
+.team .fair { color: var(--wary); }
+.team .poor { color: var(--peril); }
+
+.segmented {
+  display: flex;
+  background: var(--night);
+}
+
+.segmented button {
+  flex: 1;
+}
+
+.segmented [aria-pressed="true"] {
+  background: var(--panel-edge);
+}

@@ -1,0 +1,78 @@
+// The three things to do in a day.
+import icons { Icon }
+import ./advice/forecast { Forecast }
+import ./play
+import ./rules/chart { cheap_reach }
+import ./rules/ice { strain_per_stop }
+import ./rules/team
+import ./words
+
+pub view Controls() {
+  <div class="controls">
+    <Teams/>
+    <Tools/>
+  </div>
+}
+
+view Teams() {
+  load = team.load(play.chart.bell, play.horses)
+
+  <section class="teams" aria-labelledby="teams-title">
+    <h2 id="teams-title"><b>"1"</b>"Hitch a team"</h2>
+    <p class="hint needs">
+      "This team needs ice " <strong>"{load}"</strong> " thick to pass over, and "
+      <strong>"{load + strain_per_stop}"</strong> " to stop on."
+    </p>
+    <div class="choices">
+      for option in play.forecasts { <TeamChoice option={option}/> }
+    </div>
+  </section>
+}
+
+view TeamChoice(option: Forecast) {
+  <button
+    id="team-{option.horses}"
+    class="plain team"
+    aria-pressed={option.horses == play.horses}
+    on.click={play.hitch(option.horses)}
+  >
+    <strong>{words.horses(option.horses)}</strong>
+    <span>"load " <b>"{team.load(play.chart.bell, option.horses)}"</b></span>
+    <span data-tip="The ferryman’s guess at the chance that the ice breaks today">
+      "risk " <b class={risk_tone(option.risk)}>{words.percent(option.risk)}</b>
+    </span>
+    <span data-tip="The chance that a team of this size, kept every day, beats the thaw if the ice holds">
+      "in time "
+      <b class={risk_tone((1.0 - option.in_time) / 2.5)}>{words.percent(option.in_time)}</b>
+    </span>
+  </button>
+}
+
+fn risk_tone(risk: F64) -> Literal {
+  if risk < 0.08 { "good" } else if risk < 0.25 { "fair" } else { "poor" }
+}
+
+view Tools() {
+  <section class="tools" aria-labelledby="tools-title">
+    <h2 id="tools-title"><b>"2"</b>"Test the ice"</h2>
+    <div class="segmented" role="group" aria-label="What choosing a card does">
+      <button aria-pressed={play.tool == :drill} on.click={play.pick_up(:drill)}>
+        <Icon name={icons.drill}/>"Drill"
+      </button>
+      <button aria-pressed={play.tool == :flag} on.click={play.pick_up(:flag)}>
+        <Icon name={icons.flag_triangle_right}/>"Steer"
+      </button>
+    </div>
+    <p class="hint">
+      match play.tool {
+        :drill => "Pick a card to turn it over. It costs 1 coin up to {cheap_reach} stretches ahead, and 2 beyond."
+        :flag => {
+          "Pick a card to flag it, and the route will go that way. "
+          if not play.flags_ahead.is_empty() {
+            <button class="link" on.click={play.clear_flags()}>"Clear flags"</button>
+          }
+        }
+      }
+    </p>
+  </section>
+}
