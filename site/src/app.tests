@@ -9,7 +9,7 @@ test "drilling shows a card's thickness, and is paid for once" {
   expect tab.name_of(card("C2")) == "C2: face down, on the route"
   tab.click(card("C2"))
   expect tab.name_of(card("C2")) == "C2: 18 thick, holds, on the route"
-  expect tab.name_of(card("C3")) == "C3: perhaps 17 thick, on the route"
+  expect tab.name_of(card("C3")) == "C3: perhaps 18 thick, on the route"
   expect text_of(tab, ".news") == "The drill shows that C2 is 18 thick."
   tab.click(card("C2"))
   expect text_of(tab, ".news") == "You already know that C2 is 18 thick."
@@ -44,9 +44,9 @@ test "on a phone the river is crossed downward, and fits the screen" {
 
 test "each team shows its load, and the chosen one says what ice it needs" {
   tab = open_river(7, :great)
-  expect text_of(tab, ".team span:nth-of-type(1) b") == "10 | 12 | 14 | 16 | 18"
+  expect text_of(tab, ".team span:nth-of-type(1) b") == "9 | 11 | 13 | 15 | 17"
   tab.click(team(2))
-  expect text_of(tab, ".needs") == "This team needs ice 12 thick to pass over, and 14 to stop on."
+  expect text_of(tab, ".needs") == "This team needs ice 11 thick to pass over, and 13 to stop on."
 }
 
 test "a team's risk and pace are those of its dice, once the cards ahead are known" {
@@ -59,7 +59,7 @@ test "a team's risk and pace are those of its dice, once the cards ahead are kno
   // break it unless they're stuck on the bank, with 1 of their 216.
   risks = tab.texts(css(".team span:nth-of-type(2) b"))
   expect risks == ["0%", "50%", ">99%", "100%", "100%"]
-  expect text_of(tab, ".team span:nth-of-type(3) b") == "0% | 4% | 94% | >99% | >99%"
+  expect text_of(tab, ".team span:nth-of-type(3) b") == "0% | <1% | 70% | >99% | >99%"
   tab.click(team(2))
   expect tab.attribute(card("F1"), "data-tip") == "F1 holds 2 horses: 100% passing, 0% stopping."
 }

@@ -7,7 +7,7 @@
 //     C 19 18 19 20 21 19 18 18 18 15 11  9      Day 4: 6 4 3 5 6
 //     D 12 13 16 19 22 21 18 18 19 17 14 14      Day 5: 6 3 3 5 5
 //     E  9 13 16 18 20 18 16 17 19 17 15 16      Day 6: 4 4 1 6 3
-//     F 11 18 21 19 16 14 14 17 19 16 13 15      Day 7: 3 6 5 3 3
+//     F 11 18 21 19 16 14 14 17 19 16 13 15
 import json
 import test_tabs { BrowserTab, css, open_tab }
 import ./rules/deal { RiverNumber }

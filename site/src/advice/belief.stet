@@ -14,7 +14,7 @@ const least_doubt = 0.001
 
 const before_any_clue = Belief {
   clues: List.filled(card_count, Clue {}),
-  means: List.filled(card_count, F64(deal.usual_thickness)),
+  means: List.filled(card_count, deal.mean_thickness),
   covariances: river.spots.map(one => river.spots.map(other => dealt_covariance(one, other))),
 }
 

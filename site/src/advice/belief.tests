@@ -7,8 +7,9 @@ test "a thin hole lowers the guess at its neighbors, less so further off, and no
   belief = Belief(game.chart)
   guesses = ["C3", "C4", "D4", "C5", "C9"].map(name => belief.guess(at(name)).mean.round())
 
-  // Cards one apart have a correlation of 0.8, and cards two apart 0.4. The hole is 10 below usual.
-  expect guesses == [5.0, 7.0, 9.0, 11.0, 15.0]
+  // Cards one apart have a correlation of 0.8, and cards two apart 0.4. The hole is 10.7 below the
+  // mean.
+  expect guesses == [5.0, 7.0, 9.0, 11.0, 16.0]
 }
 
 test "a drilled card is certain either way, and its neighbor never is" {

@@ -73,10 +73,10 @@ fn drill_ahead(edit game: Game) {
   if belief.chance_to_hold(spot, chart.burden(spot, 3).stopped()) < 0.95 { game.drill(spot) }
 }
 
-// He doesn't count on every river having a ford, so he errs a little on the gloomy side.
+// He doesn't count on a ford lying beside any thin ice, so he errs a little on the gloomy side.
 test "over many crossings, about as many sledges sink as the ferryman foretold" {
   set_time_limit(120s)
-  season = play_season(:church, each(0, 2), 200)
+  season = play_season(:church, each(0, 2), 400)
   expect 0.75 * season.foretold < F64(season.sunk) < 1.05 * season.foretold
 }
 

@@ -84,6 +84,6 @@ test "it never leads over a card that's known to break, if there's a way round" 
 
   suggested = route_for(chart, horses)
   for stretch in 0..stretch_count {
-    expect chart.clue(suggested.spot(stretch)).most >= 8 + 2 * horses
+    expect chart.clue(suggested.spot(stretch)).most >= 7 + 2 * horses
   }
 }

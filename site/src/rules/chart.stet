@@ -5,7 +5,7 @@ import ./river { Spot, card_count, stretch_count }
 import ./route { Route }
 import ./team { Bell, Team }
 
-pub const days_to_thaw = 7
+pub const days_to_thaw = 6
 pub const purse = 12
 
 // A hole costs one coin within this many stretches of the sledge, and two beyond that.

@@ -4,7 +4,10 @@ import ./river { River, Spot, Thickness, lane_count, stretch_count, thickest, th
 
 pub type RiverNumber = Int where 1 <= it <= 999_999, "Rivers are numbered from 1 to 999999."
 
-pub const usual_thickness = 15
+const usual_thickness = 15
+
+// Rivers that have no ford are dealt again, so the rest are a little thicker than usual.
+pub const mean_thickness = 15.7
 
 // Some route across every river is at least this thick all the way.
 pub const ford_thickness = 14

@@ -25,6 +25,11 @@ test "neighbors differ about half as much as distant cards do" {
   expect 1.0 < mean_gap(0, 1) < distant * 0.55
 }
 
+test "the mean thickness is as stated" {
+  sums = List.filled_by(500, i => deal(i + 1).cards.sum(card => Int(card)))
+  expect (F64(sums.sum()) / (500.0 * 72.0)).is_near(mean_thickness, 0.15)
+}
+
 // A plain search, one card at a time.
 fn can_ford_from(dealt: River, stretch: Int, lane: Int) -> Bool {
   if stretch == 12 { return true }

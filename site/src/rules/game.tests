@@ -60,11 +60,11 @@ test "a larger team can break the strained ice that it's hitched on" {
   expect game.chart.trail[0].worst == Burden { load: 12, strain: 2 }
 }
 
-test "the thaw comes after the seventh haul, unless that one reaches the bank" {
-  six_days: List<List<team.Die>> = List.filled(6, [4, 4])
-  expect after_hauls(river_of(20), six_days).chart.fate == :crossing
-  expect after_hauls(river_of(20), six_days + [[3]]).chart.fate == :thawed
-  expect after_hauls(river_of(20), six_days + [[4]]).chart.fate == :delivered
+test "the thaw comes after the sixth haul, unless that one reaches the bank" {
+  five_days: List<List<team.Die>> = List.filled(5, [4, 4])
+  expect after_hauls(river_of(20), five_days).chart.fate == :crossing
+  expect after_hauls(river_of(20), five_days + [[6, 5]]).chart.fate == :thawed
+  expect after_hauls(river_of(20), five_days + [[6, 6]]).chart.fate == :delivered
 }
 
 test "a day that's lost on the near bank strains nothing" {

@@ -4,7 +4,7 @@ import random
 pub table Bell | title: Str    | weight: Int {
   chapel       | "Chapel bell" | 4
   church       | "Church bell" | 6
-  great        | "Great bell"  | 8
+  great        | "Great bell"  | 7
 }
 
 pub const largest_team = 5

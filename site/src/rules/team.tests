@@ -1,6 +1,6 @@
 expect load(:chapel, 1) == 6
 expect load(:church, 3) == 12
-expect load(:great, 5) == 18
+expect load(:great, 5) == 17
 
 expect Roll { dice: [3] }.distance() == 0
 expect Roll { dice: [1, 3] }.distance() == 1
