@@ -19,11 +19,53 @@ body {
   background: var(--night);
 }
 
-.game {
+.game,
+.dock {
   display: grid;
-  gap: 10px;
-  max-width: 1312px;
+  grid-template-columns: minmax(0, 1fr);
+  gap: 8px;
+}
+
+.game {
+  /* The river is as wide as it can be while the controls stay on the screen. */
+  max-width: clamp(1020px, (100dvh - 290px) * 2.56 + 32px, 1700px);
   margin: 0 auto;
   padding: 10px 16px;
   background: none;
+}
+
+.game p,
+.game h1,
+.game h2 {
+  margin: 0;
+}
+
+.news {
+  min-height: 1.5em;
+  font: italic 1.15rem / 1.3 var(--font-heading);
+  text-align: center;
+}
+
+@media (max-width: 720px) {
+  .game {
+    max-width: 480px;
+    padding: 8px 0 0;
+  }
+
+  /* The river is taller than a phone, so it scrolls behind the controls. */
+  .dock {
+    position: sticky;
+    bottom: 0;
+    gap: 4px;
+    padding: 6px 8px 8px;
+    border-top: 1px solid var(--panel-edge);
+    background: var(--panel);
+  }
+
+  .news {
+    display: grid;
+    place-items: center;
+    min-height: 2.6em;
+    font-size: 0.95rem;
+  }
 }

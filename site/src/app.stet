@@ -2,17 +2,17 @@ import widgets/tooltips
 import ./board { Board }
 import ./controls { Controls }
 import ./play
-import ./words
+import ./story
+import ./top_bar { TopBar }
 
 view Page() {
-  <main class="dark game">
-    <header>
-      <h1>"The Bell on the Ice"</h1>
-      <p class="purse">{words.coins(play.chart.coins)}</p>
-    </header>
+  <main class="game">
+    <TopBar/>
     <Board/>
-    <p class="news" role="status">{play.news else "Choose a card to drill a test hole in it."}</p>
-    <Controls/>
+    <div class="dock">
+      <p class="news" role="status">{play.news else story.opening(play.chart)}</p>
+      <Controls/>
+    </div>
     <tooltips.Tooltips/>
   </main>
 }

@@ -68,20 +68,12 @@ pub view Board() {
 view Card(spot: Spot) {
   center = @layout.center(spot)
   face = words.card(play.chart, play.belief, spot, play.horses)
-  is_on_route = play.plan.route.passes(spot) and spot.stretch >= play.chart.trail.size
-  role_in_plan = if play.flags_ahead.has(spot) {
-    ", flagged"
-  } else if is_on_route {
-    ", on the route"
-  } else {
-    ""
-  }
 
   <button
     id="card-{spot.index()}"
     class="plain ice-card"
-    class.on-route={is_on_route}
-    aria-label="{spot.name()}: {face}{role_in_plan}"
+    class.on-route={is_on_route(spot)}
+    aria-label="{spot.name()}: {face}{part_played(spot)}"
     data-tip={tip(spot)}
     style.left="{center.x / @layout.width * 100.0}%"
     style.top="{center.y / @layout.height * 100.0}%"
@@ -89,6 +81,26 @@ view Card(spot: Spot) {
     style.height="{@layout.cell_height / @layout.height * 100.0}%"
     on.click={play.choose(spot)}
   ></button>
+}
+
+fn is_on_route(spot: Spot) -> Bool {
+  not play.chart.is_over()
+    and play.plan.route.passes(spot)
+    and spot.stretch >= play.chart.trail.size
+}
+
+fn part_played(spot: Spot) -> Text {
+  if play.chart.underfoot() is some(here) and here.spot == spot {
+    return ", under the sledge with strain {here.strain}"
+  }
+
+  if play.flags_ahead.has(spot) {
+    ", flagged"
+  } else if is_on_route(spot) {
+    ", on the route"
+  } else {
+    ""
+  }
 }
 
 fn tip(spot: Spot) -> Text? {

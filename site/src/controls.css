@@ -41,7 +41,8 @@ h2 b {
   color: var(--foreground);
 }
 
-.teams {
+.teams,
+.hauling {
   flex-flow: row wrap;
   align-items: center;
   justify-content: space-between;
@@ -97,4 +98,46 @@ h2 b {
 
 .segmented [aria-pressed="true"] {
   background: var(--panel-edge);
+}
+
+#haul {
+  width: 100%;
+  min-height: 44px;
+  font-size: 1.05rem;
+  font-weight: 700;
+}
+
+@media (max-width: 1000px) {
+  .controls { grid-template-columns: repeat(2, minmax(0, 1fr)); }
+  .teams { grid-column: 1 / -1; }
+}
+
+@media (max-width: 720px) {
+  .controls { gap: 6px 8px; }
+
+  section {
+    justify-content: end;
+    gap: 4px;
+    padding: 0;
+  }
+
+  .teams,
+  .hauling { justify-content: center; }
+
+  h2,
+  .hauling .hint { display: none; }
+
+  .hint { font-size: 0.72rem; }
+  .choices { gap: 3px; }
+
+  .team {
+    gap: 0;
+    padding: 3px;
+    font-size: 0.8rem;
+    line-height: 1.3;
+    text-align: center;
+  }
+
+  .team span { font-size: 0.62rem; letter-spacing: -0.02em; }
+  #haul { font-size: 0.9rem; }
 }

@@ -1,16 +1,18 @@
 // The three things to do in a day.
 import icons { Icon }
 import ./advice/forecast { Forecast }
+import ./dice
 import ./play
 import ./rules/chart { cheap_reach }
 import ./rules/ice { strain_per_stop }
-import ./rules/team
+import ./rules/team { pips_per_stretch }
 import ./words
 
 pub view Controls() {
   <div class="controls">
     <Teams/>
     <Tools/>
+    <Hauling/>
   </div>
 }
 
@@ -57,7 +59,7 @@ view Tools() {
     <h2 id="tools-title"><b>"2"</b>"Test the ice"</h2>
     <div class="segmented" role="group" aria-label="What choosing a card does">
       <button aria-pressed={play.tool == :drill} on.click={play.pick_up(:drill)}>
-        <Icon name={icons.drill}/>"Drill"
+        <Icon name={icons.circle_dot}/>"Drill"
       </button>
       <button aria-pressed={play.tool == :flag} on.click={play.pick_up(:flag)}>
         <Icon name={icons.flag_triangle_right}/>"Steer"
@@ -73,6 +75,23 @@ view Tools() {
           }
         }
       }
+    </p>
+  </section>
+}
+
+view Hauling() {
+  <section class="hauling" aria-labelledby="hauling-title">
+    <h2 id="hauling-title"><b>"3"</b>"Roll"</h2>
+    if play.latest_roll is some(roll) {
+      <dice.Rolled roll={roll} key={play.hauls_begun}/>
+    } else {
+      <dice.Waiting horses={play.horses}/>
+    }
+    <button id="haul" class="primary" aria-disabled={play.haul.running} on.click={play.haul()}>
+      "Haul with {words.horses(play.horses)}"
+    </button>
+    <p class="hint">
+      "Every {pips_per_stretch} pips pull the sledge one stretch. It has no brake."
     </p>
   </section>
 }

@@ -1,18 +1,26 @@
 // The state of the page, and what the player can do to it.
 import storage
 import ./advice/belief { Belief }
-import ./advice/forecast
+import ./advice/forecast { Forecast }
 import ./advice/suggestion
+import ./rules/chart { Chart }
 import ./rules/deal { RiverNumber }
 import ./rules/logbook { Crossing, Logbook, Move }
 import ./rules/river { Spot }
-import ./rules/team { Team }
+import ./rules/team { Roll, Team }
+import ./story
 import ./words
+
+const tumble_time = 800ms
+const moment_time = 450ms
 
 var first_river = any_river()
 
-live saved =
-  storage.slot("logbook", Logbook { crossing: Crossing { river: @first_river, bell: :church } })
+live saved = storage.slot(
+  "logbook",
+  Logbook { crossing: Crossing { river: @first_river, bell: :church } },
+  on.outside_change: forget_the_moment(),
+)
 
 // What choosing a card does.
 pub type Tool = drill | flag
@@ -24,16 +32,27 @@ var flags = List<Spot>()
 // The latest thing that happened, or why it couldn't.
 pub var news: Text? = none
 
+// A haul is settled and saved at once, and then shown a moment at a time. Meanwhile the page keeps
+// the day and the forecasts that it began with.
+data Showing { chart: Chart, day: Int, forecasts: List<Forecast> }
+
+var showing: Showing? = none
+pub var latest_roll: Roll? = none
+pub var hauls_begun = 0
+
 pub live crossing = @saved.value.crossing
 live game = @crossing.game()
-pub live chart = @game.chart
+pub live chart = @showing?.chart else @game.chart
+pub live day = @showing?.day else @chart.days_used + (if @chart.is_over() { 0 } else { 1 })
 pub live belief = Belief(@chart)
 
 pub live flags_ahead =
   @flags.filter(flag => flag.stretch >= @chart.trail.size and @chart.can_reach(flag))
 
-pub live forecasts =
-  List.filled_by(team.largest_team, i => forecast.forecast(@chart, @belief, i + 1, @flags_ahead))
+pub live forecasts = @showing?.forecasts else List.filled_by(
+  team.largest_team,
+  i => forecast.forecast(@chart, @belief, i + 1, @flags_ahead),
+)
 
 pub live plan = @forecasts[@horses - 1]
 
@@ -45,10 +64,16 @@ fn record(move: Move) -> Bool {
   @saved.change(it => it.record(seen, move))
 }
 
-pub fn hitch(count: Team) { @horses = count }
+pub fn hitch(count: Team) {
+  if haul.running { return }
+  @horses = count
+  @latest_roll = none
+}
+
 pub fn pick_up(chosen: Tool) { @tool = chosen }
 
 pub fn choose(spot: Spot) {
+  if haul.running { return }
   match @tool {
     :drill => drill(spot)
     :flag => flag(spot)
@@ -70,6 +95,7 @@ fn flag(spot: Spot) {
 }
 
 pub fn clear_flags() {
+  if haul.running { return }
   @flags = []
   @news = "The route is the ferryman’s again."
 }
@@ -80,4 +106,38 @@ fn drill(spot: Spot) {
   } else if record(:drill(spot)) {
     @news = "The drill shows that {spot.name()} is {@chart.clue(spot).least} thick."
   }
+}
+
+pub action haul() {
+  skip if running
+
+  if @chart.is_over() { return }
+  roll = @crossing.roll(@game, @horses)
+  route = @plan.route
+  morning = Showing { chart: @chart, day: @day, forecasts: @forecasts }
+  var rehearsal = copy @game
+  moments = rehearsal.haul(roll, route)
+  if not record(:haul(@horses, route)) { return }
+
+  @showing = morning
+  @latest_roll = roll
+  @hauls_begun += 1
+  @news = "The horses lean into their collars…"
+  await sleep(tumble_time)
+  @news = story.rolled(roll)
+  for moment in moments {
+    @showing = Showing { ..morning, chart: moment }
+    await sleep(moment_time)
+  }
+
+  @showing = none
+  @news = story.day(roll, moments)
+}
+
+// What was being shown or said no longer applies, because the game has changed under it.
+fn forget_the_moment() {
+  haul.stop()
+  @showing = none
+  @latest_roll = none
+  @news = none
 }

@@ -9,7 +9,7 @@
 //     E  9 13 16 18 20 18 16 17 19 17 15 16      Day 6: 4 4 1 6 3
 //     F 11 18 21 19 16 14 14 17 19 16 13 15
 import json
-import test_tabs { BrowserTab, css, open_tab }
+import test_tabs { BrowserTab, css, open_tab, wait }
 import ./rules/deal { RiverNumber }
 import ./rules/logbook { Crossing, Logbook }
 import ./rules/river
@@ -43,4 +43,18 @@ pub fn team(horses: Int) -> Text { css("#team-{horses}") }
 pub fn route_shown(tab: BrowserTab) -> Text {
   on_route = river.spots.filter(spot => tab.count(css("#card-{spot.index()}.on-route")) == 1)
   on_route.map(spot => river.lane_letter(spot.lane)).join("")
+}
+
+// Hauls with this team, and waits until the sledge has come to rest.
+pub fn haul(tab: BrowserTab, horses: Int) {
+  tab.click(team(horses))
+  tab.click(css("#haul"))
+  wait(6s)
+}
+
+// Flags these cards, and goes back to drilling.
+pub fn steer(tab: BrowserTab, names: [Str]) {
+  tab.click("Steer")
+  for name in names { tab.click(card(name)) }
+  tab.click("Drill")
 }

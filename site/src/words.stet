@@ -8,6 +8,8 @@ import ./rules/team { Team }
 
 pub fn coins(count: Int) -> Text { count.with_noun("coin", "coins") }
 
+pub fn days(count: Int) -> Text { count.with_noun("day", "days") }
+pub fn stretches(count: Int) -> Text { count.with_noun("stretch", "stretches") }
 pub fn horses(count: Int) -> Text { count.with_noun("horse", "horses") }
 
 // Only what is certain, to within the error of adding up floats, is shown as 0% or 100%.

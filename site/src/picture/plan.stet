@@ -50,7 +50,7 @@ pub fn draw_stops(pen: Pen, scene: Scene) {
     place = scene.chart.trail.size + steps - 1
     lane = scene.plan.route.lanes[place.clamp(0, stretch_count - 1)]
     center = if place < 0 { layout.near_bank() } else { layout.point(F64(place), F64(lane)) }
-    label = if steps == 0 { "stuck {words.percent(chance)}" } else { words.percent(chance) }
+    label = "{if steps == 0 { "stuck" } else { "stop" }} {words.percent(chance)}"
     lift = if steps == 0 { 44.0 } else { layout.card_height() / 2.0 + 2.0 }
     ink.tag(pen, label, center - Point { y: lift }, ink.gold)
   }

@@ -13,8 +13,8 @@ pub const cheap_reach = 3
 
 pub type Fate = crossing | delivered | sunk | thawed
 
-// A card that the sledge has been on. `worst` is the most that it had to bear, and `sound` is what
-// it made of that.
+// A card that the sledge has been on. `worst` is the most that it had to bear, and `sound` is the
+// latest that it made.
 pub data Visit {
   spot: Spot,
   strain: Weight = 0,
@@ -72,7 +72,8 @@ pub fn Chart.hear(edit self, burden: Burden, sound: Sound) {
   require not @trail.is_empty()
 
   edit here = @trail[@trail.size - 1]
-  if burden.total() > here.worst.total() { (here.worst, here.sound) = (burden, sound) }
+  if burden.total() > here.worst.total() { here.worst = burden }
+  here.sound = sound
   @clues[here.spot.index()] = @clues[here.spot.index()].after(burden, sound)
   if sound == :crack { @fate = :sunk }
 }

@@ -1,0 +1,79 @@
+import test_tabs { css, open_tab, wait }
+import ./visits { card, haul, open_river, route_shown, steer, team, text_of }
+
+with test_tabs
+
+test "a haul shows its dice, moves the sledge, and says what the ice gave away" {
+  tab = open_river(7)
+  steer(tab, ["D1", "D2", "D3"])
+  haul(tab, 3)
+  dice = [1, 2, 3].map(i => tab.name_of(css(".rolled svg:nth-child({i})")))
+  expect dice == ["5", "2", "6"] and tab.count(css(".rolled circle")) == 13
+  expect text_of(tab, ".news")
+    == "You roll 13, enough for 3 stretches. The ice creaks at D1, D2, D3. The sledge spends the night on D3, whose strain is now 2."
+  expect tab.name_of(card("D1")) == "D1: 12–14 thick"
+  expect tab.name_of(card("D3")) == "D3: 15–16 thick, under the sledge with strain 2"
+  expect text_of(tab, ".day") == "Day 2 of 6" and route_shown(tab).size == 9
+}
+
+test "a low roll leaves the sledge stuck, and the strain adds up" {
+  // One horse rolls 5, 2 and 3 on river 1.
+  tab = open_river(1, :chapel)
+  for _ in 0..3 { haul(tab, 1) }
+  expect text_of(tab, ".news").starts_with("You roll 3, too few to move.")
+  expect text_of(tab, ".news").ends_with("on C1, whose strain is now 6.")
+  expect text_of(tab, ".day") == "Day 4 of 6"
+}
+
+test "while the sledge moves, nothing else can be done, and the ending isn't given away" {
+  tab = open_river(7)
+  steer(tab, ["E1"])
+  tab.click("Haul with 3 horses")
+  tab.press("enter")
+  tab.click(team(5))
+  tab.click(card("E2"))
+  expect tab.name_of(card("E1")) == "E1: face down, flagged"
+  expect text_of(tab, ".purse") == "12 coins" and tab.is_visible("Haul with 3 horses")
+  wait(6s)
+  expect text_of(tab, ".news") == "You roll 13, enough for 3 stretches. E1 gives way!"
+}
+
+test "a second press doesn't haul twice" {
+  tab = open_river(7)
+  tab.double_click("Haul with 3 horses")
+  wait(10s)
+  expect text_of(tab, ".day") == "Day 2 of 6"
+}
+
+test "reloading in the middle of a haul doesn't take it back" {
+  tab = open_river(7)
+  tab.click(card("C2"))
+  tab.click("Haul with 3 horses")
+  tab.reload()
+  expect text_of(tab, ".gauges p") == "Day 2 of 6 | 11 coins"
+  expect text_of(tab, ".news") == "The bell is on its way, with 5 days to go."
+}
+
+test "two tabs play one game, even while one of them is showing a haul" {
+  first = open_river(7)
+  second = open_tab("/")
+  second.set_frame_rate(4)
+  first.click("Haul with 3 horses")
+  second.click(card("C4"))
+  second.click("Haul with 3 horses")
+  wait(6s)
+  for tab in [first, second] {
+    expect text_of(tab, ".gauges p") == "Day 3 of 6 | 11 coins"
+    expect tab.name_of(card("C4")) == "C4: 20 thick"
+  }
+}
+
+test "cards that the sledge can't reach are neither drilled nor flagged" {
+  tab = open_river(7)
+  haul(tab, 3)
+  tab.click(card("F4"))
+  expect text_of(tab, ".news").starts_with("The sledge can’t get to F4.")
+  before = route_shown(tab)
+  steer(tab, ["A1", "F4", "C3"])
+  expect route_shown(tab) == before and text_of(tab, ".purse") == "12 coins"
+}

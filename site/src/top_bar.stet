@@ -1,0 +1,24 @@
+import icons { Icon }
+import ./play
+import ./rules/chart { days_to_thaw }
+import ./words
+
+pub view TopBar() {
+  <header>
+    <hgroup>
+      <h1>"The Bell on the Ice"</h1>
+      <p class="crossing">"{play.crossing.bell.title}, river {play.crossing.river}"</p>
+    </hgroup>
+    <div class="gauges">
+      <p class="day">
+        <span class="days" aria-hidden="true">
+          for day in 1..=days_to_thaw {
+            <i class.gone={day < play.day} class.today={day == play.day}></i>
+          }
+        </span>
+        "Day {play.day} of {days_to_thaw}"
+      </p>
+      <p class="purse"><Icon name={icons.coins}/>{words.coins(play.chart.coins)}</p>
+    </div>
+  </header>
+}
