@@ -15,6 +15,7 @@
   --peril: #ff8a82;
 }
 
+html,
 body {
   background: var(--night);
 }
@@ -28,10 +29,9 @@ body {
 
 .game {
   /* The river is as wide as it can be while the controls stay on the screen. */
-  max-width: clamp(1020px, (100dvh - 290px) * 2.56 + 32px, 1700px);
+  max-width: clamp(1020px, (100dvh - 256px) * 2.56 + 32px, 1700px);
   margin: 0 auto;
   padding: 10px 16px;
-  background: none;
 }
 
 .game p,

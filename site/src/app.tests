@@ -46,7 +46,7 @@ test "each team shows its load, and the chosen one says what ice it needs" {
   tab = open_river(7, :great)
   expect text_of(tab, ".team span:nth-of-type(1) b") == "9 | 11 | 13 | 15 | 17"
   tab.click(team(2))
-  expect text_of(tab, ".needs") == "This team needs ice 11 thick to pass over, and 13 to stop on."
+  expect text_of(tab, ".needs") == "Needs ice 11 thick to pass over, 13 to stop on"
 }
 
 test "a team's risk and pace are those of its dice, once the cards ahead are known" {

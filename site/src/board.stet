@@ -18,6 +18,7 @@ live scene = Scene {
   belief: play.belief,
   plan: play.plan,
   flags: play.flags_ahead,
+  is_hauling: play.haul.running,
 }
 
 fn fitting_layout() -> Layout {

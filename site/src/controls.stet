@@ -22,8 +22,11 @@ view Teams() {
   <section class="teams" aria-labelledby="teams-title">
     <h2 id="teams-title"><b>"1"</b>"Hitch a team"</h2>
     <p class="hint needs">
-      "This team needs ice " <strong>"{load}"</strong> " thick to pass over, and "
-      <strong>"{load + strain_per_stop}"</strong> " to stop on."
+      "Needs ice " <strong>"{load}"</strong> " thick to pass over, "
+      <strong>"{load + strain_per_stop}"</strong> " to stop on"
+      if play.chart.underfoot() is some(here) {
+        ", " <strong>"{load + here.strain}"</strong> " to start from {here.spot.name()}"
+      }
     </p>
     <div class="choices">
       for option in play.forecasts { <TeamChoice option={option}/> }

@@ -1,5 +1,5 @@
-import test_tabs { css, open_tab, wait }
-import ./visits { card, haul, open_river, route_shown, steer, team, text_of }
+import test_tabs { BrowserTab, css, open_tab, wait }
+import ./visits { card, color_on, haul, open_river, route_shown, steer, team, text_of }
 
 with test_tabs
 
@@ -22,6 +22,8 @@ test "a low roll leaves the sledge stuck, and the strain adds up" {
   for _ in 0..3 { haul(tab, 1) }
   expect text_of(tab, ".news").starts_with("You roll 3, too few to move.")
   expect text_of(tab, ".news").ends_with("on C1, whose strain is now 6.")
+  expect text_of(tab, ".needs")
+    == "Needs ice 6 thick to pass over, 8 to stop on, 12 to start from C1"
   expect text_of(tab, ".day") == "Day 4 of 6"
 }
 
@@ -76,4 +78,18 @@ test "cards that the sledge can't reach are neither drilled nor flagged" {
   before = route_shown(tab)
   steer(tab, ["A1", "F4", "C3"])
   expect route_shown(tab) == before and text_of(tab, ".purse") == "12 coins"
+}
+
+// The sledge's deck is painted this color, a little below and behind the middle of its card.
+fn has_sledge(tab: BrowserTab, name: Str) -> Bool { color_on(tab, name, -25.0, 8.5) == "#a9713f" }
+
+test "the sledge is painted on the card that it stopped on, and open water where it sank" {
+  tab = open_river(7)
+  steer(tab, ["D1", "D2", "D3"])
+  haul(tab, 3)
+  expect has_sledge(tab, "D3") and not has_sledge(tab, "D2")
+
+  // D3 is 16 thick, and five horses weigh 16 on top of its strain.
+  haul(tab, 5)
+  expect not has_sledge(tab, "D3") and color_on(tab, "D3", 14.0, -6.0) == "#04101f"
 }

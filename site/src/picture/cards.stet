@@ -25,7 +25,8 @@ pub fn draw(pen: Pen, scene: Scene, motion: Motion) {
   for i, spot in river.spots {
     at(pen, scene.layout.center(spot), () => {
       flip = motion.flips[i]
-      pen.global_alpha = dealt_share(spot, motion)
+      pen.global_alpha =
+        dealt_share(spot, motion) * (if scene.is_in_play(spot) { 1.0 } else { 0.45 })
       pen.scale((flip * pi).cos().abs(), 1.0 + 0.12 * (flip * pi).sin())
       if flip > 0.5 and scene.face(spot) is some(thickness) {
         draw_face(pen, scene, spot, thickness)
@@ -49,9 +50,10 @@ fn draw_back(pen: Pen, scene: Scene, spot: Spot) {
   ink.tile(pen, width - 9.0, height - 9.0, "transparent")
   ink.outline(pen, 1.0, "rgb(200 230 255 / 0.14)")
 
+  if scene.is_under_sledge(spot) { return }
   clue = scene.chart.clue(spot)
   if not clue.is_blank() {
-    ink.write(pen, words.clue_label(clue), 0.0, 0.0, 18.0, ink.snow)
+    ink.write(pen, words.clue_label(clue), 0.0, 0.0, width * 0.14 + 6.0, ink.snow)
   } else if words.guess_at(guess) is some(thickness) {
     ink.write(pen, "{thickness}?", 0.0, 0.0, 17.0, "rgb(235 246 255 / 0.8)")
   } else {
@@ -77,6 +79,7 @@ fn draw_face(pen: Pen, scene: Scene, spot: Spot, thickness: Int) {
   (width, height) = (scene.layout.card_width(), scene.layout.card_height())
   ink.tile(pen, width, height, face_color(thickness))
   ink.outline(pen, 1.0, "rgb(255 255 255 / 0.6)")
+  if scene.is_under_sledge(spot) { return }
   pen.clip()
   number_color = if thickness < 14 { ink.snow } else { ink.night }
   ink.write(pen, "{thickness}", 0.0, -6.0, height * 0.2 + 14.0, number_color)

@@ -97,11 +97,11 @@ pub fn write(pen: Pen, text: Str, x: F64, y: F64, size: F64, color: Str) {
 
 // Words on a pill, which can be read over anything.
 pub fn tag(pen: Pen, text: Str, center: Point, background: Str, color: Str = night) {
-  use_font(pen, 12.0)
-  width = pen.measure_text(text).width + 12.0
+  use_font(pen, 11.5)
+  width = pen.measure_text(text).width + 10.0
   at(pen, center, () => {
     tile(pen, width, 17.0, background)
-    write(pen, text, 0.0, 0.5, 12.0, color)
+    write(pen, text, 0.0, 0.5, 11.5, color)
   })
 }
 

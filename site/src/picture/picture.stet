@@ -2,6 +2,7 @@
 import browser
 import ./cards
 import ./ink { Pen }
+import ./journey
 import ./motion { Motion }
 import ./plan
 import ./scene { Scene }
@@ -9,9 +10,17 @@ import ./scenery
 
 pub fn paint(pen: Pen, scene: Scene, motion: Motion) {
   scenery.draw(pen, scene, motion)
-  plan.draw_rope(pen, scene)
+  is_underway = not scene.chart.is_over()
+  journey.draw_tracks(pen, scene)
+  if is_underway and motion.is_dealt() { plan.draw_rope(pen, scene) }
   cards.draw(pen, scene, motion)
-  plan.draw_marks(pen, scene)
-  plan.draw_stops(pen, scene)
+  journey.draw_damage(pen, scene)
+  if is_underway and motion.is_dealt() { plan.draw_marks(pen, scene) }
+  journey.draw_travelers(pen, scene, motion)
+  if is_underway and motion.is_dealt() and not scene.is_hauling {
+    plan.draw_stops(pen, scene)
+    journey.draw_underfoot(pen, scene)
+  }
+
   scenery.draw_snowfall(pen, scene, motion.time)
 }

@@ -44,14 +44,32 @@ fn draw_flag(pen: Pen, x: F64, foot: F64) {
 
 // Each place where the day may end is tagged with its chance.
 pub fn draw_stops(pen: Pen, scene: Scene) {
-  layout = scene.layout
+  is_wide = scene.layout == :wide
   for steps, chance in scene.plan.stops {
     if chance < 0.005 { continue }
-    place = scene.chart.trail.size + steps - 1
-    lane = scene.plan.route.lanes[place.clamp(0, stretch_count - 1)]
-    center = if place < 0 { layout.near_bank() } else { layout.point(F64(place), F64(lane)) }
-    label = "{if steps == 0 { "stuck" } else { "stop" }} {words.percent(chance)}"
-    lift = if steps == 0 { 44.0 } else { layout.card_height() / 2.0 + 2.0 }
-    ink.tag(pen, label, center - Point { y: lift }, ink.gold)
+    odds = words.percent(chance)
+    if steps == 0 {
+      lift = if is_wide or scene.chart.trail.is_empty() { 46.0 } else { 54.0 }
+      ink.tag(
+        pen,
+        "stuck {odds}",
+        inside(scene, scene.sledge_place() - Point { y: lift }),
+        ink.gold,
+      )
+    } else if is_wide {
+      ink.tag(pen, "stop {odds}", place_ahead(scene, steps) - Point { y: 37.0 }, ink.gold)
+    } else {
+      ink.tag(pen, odds, place_ahead(scene, steps) + Point { x: -33.0, y: -14.0 }, ink.gold)
+    }
   }
+}
+
+fn place_ahead(scene: Scene, steps: Int) -> Point {
+  stretch = scene.chart.trail.size + steps - 1
+  lane = scene.plan.route.lanes[min(stretch, stretch_count - 1)]
+  scene.layout.point(F64(stretch), F64(lane))
+}
+
+fn inside(scene: Scene, point: Point) -> Point {
+  Point { x: min(point.x, scene.layout.width - 44.0), y: point.y }
 }
