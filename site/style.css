@@ -53,7 +53,7 @@ body {
   }
 
   /* The river is taller than a phone, so it scrolls behind the controls. */
-  .dock {
+  .dock.floating {
     position: sticky;
     bottom: 0;
     gap: 4px;

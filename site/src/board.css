@@ -28,3 +28,7 @@ canvas {
   outline: 2px solid white;
   outline-offset: -2px;
 }
+
+.ice-card[aria-disabled="true"] {
+  cursor: default;
+}

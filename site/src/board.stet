@@ -19,6 +19,8 @@ live scene = Scene {
   plan: play.plan,
   flags: play.flags_ahead,
   is_hauling: play.haul.running,
+  revealed: play.revealed,
+  margins: play.margins,
 }
 
 fn fitting_layout() -> Layout {
@@ -68,11 +70,15 @@ pub view Board() {
 
 view Card(spot: Spot) {
   center = @layout.center(spot)
-  face = words.card(play.chart, play.belief, spot, play.horses)
+  face = match play.revealed {
+    some(cards) => "{cards.thickness(spot)} thick"
+    none => words.card(play.chart, play.belief, spot, play.horses)
+  }
 
   <button
     id="card-{spot.index()}"
     class="plain ice-card"
+    aria-disabled={play.chart.is_over()}
     class.on-route={is_on_route(spot)}
     aria-label="{spot.name()}: {face}{part_played(spot)}"
     data-tip={tip(spot)}
@@ -91,6 +97,11 @@ fn is_on_route(spot: Spot) -> Bool {
 }
 
 fn part_played(spot: Spot) -> Text {
+  if play.revealed is not none {
+    margin = play.margins.first_where(it => it.spot == spot) else return ""
+    return ", {words.spare(margin.spare)}"
+  }
+
   if play.chart.underfoot() is some(here) and here.spot == spot {
     return ", under the sledge with strain {here.strain}"
   }

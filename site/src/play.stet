@@ -6,6 +6,7 @@ import ./advice/suggestion
 import ./rules/chart { Chart }
 import ./rules/deal { RiverNumber }
 import ./rules/logbook { Crossing, Logbook, Move }
+import ./rules/review
 import ./rules/river { Spot }
 import ./rules/team { Roll, Team }
 import ./story
@@ -44,6 +45,11 @@ pub live crossing = @saved.value.crossing
 live game = @crossing.game()
 pub live chart = @showing?.chart else @game.chart
 pub live day = @showing?.day else @chart.days_used + (if @chart.is_over() { 0 } else { 1 })
+
+// The cards are turned over only when the last haul has been shown to its end.
+pub live revealed = if @showing is none { @game.revealed() } else { none }
+pub live margins = @revealed.map(cards => review.margins(@chart, cards)) else []
+
 pub live belief = Belief(@chart)
 
 pub live flags_ahead =
@@ -73,7 +79,7 @@ pub fn hitch(count: Team) {
 pub fn pick_up(chosen: Tool) { @tool = chosen }
 
 pub fn choose(spot: Spot) {
-  if haul.running { return }
+  if haul.running or @chart.is_over() { return }
   match @tool {
     :drill => drill(spot)
     :flag => flag(spot)

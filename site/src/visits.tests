@@ -58,3 +58,9 @@ pub fn steer(tab: BrowserTab, names: [Str]) {
   for name in names { tab.click(card(name)) }
   tab.click("Drill")
 }
+
+// Crosses river 7 in five days, by way of C1 to C4 and then D5 to D10, E11 and E12.
+pub fn deliver(tab: BrowserTab) {
+  steer(tab, ["C1", "C2", "C3", "C4", "D5", "D6", "D7", "D8", "D9", "D10", "E11", "E12"])
+  for horses in [3, 3, 3, 3, 2] { haul(tab, horses) }
+}

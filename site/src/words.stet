@@ -63,6 +63,16 @@ pub fn odds(chart: Chart, belief: Belief, spot: Spot, team: Team) -> Text {
   "{spot.name()} holds {horses(team)}: {passing} passing, {stopping} stopping."
 }
 
+pub type Closeness = easy | close | broken
+
+pub fn closeness(left: Int) -> Closeness {
+  if left < 0 { :broken } else if left <= ice.creak_margin { :close } else { :easy }
+}
+
+pub fn spare(left: Int) -> Text {
+  if left < 0 { "{-left} too heavy" } else { "{left} to spare" }
+}
+
 pub fn refusal(why: Refusal, chart: Chart, spot: Spot) -> Text {
   match why {
     :over => "The crossing is over."

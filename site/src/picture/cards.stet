@@ -25,8 +25,7 @@ pub fn draw(pen: Pen, scene: Scene, motion: Motion) {
   for i, spot in river.spots {
     at(pen, scene.layout.center(spot), () => {
       flip = motion.flips[i]
-      pen.global_alpha =
-        dealt_share(spot, motion) * (if scene.is_in_play(spot) { 1.0 } else { 0.45 })
+      pen.global_alpha = dealt_share(spot, motion) * scene.brightness(spot)
       pen.scale((flip * pi).cos().abs(), 1.0 + 0.12 * (flip * pi).sin())
       if flip > 0.5 and scene.face(spot) is some(thickness) {
         draw_face(pen, scene, spot, thickness)
@@ -81,16 +80,40 @@ fn draw_face(pen: Pen, scene: Scene, spot: Spot, thickness: Int) {
   ink.outline(pen, 1.0, "rgb(255 255 255 / 0.6)")
   if scene.is_under_sledge(spot) { return }
   pen.clip()
-  number_color = if thickness < 14 { ink.snow } else { ink.night }
-  ink.write(pen, "{thickness}", 0.0, -6.0, height * 0.2 + 14.0, number_color)
+  number_color = if thickness < 15 { ink.snow } else { ink.night }
+  band = caption(scene, spot)
+  ink.write(
+    pen,
+    "{thickness}",
+    0.0,
+    if band is none { 1.0 } else { -6.0 },
+    height * 0.2 + 14.0,
+    number_color,
+  )
   if scene.chart.holes.has(spot) {
     draw_hole(pen, Point { x: 10.0 - width / 2.0, y: 10.0 - height / 2.0 })
   }
 
-  if words.footing(scene.chart, spot, scene.plan.horses) is some(footing) {
-    ink.block(pen, -width / 2.0, height / 2.0 - 16.0, width, 16.0, footing_color(footing))
-    ink.write(pen, footing.label, 0.0, height / 2.0 - 8.0, 11.0, ink.night)
+  if band is some((text, color)) {
+    ink.block(pen, -width / 2.0, height / 2.0 - 16.0, width, 16.0, color)
+    ink.write(pen, text, 0.0, height / 2.0 - 8.5, width * 0.08 + 4.6, ink.night)
   }
+}
+
+// The words and the color of the band along the foot of a card.
+fn caption(scene: Scene, spot: Spot) -> (Text, Text)? {
+  if scene.margins.first_where(it => it.spot == spot) is some(margin) {
+    return (words.spare(margin.spare), closeness_color(words.closeness(margin.spare)))
+  }
+
+  footing = try words.footing(scene.chart, spot, scene.plan.horses)
+  (footing.label, footing_color(footing))
+}
+
+pub table closeness_color(closeness: words.Closeness) -> Str {
+  :easy   => ink.safe
+  :close  => ink.wary
+  :broken => ink.danger
 }
 
 table footing_color(footing: words.Footing) -> Str {

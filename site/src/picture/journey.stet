@@ -3,6 +3,7 @@ import browser
 import math { tau }
 import ../rules/ice { creak_margin }
 import ../words
+import ./cards
 import ./ink { Pen, at, scatter }
 import ./layout { Point }
 import ./motion { Motion }
@@ -25,7 +26,7 @@ pub fn draw_damage(pen: Pen, scene: Scene) {
       ink.outline(pen, 2.5, ink.snow)
       pen.clip()
       has_creaked = scene.chart.clue(visit.spot).most <= visit.worst.total() + creak_margin
-      if has_creaked { draw_cracks(pen, visit.spot.index()) }
+      if has_creaked and scene.revealed is none { draw_cracks(pen, visit.spot.index()) }
     })
   }
 }
@@ -83,10 +84,23 @@ pub fn draw_underfoot(pen: Pen, scene: Scene) {
   ink.tag(pen, "{words.clue_label(clue)}, strain {here.strain}", Point { x, y }, color)
 }
 
+// The card that the sledge ended on is hidden, so its margin goes on a tag too.
+pub fn draw_last_margin(pen: Pen, scene: Scene) {
+  here = scene.chart.underfoot() else return
+  margin = scene.margins.last() else return
+  place = scene.layout.center(here.spot) + Point { y: scene.layout.card_height() / 2.0 - 2.0 }
+  ink.tag(
+    pen,
+    words.spare(margin.spare),
+    place,
+    cards.closeness_color(words.closeness(margin.spare)),
+  )
+}
+
 // The traces are cut in time, so the horses always get away.
 fn draw_sinking(pen: Pen, scene: Scene, seconds: F64) {
   draw_open_water(pen, seconds)
-  depth = min(seconds * seconds * 9.0, 34.0)
+  depth = min(seconds * seconds * 9.0, 22.0)
   pen.save()
   pen.begin_path()
   pen.rect(-60, -70, 120, 70.0 + sledge.ground)

@@ -27,7 +27,9 @@ pub fn Motion.follow(edit self, scene: Scene, seconds: F64) {
   @pull_sledge(scene.sledge_place(), seconds)
   @since_end = if scene.chart.is_over() and @stride == 0.0 { @since_end + seconds } else { 0.0 }
   for i, spot in river.spots {
-    is_up = scene.face(spot) is not none
+    // At the end, the cards turn over in a wave from the near bank.
+    is_due = scene.chart.clue(spot).is_exact() or @since_end > 0.6 + F64(spot.stretch) * 0.12
+    is_up = is_due and scene.face(spot) is not none
     @flips[i] = if is_up { min(@flips[i] + seconds / flip_seconds, 1.0) } else { 0.0 }
   }
 }

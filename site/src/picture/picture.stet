@@ -22,5 +22,6 @@ pub fn paint(pen: Pen, scene: Scene, motion: Motion) {
     journey.draw_underfoot(pen, scene)
   }
 
+  journey.draw_last_margin(pen, scene)
   scenery.draw_snowfall(pen, scene, motion.time)
 }

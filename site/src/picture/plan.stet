@@ -59,7 +59,7 @@ pub fn draw_stops(pen: Pen, scene: Scene) {
     } else if is_wide {
       ink.tag(pen, "stop {odds}", place_ahead(scene, steps) - Point { y: 37.0 }, ink.gold)
     } else {
-      ink.tag(pen, odds, place_ahead(scene, steps) + Point { x: -33.0, y: -14.0 }, ink.gold)
+      ink.tag(pen, odds, place_ahead(scene, steps) + Point { x: -30.0, y: -17.0 }, ink.gold)
     }
   }
 }

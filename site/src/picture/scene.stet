@@ -1,7 +1,8 @@
 import ../advice/belief { Belief }
 import ../advice/forecast { Forecast }
 import ../rules/chart { Chart }
-import ../rules/river { Spot }
+import ../rules/review { Margin }
+import ../rules/river { River, Spot }
 import ../rules/team { Team }
 import ./layout { Layout, Point }
 
@@ -13,10 +14,13 @@ pub data Scene {
   plan: Forecast,
   flags: List<Spot>,
   is_hauling: Bool,
+  revealed: River?,
+  margins: List<Margin>,
 }
 
 // The thickness on a card that is face up.
 pub fn Scene.face(self, spot: Spot) -> Int? {
+  if @revealed is some(cards) { return cards.thickness(spot) }
   if @chart.clue(spot).is_exact() { @chart.clue(spot).least } else { none }
 }
 
@@ -25,9 +29,11 @@ pub fn Scene.sledge_place(self) -> Point {
   if @chart.fate == :delivered { @layout.far_bank() } else { @layout.near_bank() }
 }
 
-// A card that the sledge has missed its chance at is drawn faintly.
-pub fn Scene.is_in_play(self, spot: Spot) -> Bool {
-  @chart.can_reach(spot) or @chart.trail.any(visit => visit.spot == spot)
+// Cards that the sledge has missed are drawn faintly, so that those that matter stand out.
+pub fn Scene.brightness(self, spot: Spot) -> F64 {
+  if @chart.trail.any(visit => visit.spot == spot) { return 1.0 }
+  if @revealed is not none { return 0.72 }
+  if @chart.can_reach(spot) { 1.0 } else { 0.45 }
 }
 
 pub fn Scene.is_under_sledge(self, spot: Spot) -> Bool { @chart.underfoot()?.spot == spot }

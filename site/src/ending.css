@@ -1,0 +1,87 @@
+.ending {
+  display: grid;
+  grid-template-columns: minmax(0, 2fr) minmax(0, 3fr);
+  align-items: start;
+  gap: 10px;
+}
+
+section {
+  border-radius: 14px;
+  background: var(--panel);
+}
+
+.verdict {
+  display: grid;
+  gap: 10px;
+  padding: 14px 20px 18px;
+  font-size: 1.05rem;
+}
+
+h2 {
+  outline: none;
+  color: var(--wary);
+  font: 700 1.8rem var(--font-heading);
+}
+
+.delivered h2 { color: var(--gold); }
+.sunk h2 { color: var(--peril); }
+
+.margins {
+  --background: var(--panel);
+  --card: var(--panel);
+  --row-background: var(--panel);
+  --muted: #1b3050;
+  --accent: #1b3050;
+  --border: var(--panel-edge);
+  --muted-foreground: var(--faint);
+  padding: 2px 10px 8px;
+}
+
+.margins :global(td) {
+  height: auto;
+  padding-block: 4px;
+}
+
+.gauge {
+  display: flex;
+  align-items: center;
+  justify-content: end;
+  gap: 10px;
+  color: var(--safe);
+  white-space: nowrap;
+}
+
+.amount { min-width: 5.6em; }
+
+.gauge.close { color: var(--wary); }
+.gauge.broken { color: var(--peril); }
+
+.bar {
+  position: relative;
+  width: 190px;
+  height: 14px;
+}
+
+.bar i {
+  position: absolute;
+  inset: 0 auto 0 0;
+  border-radius: 3px;
+}
+
+.bar .ice { background: #3f6a9c; }
+
+.bar .borne {
+  inset-block: 4px;
+  background: currentColor;
+}
+
+@media (max-width: 900px) {
+  .ending { grid-template-columns: minmax(0, 1fr); }
+}
+
+@media (max-width: 720px) {
+  .ending { padding: 0 8px 8px; }
+  .bar { display: none; }
+  .margins { padding-inline: 2px; }
+  .margins :global(:is(td, th)) { padding-inline: 4px; font-size: 0.8rem; }
+}

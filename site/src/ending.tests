@@ -1,0 +1,58 @@
+import test_tabs { BrowserTab, css, wait }
+import ./visits { card, color_on, deliver, haul, open_river, steer, text_of }
+
+with test_tabs
+
+fn column(tab: BrowserTab, number: Int) -> Text {
+  tab.texts(css(".margins tbody td:nth-child({number})")).join(", ")
+}
+
+test "a delivered bell turns every card over, and shows how close each stretch came" {
+  tab = open_river(7)
+  tab.click(card("A1"))
+  deliver(tab)
+  expect text_of(tab, ".verdict h2") == "The bell rings out!"
+  expect text_of(tab, ".verdict > p")
+    == "You’re across on day 5, with 11 coins left for the feast. The closest call was E11, with 1 to spare."
+
+  // Three horses stop on C3, D6, D8 and E11, and then two make the last pull.
+  expect column(tab, 1) == "C1, C2, C3, C4, D5, D6, D7, D8, D9, D10, E11, E12"
+  expect column(tab, 2) == "19, 18, 19, 20, 22, 21, 18, 18, 19, 17, 15, 16"
+  expect column(tab, 3) == "12, 12, 12, 12, 12, 12, 12, 12, 12, 12, 12, 10"
+  expect column(tab, 4) == "0, 0, 2, 0, 0, 2, 0, 2, 0, 0, 2, 0"
+  expect column(tab, 5).replace(" to spare", "") == "7, 6, 5, 8, 10, 7, 6, 4, 7, 5, 1, 6"
+  expect tab.name_of(card("B12")) == "B12: 6 thick"
+  expect tab.name_of(card("E11")) == "E11: 15 thick, 1 to spare"
+  expect color_on(tab, "E11", -33.0, 22.0) == "#ffab4a"
+  expect color_on(tab, "D10", -33.0, 22.0) == "#57d69b"
+}
+
+test "a sunk bell's ending gives the sum that broke the ice" {
+  tab = open_river(7)
+  steer(tab, ["D1", "D2", "D3"])
+  haul(tab, 3)
+  haul(tab, 5)
+  expect text_of(tab, ".verdict h2") == "The river takes the bell"
+  expect text_of(tab, ".verdict > p")
+    .starts_with("D3 was 16 thick, less 2 of strain, and the load was 16.")
+  expect column(tab, 5) == "0 to spare, 1 to spare, 2 too heavy"
+}
+
+test "a team that's too slow is caught by the thaw" {
+  tab = open_river(7)
+  steer(tab, ["C1", "C2", "C3", "C4", "C5", "C6"])
+  for _ in 0..6 { haul(tab, 1) }
+  expect text_of(tab, ".verdict h2") == "The thaw has come" and text_of(tab, ".day") == "Day 6 of 6"
+  expect text_of(tab, ".verdict > p")
+    == "The ice goes out with the sledge 7 stretches short of the bank. The closest call was C2, with 8 to spare."
+}
+
+test "no card is turned over until the last haul has been shown" {
+  tab = open_river(7)
+  steer(tab, ["E1"])
+  tab.click("Haul with 3 horses")
+  wait(1s)
+  expect tab.name_of(card("A1")) == "A1: face down" and tab.count(css(".verdict")) == 0
+  wait(1s)
+  expect tab.name_of(card("A1")) == "A1: 22 thick" and tab.count(css(".verdict")) == 1
+}

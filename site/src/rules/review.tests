@@ -1,0 +1,16 @@
+import ./game { Game }
+import ./route { Route }
+import ./samples { at, river_of }
+import ./team { Roll }
+
+test "a card's margin is from its worst moment, and not from its last" {
+  cards = river_of(20, [("A1", 13), ("A3", 15), ("A4", 9)])
+  var game = Game(cards, :church)
+
+  // Three horses stop on A3, and then two lighter ones pull onto A4.
+  _ = game.haul(Roll { dice: [4, 4, 4] }, Route.straight(0))
+  _ = game.haul(Roll { dice: [4, 4] }, Route.straight(0))
+  found = margins(game.chart, cards)
+  expect found.map(margin => margin.spare) == [1, 8, 1, -1]
+  expect closest(found)?.spot == at("A4") and closest(found[..3])?.spot == at("A1")
+}
