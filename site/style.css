@@ -13,6 +13,17 @@
   --safe: #57d69b;
   --wary: #ffab4a;
   --peril: #ff8a82;
+
+  /* The look's dialogs, tables and buttons take their colors from these. */
+  --background: #0a1525;
+  --card: #13243d;
+  --popover: #13243d;
+  --muted: #1b3050;
+  --accent: #1b3050;
+  --secondary: #1b3050;
+  --border: #2b4468;
+  --input: #6f8db5;
+  --muted-foreground: #a3b9d4;
 }
 
 html,

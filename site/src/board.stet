@@ -61,7 +61,12 @@ fn fit(canvas: HTMLCanvasElement, shape: Layout) -> F64 {
 
 pub view Board() {
   <div class="board" style.aspect-ratio="{@layout.width} / {@layout.height}">
-    <canvas role="img" aria-label="The frozen river" on.mount={await animate(element)}></canvas>
+    <canvas
+      key="{play.crossing.river} {@layout.name}"
+      role="img"
+      aria-label="The frozen river"
+      on.mount={await animate(element)}
+    ></canvas>
     <div role="group" aria-label="Thickness cards">
       for i, spot in river.spots key i { <Card spot={spot}/> }
     </div>

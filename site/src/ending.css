@@ -27,13 +27,7 @@ h2 {
 .sunk h2 { color: var(--peril); }
 
 .margins {
-  --background: var(--panel);
-  --card: var(--panel);
   --row-background: var(--panel);
-  --muted: #1b3050;
-  --accent: #1b3050;
-  --border: var(--panel-edge);
-  --muted-foreground: var(--faint);
   padding: 2px 10px 8px;
 }
 

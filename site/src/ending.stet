@@ -1,6 +1,7 @@
 // What takes the place of the controls once the cards have been turned over.
 import fields
 import extra/data_table
+import ./new_crossing
 import ./play
 import ./rules/review { Margin }
 import ./story
@@ -9,11 +10,21 @@ import ./words
 pub data Row { stretch: Int, card: Text, thickness: Int, load: Int, strain: Int, spare: Int }
 pub Row is fields.Fields
 
-pub view Ending() {
+pub view Ending(on.new_crossing) {
   <div class="ending">
     <section class="verdict {play.chart.fate.name}" aria-labelledby="verdict">
       <h2 id="verdict" tabindex="-1" autofocus>{story.headline(play.chart.fate)}</h2>
       <p>{story.epilogue(play.chart, play.margins)}</p>
+      <div class="row">
+        <button class="primary" on.click={play.start(play.any_river(), play.crossing.bell)}>
+          "Cross another river"
+        </button>
+        <button on.click={on.new_crossing()}>"Change the bell"</button>
+        <button on.click={new_crossing.copy_link()}>"Share this river"</button>
+      </div>
+      <small class="tally">
+        "{play.crossing.bell.title}: {new_crossing.tally(play.crossing.bell).lower_ascii()}"
+      </small>
     </section>
     if not play.margins.is_empty() { <Margins/> }
   </div>

@@ -8,7 +8,7 @@ import ./rules/deal { RiverNumber }
 import ./rules/logbook { Crossing, Logbook, Move }
 import ./rules/review
 import ./rules/river { Spot }
-import ./rules/team { Roll, Team }
+import ./rules/team { Bell, Roll, Team }
 import ./story
 import ./words
 
@@ -41,9 +41,11 @@ var showing: Showing? = none
 pub var latest_roll: Roll? = none
 pub var hauls_begun = 0
 
-pub live crossing = @saved.value.crossing
+pub live logbook = @saved.value
+pub live crossing = @logbook.crossing
 live game = @crossing.game()
 pub live chart = @showing?.chart else @game.chart
+pub live is_underway = not @crossing.moves.is_empty() and not @game.chart.is_over()
 pub live day = @showing?.day else @chart.days_used + (if @chart.is_over() { 0 } else { 1 })
 
 // The cards are turned over only when the last haul has been shown to its end.
@@ -63,6 +65,13 @@ pub live forecasts = @showing?.forecasts else List.filled_by(
 pub live plan = @forecasts[@horses - 1]
 
 pub fn any_river() -> RiverNumber { 1 + Random.below(999_999) }
+
+pub fn start(number: RiverNumber, bell: Bell) {
+  @saved.change(it => it.crossing = Crossing { river: number, bell })
+  forget_the_moment()
+  @horses = 3
+  @tool = :drill
+}
 
 // Returns false if another tab got there first.
 fn record(move: Move) -> Bool {
@@ -143,6 +152,7 @@ pub action haul() {
 // What was being shown or said no longer applies, because the game has changed under it.
 fn forget_the_moment() {
   haul.stop()
+  @flags = []
   @showing = none
   @latest_roll = none
   @news = none

@@ -43,6 +43,10 @@ h1 {
   color: var(--gold);
 }
 
+.buttons {
+  display: flex;
+}
+
 .days {
   display: flex;
   gap: 4px;
@@ -69,5 +73,6 @@ h1 {
   h1 { font-size: 1.3rem; }
   .crossing { font-size: 0.72rem; }
   .gauges { gap: 14px; margin-inline-end: auto; font-size: 0.9rem; }
-  .days { display: none; }
+  .days,
+  .buttons span { display: none; }
 }

@@ -3,7 +3,7 @@ import ./play
 import ./rules/chart { days_to_thaw }
 import ./words
 
-pub view TopBar() {
+pub view TopBar(on.new_crossing) {
   <header>
     <hgroup>
       <h1>"The Bell on the Ice"</h1>
@@ -19,6 +19,11 @@ pub view TopBar() {
         "Day {play.day} of {days_to_thaw}"
       </p>
       <p class="purse"><Icon name={icons.coins}/>{words.coins(play.chart.coins)}</p>
+    </div>
+    <div class="buttons">
+      <button class="ghost" aria-label="New crossing" on.click={on.new_crossing()}>
+        <Icon name={icons.rotate_ccw}/><span>"New crossing"</span>
+      </button>
     </div>
   </header>
 }

@@ -8,18 +8,15 @@
 //     D 12 13 16 19 22 21 18 18 19 17 14 14      Day 5: 6 3 3 5 5
 //     E  9 13 16 18 20 18 16 17 19 17 15 16      Day 6: 4 4 1 6 3
 //     F 11 18 21 19 16 14 14 17 19 16 13 15
-import json
 import test_tabs { BrowserTab, css, open_tab, wait }
 import ./rules/deal { RiverNumber }
-import ./rules/logbook { Crossing, Logbook }
 import ./rules/river
 import ./rules/samples { at }
 import ./rules/team { Bell }
 
 pub fn open_river(number: RiverNumber, bell: Bell = :church) -> BrowserTab {
-  tab = open_tab("/")
+  tab = open_tab("/?river={number}&bell={bell.name}")
   tab.set_frame_rate(4)
-  tab.store(:local, "logbook", json.encode(Logbook { crossing: Crossing { river: number, bell } }))
   tab
 }
 

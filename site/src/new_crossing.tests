@@ -1,0 +1,92 @@
+import test_tabs { css, role }
+import ./visits { card, deliver, haul, open_river, route_shown, steer, text_of }
+
+with test_tabs
+
+test "a new crossing starts afresh, even in the middle of a haul" {
+  tab = open_river(7)
+  tab.click(card("C2"))
+  steer(tab, ["A12"])
+  tab.click("Haul with 3 horses")
+  tab.click("New crossing")
+  expect tab.is_visible("This gives up the crossing that you’re on.")
+  tab.click("Great bell")
+  tab.type("River number", " 12 ")
+  tab.click("Deal the river")
+  test_tabs.wait(6s)
+  expect text_of(tab, ".crossing") == "Great bell, river 12"
+  expect text_of(tab, ".gauges p") == "Day 1 of 6 | 12 coins" and route_shown(tab) == "CCCCCCCCCCCC"
+  expect text_of(tab, ".news").starts_with("Get the bell to the church in 6 days.")
+}
+
+test "a mistyped river isn't dealt, and canceling keeps the crossing" {
+  tab = open_river(7)
+  tab.click(card("C2"))
+  tab.click("New crossing")
+  for typed in ["0", "1000000", "seven", "7.5"] {
+    tab.type("River number", typed)
+    tab.press("enter")
+    expect tab.is_visible("Rivers are numbered from 1 to 999999.")
+  }
+
+  tab.click("Cancel")
+  expect text_of(tab, ".crossing") == "Church bell, river 7"
+    and text_of(tab, ".purse") == "11 coins"
+}
+
+test "the tally counts each finished river once, under its bell" {
+  tab = open_river(7)
+  deliver(tab)
+  tab.reload()
+  expect text_of(tab, ".tally") == "Church bell: 1 of 1 delivered"
+  tab.click("Cross another river")
+  expect text_of(tab, ".crossing") != "Church bell, river 7"
+    and text_of(tab, ".day") == "Day 1 of 6"
+
+  tab.visit("/?river=1&bell=church")
+  for _ in 0..6 {
+    if tab.count(css(".verdict")) == 0 { haul(tab, 1) }
+  }
+
+  tab.click("Change the bell")
+  expect text_of(tab, "dialog .tally") == "Not tried yet | 1 of 2 delivered | Not tried yet"
+}
+
+test "the shared link names the river and the bell" {
+  tab = open_river(7, :great)
+  steer(tab, ["E1"])
+  haul(tab, 3)
+  tab.click("Share this river")
+  expect (tab.copied() else "").ends_with("/?river=7&bell=great")
+}
+
+test "a link asks before it replaces a crossing that's under way" {
+  tab = open_river(7)
+  tab.click(card("C2"))
+  tab.visit("/?river=8&bell=chapel")
+  tab.click("Keep hauling")
+  tab.reload()
+  expect tab.count(role(:dialog)) == 0 and text_of(tab, ".purse") == "11 coins"
+  tab.visit("/?river=8&bell=chapel")
+  tab.click("Give it up")
+  expect text_of(tab, ".crossing") == "Chapel bell, river 8"
+}
+
+test "a broken link says so, and changes nothing" {
+  tab = open_river(7)
+  tab.visit(each("/?river=0", "/?river=8&bell=cow"))
+  expect tab.is_visible("That link doesn’t lead to any river.")
+  expect text_of(tab, ".crossing") == "Church bell, river 7"
+}
+
+test "a damaged save gives a fresh crossing" {
+  tab = open_river(7)
+  tab.store(
+    :local,
+    "logbook",
+    `{"crossing":{"river":7,"bell":"church","moves":[{"haul":[9,{"lanes":[0]}]}]}}`,
+  )
+  tab.reload()
+  tab.click(card("C1"))
+  expect text_of(tab, ".gauges p") == "Day 1 of 6 | 11 coins"
+}
