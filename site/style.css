@@ -45,9 +45,10 @@ body {
   padding: 10px 16px;
 }
 
-.game p,
-.game h1,
-.game h2 {
+header p,
+h1,
+.dock p,
+.dock h2 {
   margin: 0;
 }
 

@@ -1,29 +1,52 @@
 import widgets/dialog
+import widgets/shortcuts
 import widgets/toasts
 import widgets/tooltips
 import ./board { Board }
 import ./controls { Controls }
 import ./ending { Ending }
+import ./help { Help }
+import ./keys { Order }
 import ./new_crossing { NewCrossing }
 import ./play
 import ./story
 import ./top_bar { TopBar }
 
-view Page() {
-  var is_choosing = false
+type Popup = new_crossing | help
 
-  <main class="game">
-    <TopBar on.new_crossing={@is_choosing = true}/>
+var popup: Popup? = none
+var listener = shortcuts.Listener()
+
+fn obey(order: Order) {
+  match order {
+    :hitch(horses) => play.hitch(horses)
+    :drill => play.pick_up(:drill)
+    :steer => play.pick_up(:flag)
+    :haul => play.haul()
+    :new_crossing => @popup = :new_crossing
+    :help => @popup = :help
+  }
+}
+
+// A key that's held down would otherwise haul day after day.
+fn hear_key(event: KeyEvent) {
+  if not event.repeat and @listener.press(event, keys.commands) is some(order) { obey(order) }
+}
+
+view Page() {
+  <main class="game" on.keydown={hear_key(event)}>
+    <TopBar on.new_crossing={obey(:new_crossing)} on.help={obey(:help)}/>
     <Board/>
     <div class="dock" class.floating={play.revealed is none}>
       <p class="news" role="status">{play.news else story.opening(play.chart)}</p>
       if play.revealed is none {
         <Controls/>
       } else {
-        <Ending on.new_crossing={@is_choosing = true}/>
+        <Ending on.new_crossing={obey(:new_crossing)}/>
       }
     </div>
-    if @is_choosing { <NewCrossing on.close={@is_choosing = false}/> }
+    if @popup == :new_crossing { <NewCrossing on.close={@popup = none}/> }
+    if @popup == :help { <Help on.close={@popup = none}/> }
     <dialog.ConfirmDialog/>
     <toasts.ToastList/>
     <tooltips.Tooltips/>

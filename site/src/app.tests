@@ -76,3 +76,33 @@ test "flags bend the route for free, and clearing them gives it back" {
   tab.click("Clear flags")
   expect route_shown(tab) == "CCCCCCCCCCCC"
 }
+
+test "a day can be played with the keyboard alone" {
+  tab = open_river(7)
+  tab.focus(card("C1"))
+  for key in ["left", "up", "right", "enter"] { tab.press(key) }
+  expect text_of(tab, ".news") == "The drill shows that B2 is 21 thick."
+  for key in ["s", "down", "down", "enter", "2", "h"] { tab.press(key) }
+  wait(6s)
+  expect text_of(tab, ".news").starts_with("You roll 7, enough for 1 stretch.")
+  expect tab.name_of(card("D2")).ends_with("flagged")
+}
+
+test "holding the haul key down hauls once" {
+  tab = open_river(7)
+  tab.key_down("h")
+  wait(6s)
+  tab.key_repeat("h")
+  wait(6s)
+  expect text_of(tab, ".day") == "Day 2 of 6"
+}
+
+test "keys do nothing to the game while the rules are open" {
+  tab = open_river(7)
+  tab.press("?")
+  expect tab.is_visible("load > thickness − strain")
+  tab.press("h")
+  tab.press("escape")
+  wait(6s)
+  expect text_of(tab, ".day") == "Day 1 of 6" and not tab.is_visible("load > thickness − strain")
+}

@@ -12,6 +12,9 @@ const narrow_screen = "(max-width: 720px)"
 
 var layout = fitting_layout()
 
+// Tab stops at this one card, and the arrow keys move on from it.
+var cursor = Spot { stretch: 0, lane: 2 }
+
 live scene = Scene {
   layout: @layout,
   chart: play.chart,
@@ -59,6 +62,23 @@ fn fit(canvas: HTMLCanvasElement, shape: Layout) -> F64 {
   scale
 }
 
+table arrow_step(key: Str) -> (Int, Int)? {
+  "ArrowLeft"  => (-1, 0)
+  "ArrowRight" => (1, 0)
+  "ArrowUp"    => (0, -1)
+  "ArrowDown"  => (0, 1)
+  else         => none
+}
+
+fn move_cursor(event: KeyEvent) {
+  (right, down) = arrow_step(event.key) else return
+  event.prevent_default()
+  (onward, sideways) = if @layout == :wide { (right, down) } else { (down, right) }
+  stretch = river.Stretch.of(@cursor.stretch + onward) else return
+  lane = river.Lane.of(@cursor.lane + sideways) else return
+  Window.focus("card-{Spot { stretch, lane }.index()}")
+}
+
 pub view Board() {
   <div class="board" style.aspect-ratio="{@layout.width} / {@layout.height}">
     <canvas
@@ -67,7 +87,7 @@ pub view Board() {
       aria-label="The frozen river"
       on.mount={await animate(element)}
     ></canvas>
-    <div role="group" aria-label="Thickness cards">
+    <div role="group" aria-label="Thickness cards" on.keydown={move_cursor(event)}>
       for i, spot in river.spots key i { <Card spot={spot}/> }
     </div>
   </div>
@@ -91,6 +111,8 @@ view Card(spot: Spot) {
     style.top="{center.y / @layout.height * 100.0}%"
     style.width="{@layout.cell_width / @layout.width * 100.0}%"
     style.height="{@layout.cell_height / @layout.height * 100.0}%"
+    tabindex={if spot == @cursor { 0 } else { -1 }}
+    on.focus={@cursor = spot}
     on.click={play.choose(spot)}
   ></button>
 }

@@ -70,7 +70,7 @@ view Tools() {
     </div>
     <p class="hint">
       match play.tool {
-        :drill => "Pick a card to turn it over. It costs 1 coin up to {cheap_reach} stretches ahead, and 2 beyond."
+        :drill => "Pick a card to turn it over. It costs a coin up to {cheap_reach} stretches ahead, and two beyond."
         :flag => {
           "Pick a card to flag it, and the route will go that way. "
           if not play.flags_ahead.is_empty() {

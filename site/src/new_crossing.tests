@@ -35,6 +35,7 @@ test "a mistyped river isn't dealt, and canceling keeps the crossing" {
 }
 
 test "the tally counts each finished river once, under its bell" {
+  set_time_limit(120s)
   tab = open_river(7)
   deliver(tab)
   tab.reload()

@@ -80,7 +80,7 @@ fn record(move: Move) -> Bool {
 }
 
 pub fn hitch(count: Team) {
-  if haul.running { return }
+  if haul.running or @chart.is_over() { return }
   @horses = count
   @latest_roll = none
 }

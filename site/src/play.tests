@@ -59,7 +59,7 @@ test "reloading in the middle of a haul doesn't take it back" {
 test "two tabs play one game, even while one of them is showing a haul" {
   first = open_river(7)
   second = open_tab("/")
-  second.set_frame_rate(4)
+  second.set_frame_rate(2)
   first.click("Haul with 3 horses")
   second.click(card("C4"))
   second.click("Haul with 3 horses")

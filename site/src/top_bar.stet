@@ -3,7 +3,7 @@ import ./play
 import ./rules/chart { days_to_thaw }
 import ./words
 
-pub view TopBar(on.new_crossing) {
+pub view TopBar(on.new_crossing, on.help) {
   <header>
     <hgroup>
       <h1>"The Bell on the Ice"</h1>
@@ -21,6 +21,9 @@ pub view TopBar(on.new_crossing) {
       <p class="purse"><Icon name={icons.coins}/>{words.coins(play.chart.coins)}</p>
     </div>
     <div class="buttons">
+      <button class="ghost" aria-label="How to play" on.click={on.help()}>
+        <Icon name={icons.book_open}/><span>"How to play"</span>
+      </button>
       <button class="ghost" aria-label="New crossing" on.click={on.new_crossing()}>
         <Icon name={icons.rotate_ccw}/><span>"New crossing"</span>
       </button>

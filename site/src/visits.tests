@@ -16,7 +16,7 @@ import ./rules/team { Bell }
 
 pub fn open_river(number: RiverNumber, bell: Bell = :church) -> BrowserTab {
   tab = open_tab("/?river={number}&bell={bell.name}")
-  tab.set_frame_rate(4)
+  tab.set_frame_rate(2)
   tab
 }
 

@@ -1,0 +1,17 @@
+import widgets/shortcuts { Command }
+import ./rules/team { Team }
+
+pub type Order = hitch(Team) | drill | steer | haul | new_crossing | help
+
+pub const commands: List<Command<Order>> = [
+  Command { id: :hitch(1), label: "One horse", keys: "1" },
+  Command { id: :hitch(2), label: "Two horses", keys: "2" },
+  Command { id: :hitch(3), label: "Three horses", keys: "3" },
+  Command { id: :hitch(4), label: "Four horses", keys: "4" },
+  Command { id: :hitch(5), label: "Five horses", keys: "5" },
+  Command { id: :drill, label: "Drill", keys: "d" },
+  Command { id: :steer, label: "Steer", keys: "s" },
+  Command { id: :haul, label: "Haul", keys: "h" },
+  Command { id: :new_crossing, label: "New crossing", keys: "n" },
+  Command { id: :help, label: "How to play", keys: "?" },
+]
