@@ -13,14 +13,16 @@
   --safe: #57d69b;
   --wary: #ffab4a;
   --peril: #ff8a82;
+}
 
-  /* The look's dialogs, tables and buttons take their colors from these. */
+/* The page is always dark. The look's dialogs, tables and buttons take their colors from these. */
+html.dark {
   --background: #0a1525;
   --card: #13243d;
   --popover: #13243d;
   --muted: #1b3050;
   --accent: #1b3050;
-  --secondary: #1b3050;
+  --secondary: #263e61;
   --border: #2b4468;
   --input: #6f8db5;
   --muted-foreground: #a3b9d4;
@@ -33,8 +35,8 @@ body {
 
 .game,
 .dock {
-  display: grid;
-  grid-template-columns: minmax(0, 1fr);
+  display: flex;
+  flex-direction: column;
   gap: 8px;
 }
 
@@ -58,6 +60,12 @@ h1,
   text-align: center;
 }
 
+@media (max-width: 720px) and (prefers-reduced-motion: no-preference) {
+  html {
+    scroll-behavior: smooth;
+  }
+}
+
 @media (max-width: 720px) {
   .game {
     max-width: 480px;
@@ -72,6 +80,11 @@ h1,
     padding: 6px 8px 8px;
     border-top: 1px solid var(--panel-edge);
     background: var(--panel);
+  }
+
+  /* At the end, it's the verdict that floats, and the table follows it. */
+  .dock:not(.floating) {
+    display: contents;
   }
 
   .news {

@@ -1,6 +1,6 @@
 // Most of these play river 7, whose cards and dice are written out in visits.tests.
 import test_tabs { css, wait }
-import ./visits { card, color_on, open_river, route_shown, team, text_of }
+import ./visits { card, color_on, haul, open_river, route_shown, steer, team, text_of }
 
 with test_tabs
 
@@ -105,4 +105,25 @@ test "keys do nothing to the game while the rules are open" {
   tab.press("escape")
   wait(6s)
   expect text_of(tab, ".day") == "Day 1 of 6" and not tab.is_visible("load > thickness − strain")
+}
+
+test "on a phone, the sledge and the next cards stay clear of the controls" {
+  tab = open_river(7)
+  tab.set_reduced_motion(true)
+  tab.resize(390, 700)
+  steer(tab, ["C3", "D6"])
+  for _ in 0..2 { haul(tab, 3) }
+  expect tab.name_of(card("D6")).contains("under the sledge")
+  third_ahead = tab.bounding_box(card("D9"))
+  expect tab.bounding_box(card("D6")).y > tab.bounding_box(css(".purse")).y >= 0.0
+  expect third_ahead.y + third_ahead.height < tab.bounding_box(css(".dock")).y
+}
+
+test "with reduced motion, a drilled card is face up at once" {
+  tab = open_river(7)
+  tab.set_reduced_motion(true)
+  tab.set_frame_rate(20)
+  tab.click(card("C1"))
+  wait(100ms)
+  expect color_on(tab, "C1", -28.0, 27.0) == "#57d69b"
 }

@@ -32,3 +32,16 @@ canvas {
 .ice-card[aria-disabled="true"] {
   cursor: default;
 }
+
+/* This marks the sledge, and its margins are what should be in view around it. */
+#lookout {
+  position: absolute;
+  width: 1px;
+  height: 1px;
+  scroll-margin: 150px 0 min(520px, 100dvh - 150px);
+}
+
+@media (max-width: 720px) {
+  /* A card that gets the focus mustn't be behind the controls. */
+  .ice-card { scroll-margin-bottom: 240px; }
+}

@@ -37,13 +37,27 @@ task follow_window {
   }
 }
 
+// On a phone, the page scrolls along with the sledge.
+task follow_sledge {
+  run while @layout == :tall
+  restart on @scene.sledge_place()
+
+  await next_draw()
+  Window.scroll_into_view("lookout")
+}
+
 fn animate(canvas: HTMLCanvasElement) {
   pen = canvas.get_context("2d") else return
   var motion = Motion {}
   var last_frame = await Window.next_frame()
   loop {
     now = await Window.next_frame()
-    motion.follow(@scene, (now - last_frame) / 1000.0)
+    if Window.matches_media("(prefers-reduced-motion: reduce)") {
+      motion = Motion.at_rest(@scene)
+    } else {
+      motion.follow(@scene, (now - last_frame) / 1000.0)
+    }
+
     last_frame = now
     scale = fit(canvas, @layout)
     pen.set_transform(scale, 0, 0, scale, 0, 0)
@@ -87,6 +101,7 @@ pub view Board() {
       aria-label="The frozen river"
       on.mount={await animate(element)}
     ></canvas>
+    <div id="lookout" style.top="{@scene.sledge_place().y / @layout.height * 100.0}%"></div>
     <div role="group" aria-label="Thickness cards" on.keydown={move_cursor(event)}>
       for i, spot in river.spots key i { <Card spot={spot}/> }
     </div>

@@ -23,6 +23,9 @@ h2 {
   font: 700 1.8rem var(--font-heading);
 }
 
+.verdict button { font-size: 0.9rem; }
+.tally { color: var(--faint); }
+
 .delivered h2 { color: var(--gold); }
 .sunk h2 { color: var(--peril); }
 
@@ -74,7 +77,21 @@ h2 {
 }
 
 @media (max-width: 720px) {
-  .ending { padding: 0 8px 8px; }
+  .ending { display: contents; }
+
+  .verdict {
+    position: sticky;
+    bottom: 0;
+    gap: 6px;
+    padding: 10px 12px;
+    border-top: 1px solid var(--panel-edge);
+    border-radius: 0;
+    font-size: 0.9rem;
+  }
+
+  h2 { font-size: 1.4rem; }
+  .verdict .row { --gap: 4px; }
+  .verdict button { flex: auto; padding-inline: 6px; font-size: 0.8rem; }
   .bar { display: none; }
   .margins { padding-inline: 2px; }
   .margins :global(:is(td, th)) { padding-inline: 4px; font-size: 0.8rem; }

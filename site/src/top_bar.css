@@ -63,8 +63,17 @@ h1 {
 .days .gone { background: var(--panel-edge); }
 .days .today { background: var(--gold); }
 
+@media (max-width: 1150px) {
+  .buttons span { display: none; }
+}
+
 @media (max-width: 720px) {
+  /* The title scrolls away, and the day and the coins stay. */
   header {
+    position: sticky;
+    top: -1.75rem;
+    z-index: 1;
+    background: var(--night);
     gap: 2px 8px;
     padding: 0 10px;
   }
@@ -73,6 +82,5 @@ h1 {
   h1 { font-size: 1.3rem; }
   .crossing { font-size: 0.72rem; }
   .gauges { gap: 14px; margin-inline-end: auto; font-size: 0.9rem; }
-  .days,
-  .buttons span { display: none; }
+  .days { display: none; }
 }

@@ -15,15 +15,18 @@ import ./village
 // The runners' tracks go under the cards, as the route does.
 pub fn draw_tracks(pen: Pen, scene: Scene) {
   points = scene.chart.trail.map(visit => scene.layout.center(visit.spot))
-  ink.line(pen, points.map(point => (point.x, point.y)), 8.0, ink.snow)
+  ink.line(pen, points.map(point => (point.x, point.y)), 8.0, trail_color(scene))
 }
+
+// Gold is kept for the route ahead, until there is none.
+fn trail_color(scene: Scene) -> Str { if scene.revealed is none { ink.snow } else { ink.gold } }
 
 pub fn draw_damage(pen: Pen, scene: Scene) {
   layout = scene.layout
   for visit in scene.chart.trail {
     at(pen, layout.center(visit.spot), () => {
       ink.tile(pen, layout.card_width(), layout.card_height(), "transparent")
-      ink.outline(pen, 2.5, ink.snow)
+      ink.outline(pen, 3.0, trail_color(scene))
       pen.clip()
       has_creaked = scene.chart.clue(visit.spot).most <= visit.worst.total() + creak_margin
       if has_creaked and scene.revealed is none { draw_cracks(pen, visit.spot.index()) }

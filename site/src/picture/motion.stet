@@ -20,6 +20,13 @@ const flip_seconds = 0.35
 // This is in the layout's units a second.
 const trotting_speed = 175.0
 
+// The picture once everything has settled, for someone who would rather nothing moved.
+pub fn Motion.at_rest(scene: Scene) -> Motion {
+  var motion = Motion {}
+  motion.follow(scene, 10.0)
+  motion
+}
+
 pub fn Motion.is_dealt(self) -> Bool { @time > 0.85 }
 
 pub fn Motion.follow(edit self, scene: Scene, seconds: F64) {

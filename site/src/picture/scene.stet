@@ -32,7 +32,7 @@ pub fn Scene.sledge_place(self) -> Point {
 // Cards that the sledge has missed are drawn faintly, so that those that matter stand out.
 pub fn Scene.brightness(self, spot: Spot) -> F64 {
   if @chart.trail.any(visit => visit.spot == spot) { return 1.0 }
-  if @revealed is not none { return 0.72 }
+  if @revealed is not none { return 0.88 }
   if @chart.can_reach(spot) { 1.0 } else { 0.45 }
 }
 
