@@ -9,6 +9,7 @@ import ./help { Help }
 import ./keys { Order }
 import ./new_crossing { NewCrossing }
 import ./play
+import ./speaker
 import ./story
 import ./top_bar { TopBar }
 
@@ -23,6 +24,7 @@ fn obey(order: Order) {
     :drill => play.pick_up(:drill)
     :steer => play.pick_up(:flag)
     :haul => play.haul()
+    :mute => speaker.toggle()
     :new_crossing => @popup = :new_crossing
     :help => @popup = :help
   }

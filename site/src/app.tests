@@ -127,3 +127,17 @@ test "with reduced motion, a drilled card is face up at once" {
   wait(100ms)
   expect color_on(tab, "C1", -28.0, 27.0) == "#57d69b"
 }
+
+test "muting is remembered" {
+  tab = open_river(7)
+  expect tab.attribute("Mute", "aria-pressed") == "false"
+  tab.press("m")
+  tab.reload()
+  expect tab.attribute("Mute", "aria-pressed") == "true"
+}
+
+test "no run of random steps breaks the page" {
+  set_time_limit(120s)
+  tab = open_river(7)
+  tab.run_random_steps(80)
+}

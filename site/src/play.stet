@@ -9,7 +9,9 @@ import ./rules/logbook { Crossing, Logbook, Move }
 import ./rules/review
 import ./rules/river { Spot }
 import ./rules/team { Bell, Roll, Team }
+import ./speaker
 import ./story
+import ./tunes
 import ./words
 
 const tumble_time = 800ms
@@ -119,6 +121,7 @@ fn drill(spot: Spot) {
   if @chart.drill_refusal(spot) is some(why) {
     @news = words.refusal(why, @chart, spot)
   } else if record(:drill(spot)) {
+    speaker.sound(:drill)
     @news = "The drill shows that {spot.name()} is {@chart.clue(spot).least} thick."
   }
 }
@@ -138,9 +141,11 @@ pub action haul() {
   @latest_roll = roll
   @hauls_begun += 1
   @news = "The horses lean into their collars…"
+  speaker.sound(:dice)
   await sleep(tumble_time)
   @news = story.rolled(roll)
   for moment in moments {
+    if tunes.cue_for(@chart, moment) is some(cue) { speaker.sound(cue) }
     @showing = Showing { ..morning, chart: moment }
     await sleep(moment_time)
   }

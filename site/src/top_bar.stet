@@ -1,6 +1,7 @@
 import icons { Icon }
 import ./play
 import ./rules/chart { days_to_thaw }
+import ./speaker
 import ./words
 
 pub view TopBar(on.new_crossing, on.help) {
@@ -26,6 +27,14 @@ pub view TopBar(on.new_crossing, on.help) {
       </button>
       <button class="ghost" aria-label="New crossing" on.click={on.new_crossing()}>
         <Icon name={icons.rotate_ccw}/><span>"New crossing"</span>
+      </button>
+      <button
+        class="ghost icon"
+        aria-label="Mute"
+        aria-pressed={speaker.is_muted}
+        on.click={speaker.toggle()}
+      >
+        <Icon name={if speaker.is_muted { icons.volume_x } else { icons.volume_2 }}/>
       </button>
     </div>
   </header>

@@ -19,7 +19,9 @@ pub fn draw_tracks(pen: Pen, scene: Scene) {
 }
 
 // Gold is kept for the route ahead, until there is none.
-fn trail_color(scene: Scene) -> Str { if scene.revealed is none { ink.snow } else { ink.gold } }
+fn trail_color(scene: Scene) -> Str {
+  if scene.revealed is none { ink.snow } else { ink.gold }
+}
 
 pub fn draw_damage(pen: Pen, scene: Scene) {
   layout = scene.layout

@@ -1,0 +1,33 @@
+import browser
+import storage
+import ./tunes { Cue, Note }
+
+live choice = storage.slot("muted", false)
+pub live is_muted = @choice.value
+
+// A browser allows sound only after a click or a key press, so this is made for the first note.
+var audio: AudioContext? = none
+
+pub fn toggle() { @choice.set(not @is_muted) }
+
+pub fn sound(cue: Cue) {
+  if @is_muted or not window.supports("AudioContext") { return }
+  if @audio is none { @audio = AudioContext() }
+  context = @audio else return
+  for note in tunes.notes(cue) { schedule(context, note) }
+}
+
+fn schedule(context: AudioContext, note: Note) {
+  start = context.current_time + note.start
+  end = start + note.length
+  tone = OscillatorNode(context, type: if note.is_harsh { :sawtooth } else { :sine })
+  tone.frequency.set_value_at_time(note.from, start)
+  tone.frequency.exponential_ramp_to_value_at_time(note.to, end)
+  loudness = GainNode(context)
+  loudness.gain.set_value_at_time(note.volume, start)
+  loudness.gain.exponential_ramp_to_value_at_time(0.001, end)
+  tone.connect(loudness)
+  loudness.connect(context.destination)
+  tone.start(start)
+  tone.stop(end)
+}
