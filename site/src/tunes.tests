@@ -1,11 +1,10 @@
 import ./rules/game { Game }
-import ./rules/route { Route }
-import ./rules/samples { river_of }
+import ./rules/samples { river_of, straight }
 import ./rules/team { Roll }
 
 test "a haul sounds as its ice does" {
   var game = Game(river_of(20, [("A2", 13), ("A3", 13)]), :church)
-  moments = game.haul(Roll { dice: [4, 4, 4] }, Route.straight(0))
+  moments = game.haul(Roll { dice: [4, 4, 4] }, straight(0))
   cues = List.filled_by(4, i => cue_for(moments[i], moments[i + 1]))
   expect cues == [:hooves, :creak, :creak, :splash]
 }

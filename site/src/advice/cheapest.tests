@@ -1,7 +1,7 @@
-import ../rules/samples { at, by_way_of }
+import ../rules/samples { at, by_way_of, straight }
 
 test "with nothing to choose between, it goes straight down the middle" {
-  expect cheapest(Tolls.of(_ => 5)) == Route.straight(2)
+  expect cheapest(Tolls.of(_ => 5)) == straight(2)
 }
 
 test "it pays more early on to get to the only gap in a wall" {

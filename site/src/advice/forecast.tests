@@ -1,13 +1,13 @@
 import ../rules/deal
 import ../rules/game { Game }
-import ../rules/samples { at, river_of }
+import ../rules/samples { at, river_of, straight }
 import ../rules/team { Bell, Roll }
 
 // The risk to two horses on lane A, when its first three cards have been drilled.
 fn risk_over(cards: [(Str, river.Thickness)]) -> F64 {
   var game = Game(river_of(20, cards), :church)
   for name in ["A1", "A2", "A3"] { game.drill(at(name)) }
-  risk_today(game.chart, Belief(game.chart), 2, Route.straight(0))
+  risk_today(game.chart, Belief(game.chart), 2, straight(0))
 }
 
 test "on drilled ice, the risk is just that of the dice" {
@@ -21,10 +21,10 @@ test "on drilled ice, the risk is just that of the dice" {
 test "the strained card under the sledge counts too" {
   var game = Game(river_of(20, [("A1", 12)]), :church)
   for name in ["A1", "A2", "A3"] { game.drill(at(name)) }
-  _ = game.haul(Roll { dice: [2, 2] }, Route.straight(0))
+  _ = game.haul(Roll { dice: [2, 2] }, straight(0))
   game.drill(at("A4"))
   risks = [1, 2, 3].map(horses => {
-    risk_today(game.chart, Belief(game.chart), Team(horses), Route.straight(0))
+    risk_today(game.chart, Belief(game.chart), Team(horses), straight(0))
   })
 
   expect risks[0] == 0.0

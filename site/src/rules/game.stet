@@ -109,7 +109,17 @@ pub fn Game.haul(edit self, roll: Roll, route: Route) -> List<Chart> {
         == (reached <= stretch_count and @chart.days_used >= days_to_thaw)
   }
 
-  claim if succeeds { @chart.days_used == old @chart.days_used + 1 }
+  // A night adds its strain to the card where the sledge stops, on top of what was there.
+  claim if succeeds and @chart.fate != :sunk and @chart.underfoot() is some(here) {
+    here.spot == route.spot(@chart.trail.size - 1)
+      and here.strain == old @chart.burden(here.spot, roll.horses()).strain + strain_per_stop
+  }
+
+  claim if succeeds {
+    @chart.days_used == old @chart.days_used + 1 and @chart.horses == roll.horses()
+  }
+
+  claim @chart.bell == old @chart.bell
   claim @chart.coins == old @chart.coins
 
   // Nothing is learned about a card that the sledge hasn't been on.

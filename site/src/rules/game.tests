@@ -1,4 +1,4 @@
-import ./samples { at, by_way_of, river_of }
+import ./samples { at, by_way_of, river_of, straight }
 
 test "a hole shows one card, and costs more far from the sledge" {
   var game = Game(river_of(20, [("B3", 7), ("B4", 9)]), :church)
@@ -18,7 +18,7 @@ test "a card can't be drilled twice, or on credit" {
   expect game.chart.coins == 0 and game.revealed() is none
 }
 
-const lane_a = Route.straight(0)
+const lane_a = straight(0)
 
 // Hauls along lane A, once for each roll.
 fn after_hauls(take river: River, rolls: [List<team.Die>]) -> Game {
@@ -74,7 +74,7 @@ test "a day that's lost on the near bank strains nothing" {
 
 test "the sledge can't jump to another route, or drill where it can't go" {
   var game = after_hauls(river_of(20), [[4, 4]])
-  expect game.haul(Roll { dice: [4] }, Route.straight(1)) fails Refusal.out_of_reach
+  expect game.haul(Roll { dice: [4] }, straight(1)) fails Refusal.out_of_reach
   expect game.drill(at("A1")) fails Refusal.out_of_reach
   expect game.drill(at("C3")) fails Refusal.out_of_reach
   game.drill(at("A2"))

@@ -1,17 +1,17 @@
-import ./samples { at }
+import ./samples { at, straight }
 
 fn fresh(river: RiverNumber, bell: Bell = :church) -> Logbook {
   Logbook { crossing: Crossing { river, bell } }
 }
 
 fn Logbook.play_out(edit self, horses: Team) {
-  while @record(copy @crossing, :haul(horses, Route.straight(2))) {}
+  while @record(copy @crossing, :haul(horses, straight(2))) {}
 }
 
 test "a crossing that's saved and read back is the same game" {
   var book = fresh(7)
   expect book.record(copy book.crossing, :drill(at("C2")))
-  expect book.record(copy book.crossing, :haul(2, Route.straight(2)))
+  expect book.record(copy book.crossing, :haul(2, straight(2)))
   read_back = json.decode<Logbook>(json.encode(book))
   expect read_back.crossing.game() == book.crossing.game()
   expect read_back.crossing.game().chart.coins == 11
@@ -22,7 +22,7 @@ test "of two tabs that move from the same position, only the first is heard" {
   var book = fresh(7)
   seen = copy book.crossing
   expect book.record(seen, :drill(at("C2")))
-  expect not book.record(seen, :haul(5, Route.straight(0)))
+  expect not book.record(seen, :haul(5, straight(0)))
   expect book.crossing.moves == [:drill(at("C2"))]
 }
 

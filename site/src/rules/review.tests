@@ -1,6 +1,5 @@
 import ./game { Game }
-import ./route { Route }
-import ./samples { at, river_of }
+import ./samples { at, river_of, straight }
 import ./team { Roll }
 
 test "a card's margin is from its worst moment, and not from its last" {
@@ -8,8 +7,8 @@ test "a card's margin is from its worst moment, and not from its last" {
   var game = Game(cards, :church)
 
   // Three horses stop on A3, and then two lighter ones pull onto A4.
-  _ = game.haul(Roll { dice: [4, 4, 4] }, Route.straight(0))
-  _ = game.haul(Roll { dice: [4, 4] }, Route.straight(0))
+  _ = game.haul(Roll { dice: [4, 4, 4] }, straight(0))
+  _ = game.haul(Roll { dice: [4, 4] }, straight(0))
   found = margins(game.chart, cards)
   expect found.map(margin => margin.spare) == [1, 8, 1, -1]
   expect closest(found)?.spot == at("A4") and closest(found[..3])?.spot == at("A1")

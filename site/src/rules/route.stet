@@ -13,8 +13,6 @@ pub fn is_unbroken(lanes: [Lane]) -> Bool {
   true
 }
 
-pub fn Route.straight(lane: Lane) -> Route { Route { lanes: List.filled(stretch_count, lane) } }
-
 pub fn Route.spot(self, stretch: Stretch) -> Spot { Spot { stretch, lane: @lanes[stretch] } }
 
 pub fn Route.passes(self, spot: Spot) -> Bool { @lanes[spot.stretch] == spot.lane }

@@ -11,6 +11,8 @@ pub fn by_way_of(letters: Str) -> Route {
   Route { lanes: letters.bytes.map(letter => Lane(Int(letter - 'A'))) }
 }
 
+pub fn straight(lane: Lane) -> Route { Route { lanes: List.filled(river.stretch_count, lane) } }
+
 // A river that is the same all over, apart from the cards that are named.
 pub fn river_of(usual: Thickness, others: [(Str, Thickness)] = []) -> River {
   River.of(spot => others.first_where(other => other.0 == spot.name())?.1 else usual)
