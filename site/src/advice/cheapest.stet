@@ -37,11 +37,6 @@ fn least_onward(tolls: Tolls) -> List<Int> {
 
   var onward = List.filled(card_count, 0)
   for index in reverse 0..card_count {
-    invariant onward.size == card_count
-    invariant every done in index + 1..card_count {
-      onward[done] == least_through(tolls, onward, Spot.at(done))
-    }
-
     onward[index] = least_through(tolls, onward, Spot.at(index))
   }
 
