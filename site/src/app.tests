@@ -46,7 +46,7 @@ test "each team shows its load, and the chosen one says what ice it needs" {
   tab = open_river(7, :great)
   expect text_of(tab, ".team span:nth-of-type(1) b") == "9 | 11 | 13 | 15 | 17"
   tab.click(team(2))
-  expect text_of(tab, ".needs") == "Needs ice 11 thick to pass over, 13 to stop on"
+  expect text_of(tab, ".needs") == "Ice needed: 11 to pass, 13 to stop"
 }
 
 test "a team's risk and pace are those of its dice, once the cards ahead are known" {
@@ -61,7 +61,8 @@ test "a team's risk and pace are those of its dice, once the cards ahead are kno
   expect risks == ["0%", "50%", ">99%", "100%", "100%"]
   expect text_of(tab, ".team span:nth-of-type(3) b") == "0% | <1% | 70% | >99% | >99%"
   tab.click(team(2))
-  expect tab.attribute(card("F1"), "data-tip") == "F1 holds 2 horses: 100% passing, 0% stopping."
+  expect tab.attribute(card("F1"), "data-tip")
+    == "F1 holds 2 horses: 100% passing, 0% stopping. The dice stop you here 50% of the time."
 }
 
 test "flags bend the route for free, and clearing them gives it back" {
@@ -140,4 +141,23 @@ test "no run of random steps breaks the page" {
   set_time_limit(120s)
   tab = open_river(7)
   tab.run_random_steps(80)
+}
+
+test "the cards where today's dice may stop are tagged, counting from the sledge" {
+  tab = open_river(7)
+  tab.set_reduced_motion(true)
+  steer(tab, ["C3", "C8"])
+  haul(tab, 3)
+  steer(tab, ["C4", "C5", "C6", "C7"])
+  tab.click(team(2))
+  wait(1s)
+
+  // Of two horses' 36 rolls, 18 go one stretch, 14 go two and 1 goes three.
+  tips = ["C4", "C5", "C6", "C7"].map(name => tab.attribute(card(name), "data-tip") else "")
+  expect tips[0].ends_with("here 50% of the time. Drill for 1 coin.")
+  expect tips[1].ends_with("here 39% of the time. Drill for 1 coin.")
+  expect tips[2].ends_with("here 3% of the time. Drill for 1 coin.")
+  expect tips[3].ends_with("stopping. Drill for 2 coins.")
+  tagged = ["C4", "C5", "C6", "C7"].map(name => color_on(tab, name, 0.0, -44.0) == "#ffc94d")
+  expect tagged == [true, true, true, false]
 }

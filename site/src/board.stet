@@ -159,8 +159,14 @@ fn part_played(spot: Spot) -> Text {
 
 fn tip(spot: Spot) -> Text? {
   chart = play.chart
-  if chart.is_over() or not chart.can_reach(spot) { return none }
-  odds = words.odds(chart, play.belief, spot, play.horses)
+  if play.haul.running or chart.is_over() or not chart.can_reach(spot) { return none }
+  odds = words.odds(chart, play.belief, spot, play.horses) + stop_odds(spot)
   if play.tool == :flag or chart.drill_refusal(spot) is not none { return odds }
   "{odds} Drill for {words.coins(chart.drill_price(spot))}."
+}
+
+fn stop_odds(spot: Spot) -> Text {
+  if not is_on_route(spot) { return "" }
+  chance = play.plan.stops.get(spot.stretch + 1 - play.chart.trail.size) else return ""
+  " The dice stop you here {words.percent(chance)} of the time."
 }

@@ -22,10 +22,10 @@ view Teams() {
   <section class="teams" aria-labelledby="teams-title">
     <h2 id="teams-title"><b>"1"</b>"Hitch a team"</h2>
     <p class="hint needs">
-      "Needs ice " <strong>"{load}"</strong> " thick to pass over, "
-      <strong>"{load + strain_per_stop}"</strong> " to stop on"
-      if play.chart.underfoot() is some(here) {
-        ", " <strong>"{load + here.strain}"</strong> " to start from {here.spot.name()}"
+      "Ice needed: " <strong>"{load}"</strong> " to pass, "
+      <strong>"{load + strain_per_stop}"</strong> " to stop"
+      if not play.haul.running and play.chart.underfoot() is some(here) {
+        ", " <strong>"{load + here.strain}"</strong> " to leave {here.spot.name()}"
       }
     </p>
     <div class="choices">

@@ -1,6 +1,6 @@
 .ending {
   display: grid;
-  grid-template-columns: minmax(0, 2fr) minmax(0, 3fr);
+  grid-template-columns: minmax(0, 3fr) minmax(0, 4fr);
   align-items: start;
   gap: 10px;
 }
@@ -23,7 +23,7 @@ h2 {
   font: 700 1.8rem var(--font-heading);
 }
 
-.verdict button { font-size: 0.9rem; }
+.verdict button { padding-inline: 10px; font-size: 0.875rem; }
 .tally { color: var(--faint); }
 
 .delivered h2 { color: var(--gold); }
@@ -55,7 +55,7 @@ h2 {
 
 .bar {
   position: relative;
-  width: 190px;
+  width: clamp(110px, 12vw, 190px);
   height: 14px;
 }
 

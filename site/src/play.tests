@@ -22,8 +22,7 @@ test "a low roll leaves the sledge stuck, and the strain adds up" {
   for _ in 0..3 { haul(tab, 1) }
   expect text_of(tab, ".news").starts_with("You roll 3, too few to move.")
   expect text_of(tab, ".news").ends_with("on C1, whose strain is now 6.")
-  expect text_of(tab, ".needs")
-    == "Needs ice 6 thick to pass over, 8 to stop on, 12 to start from C1"
+  expect text_of(tab, ".needs") == "Ice needed: 6 to pass, 8 to stop, 12 to leave C1"
   expect text_of(tab, ".day") == "Day 4 of 6"
 }
 

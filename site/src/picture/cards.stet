@@ -24,6 +24,7 @@ fn share(thickness: F64) -> F64 { (thickness - 6.0) / 17.0 }
 pub fn draw(pen: Pen, scene: Scene, motion: Motion) {
   for i, spot in river.spots {
     at(pen, scene.layout.center(spot), () => {
+      if scene.chart.fate == :thawed and not scene.has_visited(spot) { drift(pen, i, motion) }
       flip = motion.flips[i]
       pen.global_alpha = dealt_share(spot, motion) * scene.brightness(spot)
       pen.scale((flip * pi).cos().abs(), 1.0 + 0.12 * (flip * pi).sin())
@@ -34,6 +35,15 @@ pub fn draw(pen: Pen, scene: Scene, motion: Motion) {
       }
     })
   }
+}
+
+// In the thaw, the cards come loose and bob on the water.
+fn drift(pen: Pen, index: Int, motion: Motion) {
+  looseness = min(motion.since_end / 3.0, 1.0)
+  sway = motion.time * 1.1 + ink.scatter(index) * 9.0
+  pen.translate(2.5 * looseness * sway.cos(), 3.0 * looseness * sway.sin())
+  pen.rotate(0.13 * looseness * (sway * 0.6).sin())
+  pen.scale(1.0 - 0.2 * looseness, 1.0 - 0.2 * looseness)
 }
 
 // The cards are laid down in a wave from the near bank.
@@ -106,7 +116,7 @@ fn caption(scene: Scene, spot: Spot) -> (Text, Text)? {
     return (words.spare(margin.spare), closeness_color(words.closeness(margin.spare)))
   }
 
-  footing = try words.footing(scene.chart, spot, scene.plan.horses)
+  footing = try words.footing(scene.chart, spot, scene.horses())
   (footing.label, footing_color(footing))
 }
 

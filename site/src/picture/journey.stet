@@ -63,7 +63,7 @@ pub fn draw_travelers(pen: Pen, scene: Scene, motion: Motion) {
     } else {
       is_unloaded = scene.chart.fate == :delivered and motion.since_end > 0.0
       sledge.draw_sledge(pen, if is_unloaded { none } else { scene.chart.bell })
-      sledge.draw_team(pen, scene.plan.horses, motion.stride, true)
+      sledge.draw_team(pen, scene.horses(), motion.stride, true)
     }
   })
 
@@ -77,7 +77,7 @@ pub fn draw_travelers(pen: Pen, scene: Scene, motion: Motion) {
 pub fn draw_underfoot(pen: Pen, scene: Scene) {
   here = scene.chart.underfoot() else return
   (layout, clue) = (scene.layout, scene.chart.clue(here.spot))
-  color = match clue.verdict(scene.chart.burden(here.spot, scene.plan.horses)) {
+  color = match clue.verdict(scene.chart.burden(here.spot, scene.horses())) {
     :holds => ink.snow
     :unsure => ink.wary
     :breaks => ink.danger
@@ -117,7 +117,7 @@ fn draw_sinking(pen: Pen, scene: Scene, seconds: F64) {
 
   pen.global_alpha = (2.0 - seconds).clamp(0.0, 1.0)
   pen.translate(min(seconds, 2.0) * 60.0, 0)
-  sledge.draw_team(pen, scene.plan.horses, seconds * 20.0, false)
+  sledge.draw_team(pen, scene.horses(), seconds * 20.0, false)
 }
 
 fn draw_open_water(pen: Pen, seconds: F64) {

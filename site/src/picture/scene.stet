@@ -4,6 +4,7 @@ import ../rules/chart { Chart }
 import ../rules/review { Margin }
 import ../rules/river { River, Spot }
 import ../rules/team { Team }
+import ../rules/team { Team }
 import ./layout { Layout, Point }
 
 // All that the picture shows.
@@ -31,9 +32,16 @@ pub fn Scene.sledge_place(self) -> Point {
 
 // Cards that the sledge has missed are drawn faintly, so that those that matter stand out.
 pub fn Scene.brightness(self, spot: Spot) -> F64 {
-  if @chart.trail.any(visit => visit.spot == spot) { return 1.0 }
+  if @has_visited(spot) { return 1.0 }
   if @revealed is not none { return 0.88 }
   if @chart.can_reach(spot) { 1.0 } else { 0.45 }
 }
 
 pub fn Scene.is_under_sledge(self, spot: Spot) -> Bool { @chart.underfoot()?.spot == spot }
+
+pub fn Scene.has_visited(self, spot: Spot) -> Bool { @chart.trail.any(visit => visit.spot == spot) }
+
+// The team that's chosen for today, or the one that made the last haul.
+pub fn Scene.horses(self) -> Team {
+  if @chart.is_over() { @chart.horses } else { @plan.horses }
+}
