@@ -161,3 +161,17 @@ test "the cards where today's dice may stop are tagged, counting from the sledge
   tagged = ["C4", "C5", "C6", "C7"].map(name => color_on(tab, name, 0.0, -44.0) == "#ffc94d")
   expect tagged == [true, true, true, false]
 }
+
+test "a card is painted by its thickness, and the backs around it by the guess at theirs" {
+  tab = open_river(7)
+  for name in ["B1", "B12"] { tab.click(card(name)) }
+  wait(2s)
+
+  // These cards are 23 and 6 thick, which are the two ends of the scale.
+  expect color_on(tab, "B1", 28.0, -20.0) == "#ffffff"
+    and color_on(tab, "B12", 28.0, -20.0) == "#342854"
+  greens = ["A1", "F6", "A12"].map(
+    name => color_on(tab, name, 26.0, -20.0)[3..5].parse_digits(16) else panic("not a color")
+  )
+  expect greens[0] > greens[1] > greens[2]
+}

@@ -24,6 +24,7 @@ test "a delivered bell turns every card over, and shows how close each stretch c
   expect tab.name_of(card("B12")) == "B12: 6 thick"
   expect tab.name_of(card("E11")) == "E11: 15 thick, 1 to spare"
   expect color_on(tab, "E11", -33.0, 22.0) == "#ffab4a"
+  expect color_on(tab, "E11", 28.0, -20.0) == "#7da9cd"  // That's the shade of ice 15 thick.
   expect color_on(tab, "D10", -33.0, 22.0) == "#57d69b"
 }
 
@@ -36,6 +37,8 @@ test "a sunk bell's ending gives the sum that broke the ice" {
   expect text_of(tab, ".verdict > p")
     .starts_with("D3 was 16 thick, less 2 of strain, and the load was 16.")
   expect column(tab, 5) == "0 to spare, 1 to spare, 2 too heavy"
+  (ice, borne) = (tab.bounding_boxes(css(".bar .ice")), tab.bounding_boxes(css(".bar .borne")))
+  expect (borne[2].width / ice[2].width).is_near(18.0 / 16.0, 0.01)
 }
 
 test "a team that's too slow is caught by the thaw" {

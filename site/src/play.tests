@@ -92,3 +92,17 @@ test "the sledge is painted on the card that it stopped on, and open water where
   haul(tab, 5)
   expect not has_sledge(tab, "D3") and color_on(tab, "D3", 14.0, -6.0) == "#04101f"
 }
+
+test "the tag under the sledge warns of a team that may be too heavy to hitch there" {
+  tab = open_river(7)
+  tab.set_reduced_motion(true)
+  steer(tab, ["D1", "D2", "D3"])
+  haul(tab, 3)
+
+  // D3 is known to be 15 or 16 thick, and has a strain of 2.
+  for (horses, color) in [(3, "#f3f8fd"), (4, "#ffab4a"), (5, "#ff6b62")] {
+    tab.click(team(horses))
+    wait(1s)
+    expect color_on(tab, "D3", 0.0, 47.0) == color
+  }
+}
