@@ -76,6 +76,7 @@ test "cards that the sledge can't reach are neither drilled nor flagged" {
   expect text_of(tab, ".news").starts_with("The sledge can’t get to F4.")
   before = route_shown(tab)
   steer(tab, ["A1", "F4", "C3"])
+  expect text_of(tab, ".news") == "The sledge is already on C3."
   expect route_shown(tab) == before and text_of(tab, ".purse") == "12 coins"
 }
 
@@ -105,4 +106,23 @@ test "the tag under the sledge warns of a team that may be too heavy to hitch th
     wait(1s)
     expect color_on(tab, "D3", 0.0, 47.0) == color
   }
+}
+
+test "a first visit deals a river, and keeps it once a move has been made" {
+  tab = open_tab("/")
+  tab.set_frame_rate(2)
+  dealt = text_of(tab, ".crossing")
+  tab.click(card("C1"))
+  tab.reload()
+  expect text_of(tab, ".crossing") == dealt and text_of(tab, ".purse") == "11 coins"
+}
+
+test "the game goes on when the browser has no room to save it" {
+  tab = open_river(7)
+  tab.set_storage_full(true)
+  tab.click(card("C2"))
+  tab.press("h")
+  wait(6s)
+  tab.click(card("C4"))
+  expect text_of(tab, ".gauges p") == "Day 2 of 6 | 10 coins"
 }

@@ -76,6 +76,7 @@ pub fn spare(left: Int) -> Text {
 pub fn refusal(why: Refusal, chart: Chart, spot: Spot) -> Text {
   match why {
     :over => "The crossing is over."
+    :out_of_reach if chart.underfoot()?.spot == spot => "The sledge is already on {spot.name()}."
     :out_of_reach =>
       "The sledge can’t get to {spot.name()}. It only goes forward, shifting a lane at a time."
     :already_known => "You already know that {spot.name()} is {chart.clue(spot).least} thick."
