@@ -52,11 +52,12 @@ that broke. That the record is of the card's worst moment is only tested.
 ## What's only tested
 
 - Neighboring cards are alike, and every river has a way over that is at least 14 thick.
+- Which cards may be drilled and at what price, and which routes a haul accepts.
 - The odds. The dice's are checked against a count of every roll. "Risk" is an estimate, which is
   checked against hundreds of played crossings, and runs a little high for the church bell.
 - Saving, links, the tally, two tabs at once, the keyboard and the phone's layout.
 - What the page shows. Tests read back its text, and the canvas's colors at chosen points. The digits
-  that are painted on the canvas were checked only by eye, and the sounds not by ear at all.
+  that are painted on the canvas were checked only by eye, and nobody has listened to the sounds.
 
 ## Where the brief was silent
 

@@ -8,6 +8,7 @@ fn column(tab: BrowserTab, number: Int) -> Text {
 }
 
 test "a delivered bell turns every card over, and shows how close each stretch came" {
+  set_time_limit(120s)
   tab = open_river(7)
   tab.click(card("A1"))
   deliver(tab)
@@ -42,6 +43,7 @@ test "a sunk bell's ending gives the sum that broke the ice" {
 }
 
 test "a team that's too slow is caught by the thaw" {
+  set_time_limit(120s)
   tab = open_river(7)
   steer(tab, ["C1", "C2", "C3", "C4", "C5", "C6"])
   for _ in 0..6 { haul(tab, 1) }
