@@ -8,10 +8,13 @@ import ./ending { Ending }
 import ./help { Help }
 import ./keys { Order }
 import ./new_crossing { NewCrossing }
+import ./picture/reader { Nobody, Reader }
 import ./play
 import ./speaker
 import ./story
 import ./top_bar { TopBar }
+
+with Reader = Nobody {}
 
 type Popup = new_crossing | help
 

@@ -2,6 +2,7 @@
 import browser
 import math { tau }
 import ./layout { Point }
+import ./reader
 
 pub type Pen = CanvasRenderingContext2D
 
@@ -89,10 +90,12 @@ fn path_through(pen: Pen, corners: [(F64, F64)]) {
   for (x, y) in corners { pen.line_to(x, y) }
 }
 
+// All that's written on the canvas goes through here, so that the tests can read it.
 pub fn write(pen: Pen, text: Str, x: F64, y: F64, size: F64, color: Str) {
   use_font(pen, size)
   pen.fill_style = color
   pen.fill_text(text, x, y)
+  reader.note(pen, text, x, y)
 }
 
 // Words on a pill, which can be read over anything.

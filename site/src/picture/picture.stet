@@ -5,6 +5,7 @@ import ./ink { Pen }
 import ./journey
 import ./motion { Motion }
 import ./plan
+import ./reader
 import ./scene { Scene }
 import ./scenery
 
@@ -24,4 +25,5 @@ pub fn paint(pen: Pen, scene: Scene, motion: Motion) {
 
   journey.draw_last_margin(pen, scene)
   scenery.draw_snowfall(pen, scene, motion.time)
+  reader.end_frame()
 }

@@ -1,0 +1,170 @@
+// Reads back the words and figures that are painted on the canvas. River 7 is in visits.tests.
+import test_tabs { BrowserTab, css, wait }
+import ./picture/reader { Nobody, Reader }
+import ./rules/river
+import ./visits { card, color_on, deliver, haul, open_river, steer, team }
+
+with test_tabs, Reader = Nobody {}
+
+// Some words, and where they lie among the cards' buttons. The grid goes on past the river's edges.
+data Figure { text: Text, stretch: Int, lane: Int }
+
+// All that's written in the latest frame, once the picture has settled.
+fn figures(tab: BrowserTab) -> List<Figure> {
+  wait(4s)
+  (board, first) = (tab.bounding_box(css("canvas")), tab.bounding_box(card("A1")))
+  latest = Reader.see.calls.last() else panic("nothing was painted")
+  latest.args.frame.map(it => {
+    column = ((board.x + it.x - first.x) / first.width).floor().to_int_clamped(-9, 99)
+    row = ((board.y + it.y - first.y) / first.height).floor().to_int_clamped(-9, 99)
+    (stretch, lane) = if board.width > board.height { (column, row) } else { (row, column) }
+    Figure { text: it.text, stretch, lane }
+  })
+}
+
+// Whether it's the number beside its own stretch, or the letter before its own lane.
+fn Figure.is_grid_name(self) -> Bool {
+  (@lane == -1 and @text == "{@stretch + 1}") or (@stretch == -1 and @text == @letter())
+}
+
+fn Figure.letter(self) -> Text {
+  river.Lane.of(@lane).map(lane => river.lane_letter(lane)) else "-"
+}
+
+fn Figure.placed(self) -> Text { "{@letter()}{@stretch + 1}: {@text}" }
+
+fn Figure.is_guess(self) -> Bool { @text.ends_with("?") }
+
+// All but the grid's names and the ferryman's guesses, in the order that it's painted.
+fn facts(tab: BrowserTab) -> List<Text> {
+  figures(tab).filter(it => not it.is_grid_name() and not it.is_guess()).map(it => it.placed())
+}
+
+// Opens river 7 on a desktop, or upright on a phone.
+fn open_on(is_phone: Bool) -> BrowserTab {
+  tab = open_river(7)
+  if is_phone { tab.resize(390, 800) }
+  tab
+}
+
+test "a new river has only its grid's names, and the odds of the first roll" {
+  tab = open_river(7)
+  tab.click(team(2))
+  expect figures(tab).count(it => it.is_grid_name()) == 12 + 6
+  expect not figures(tab).any(it => it.is_guess())
+
+  // Of two horses' 36 rolls, 3 go nowhere, 18 go one stretch, 14 go two and 1 goes three.
+  expect facts(tab) == ["C-1: stuck 8%", "C1: stop 50%", "C2: stop 39%", "C3: stop 3%"]
+}
+
+test "on a phone, the same odds are painted down the river" {
+  tab = open_on(true)
+  tab.click(team(2))
+  expect figures(tab).count(it => it.is_grid_name()) == 12 + 6
+  expect facts(tab) == ["D-2: stuck 8%", "C1: 50%", "C2: 39%", "C3: 3%"]
+}
+
+test "a drilled card is painted with its thickness, and what it's good for with the chosen team" {
+  tab = open_on(each(false, true))
+  for name in ["C1", "D1", "E1", "B12"] { tab.click(card(name)) }
+  expect facts(tab).filter(it => not it.contains("%")) == [
+    "C1: 19", "C1: holds", "D1: 12", "D1: don’t stop", "E1: 9", "E1: breaks", "B12: 6",
+    "B12: breaks",
+  ]
+
+  tab.click(team(1))
+  expect facts(tab).filter(it => not it.contains("%")) == [
+    "C1: 19", "C1: holds", "D1: 12", "D1: holds", "E1: 9", "E1: don’t stop", "B12: 6",
+    "B12: breaks",
+  ]
+}
+
+test "the guesses that are painted are those that a screen reader is told" {
+  tab = open_river(7)
+  for name in ["C2", "B12"] { tab.click(card(name)) }
+  var told = List<Text>()
+  for spot in river.spots {
+    (_, some(guess)) = tab.name_of(card(spot.name())).cut_text("perhaps ") else continue
+    told.push("{spot.name()}: {guess.cut(' ').0}?")
+  }
+
+  expect told.has("C3: 18?")
+  expect figures(tab).filter(it => it.is_guess()).map(it => it.placed()) == told
+}
+
+test "crossed cards are painted with their ranges, and the odds count from the sledge" {
+  tab = open_river(7)
+  steer(tab, ["C1", "D2", "D3", "D4", "D5", "D6"])
+  haul(tab, 3)
+  tab.click(team(2))
+
+  // The sledge is on D3, and its two tags lie over the cards on either side.
+  expect facts(tab) == [
+    "C1: 15+",
+    "D2: 12–14",
+    "C3: stuck 8%",
+    "D4: stop 50%",
+    "D5: stop 39%",
+    "D6: stop 3%",
+    "E3: 15–16, strain 2",
+  ]
+
+  tab.click(card("D3"))
+  expect facts(tab).last() == "E3: 16, strain 2"
+}
+
+test "every roll that reaches the far bank is counted in the tag there" {
+  set_time_limit(120s)
+  tab = open_river(7)
+  steer(tab, ["C1", "C4", "D5", "D10", "E11", "E12"])
+  for _ in 0..4 { haul(tab, 3) }
+  tab.click(team(2))
+  odds = facts(tab).filter(it => it.contains("%"))
+  expect odds == ["D11: stuck 8%", "E12: stop 50%", "E13: stop 42%"]
+}
+
+// The numbers on the cards, a lane at a time.
+fn faces(all: [Figure]) -> List<Text> {
+  numbers = all.filter(it => it.text.to_int() is not none and not it.is_grid_name())
+  List.filled_by(6, lane => numbers.filter(it => it.lane == lane).map(it => it.text).join(" "))
+}
+
+fn bands(all: [Figure]) -> Text {
+  all.filter(it => it.text.contains(" ")).map(it => it.placed()).join(", ")
+}
+
+test "at the end, each card is painted with its thickness, and each crossed one with its margin" {
+  set_time_limit(120s)
+  tab = open_on(each(false, true))
+  deliver(tab)
+  painted = figures(tab)
+  expect faces(painted) == [
+    "22 18 17 19 19 15 11 12 15 13 10 10",
+    "23 21 20 20 20 17 15 15 16 14 8 6",
+    "19 18 19 20 21 19 18 18 18 15 11 9",
+    "12 13 16 19 22 21 18 18 19 17 14 14",
+    "9 13 16 18 20 18 16 17 19 17 15 16",
+    "11 18 21 19 16 14 14 17 19 16 13 15",
+  ]
+
+  expect bands(painted).replace(" to spare", "")
+    == "C1: 7, C2: 6, C3: 5, C4: 8, D5: 10, D6: 7, D7: 6, D8: 4, D9: 7, D10: 5, E11: 1, E12: 6"
+}
+
+test "the card that broke is tagged with how much too heavy the load was" {
+  tab = open_river(7)
+  steer(tab, ["D1", "D2", "D3"])
+  haul(tab, 3)
+  haul(tab, 5)
+  expect bands(figures(tab)) == "D1: 0 to spare, D2: 1 to spare, D3: 2 too heavy"
+}
+
+// The other tests read what the pen was told to write. This one sees that it leaves a mark.
+test "a card's number is dark on thick ice, and light on thin" {
+  tab = open_river(7)
+  for name in ["B1", "B12"] { tab.click(card(name)) }
+  wait(2s)
+  for (name, ink) in [("B1", "#0c1a2e"), ("B12", "#f3f8fd")] {
+    expect List.filled_by(30, x => color_on(tab, name, F64(x - 15), -6.0)).has(ink)
+  }
+}
