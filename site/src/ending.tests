@@ -61,3 +61,14 @@ test "no card is turned over until the last haul has been shown" {
   wait(1s)
   expect tab.name_of(card("A1")) == "A1: 22 thick" and tab.count(css(".verdict")) == 1
 }
+
+test "a card's row is from the morning when a heavier team was hitched on it" {
+  tab = open_river(7)
+  steer(tab, ["C1", "D2"])
+  haul(tab, 1)
+  haul(tab, 4)
+
+  // One horse stops on C1, which is 19 thick. Four leave it, and break D2, which is 13.
+  expect column(tab, 3) == "14, 14" and column(tab, 4) == "2, 0"
+  expect column(tab, 5) == "3 to spare, 1 too heavy"
+}

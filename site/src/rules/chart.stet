@@ -57,8 +57,15 @@ pub fn Chart.can_follow(self, route: Route) -> Bool {
   route.passes(here.spot)
 }
 
+pub spec fn Chart.has_crossed(self, spot: Spot) -> Bool {
+  spot.stretch < @trail.size and @trail[spot.stretch].spot == spot
+}
+
 // What a card would have to bear, if this team were on it now.
 pub fn Chart.burden(self, spot: Spot, horses: Team) -> Burden {
+  claim result.load == team.load(@bell, horses)
+  claim result.strain == (if @has_crossed(spot) { @trail[spot.stretch].strain } else { 0 })
+
   load = team.load(@bell, horses)
   if @trail.get(spot.stretch) is some(visit) and visit.spot == spot {
     return Burden { load, strain: visit.strain }

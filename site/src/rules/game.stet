@@ -17,6 +17,10 @@ pub type Game { river: River, pub readonly chart: Chart }
     has_broken = @chart.fate == :sunk and stretch == @chart.trail.size - 1
     has_broken == (visit.worst.total() > @river.thickness(visit.spot))
   }
+  // The ending never says that the card under the sledge had more to spare than it has now.
+  claim if @chart.underfoot() is some(here) {
+    here.worst.load + here.worst.strain >= team.load(@chart.bell, @chart.horses) + here.strain
+  }
 
 spec fn is_overloaded(river: River, chart: Chart) -> Bool {
   here = chart.underfoot() else return false
@@ -86,6 +90,28 @@ spec fn has_ample_ice(river: River, chart: Chart, horses: Team, route: Route) ->
   }
 }
 
+// Whether the sledge comes to rest on this card today, which has to bear it as it arrives for that.
+spec fn spends_the_night(river: River, chart: Chart, roll: Roll, spot: Spot) -> Bool {
+  spot.stretch == chart.trail.size + roll.distance() - 1
+    and river.thickness(spot) >= chart.burden(spot, roll.horses()).total()
+}
+
+// Whether a visit has all of its card's strain, and the worst moment of today and the days before.
+spec fn is_up_to_date(visit: Visit, river: River, morning: Chart, roll: Roll) -> Bool {
+  before = morning.trail.get(visit.spot.stretch) else Visit { spot: visit.spot }
+  load = team.load(morning.bell, roll.horses())
+  added = if spends_the_night(river, morning, roll, visit.spot) { strain_per_stop } else { 0 }
+  strain = before.strain + added
+  is_new_worst = load + strain > before.worst.load + before.worst.strain
+
+  visit.strain == strain
+    and (if is_new_worst {
+      visit.worst.load == load and visit.worst.strain == strain
+    } else {
+      visit.worst == before.worst
+    })
+}
+
 // Plays a day. The sledge can't brake, so it goes the whole distance that was rolled. The result
 // has the chart as it stood after each thing that happened, for the page to show one at a time.
 pub fn Game.haul(edit self, roll: Roll, route: Route) -> List<Chart> {
@@ -114,6 +140,19 @@ pub fn Game.haul(edit self, roll: Roll, route: Route) -> List<Chart> {
     here.spot == route.spot(@chart.trail.size - 1)
       and here.strain == old @chart.burden(here.spot, roll.horses()).strain + strain_per_stop
   }
+
+  // The record that the ending shows has each card's worst moment, even on the day that it sinks.
+  claim if succeeds {
+    every stretch, visit in @chart.trail {
+      if stretch < old @chart.trail.size - 1 {
+        visit == (old @chart.trail)[stretch]
+      } else {
+        visit.spot == route.spot(stretch) and is_up_to_date(visit, @river, old @chart, roll)
+      }
+    }
+  }
+
+  claim 0 <= @chart.trail.size - old @chart.trail.size <= roll.distance()
 
   claim if succeeds {
     @chart.days_used == old @chart.days_used + 1 and @chart.horses == roll.horses()

@@ -13,3 +13,15 @@ test "a card's margin is from its worst moment, and not from its last" {
   expect found.map(margin => margin.spare) == [1, 8, 1, -1]
   expect closest(found)?.spot == at("A4") and closest(found[..3])?.spot == at("A1")
 }
+
+test "hitching a heavier team on a strained card can be its worst moment, though it holds" {
+  cards = river_of(20, [("A1", 19)])
+  var game = Game(cards, :church)
+
+  // One horse stops on A1, which then bears 8 and 2. Five are hitched there, and pull to A3.
+  _ = game.haul(Roll { dice: [4] }, straight(0))
+  _ = game.haul(Roll { dice: [2, 2, 2, 1, 1] }, straight(0))
+  found = margins(game.chart, cards)
+  expect found[0].worst == Burden { load: 16, strain: 2 }
+  expect found.map(margin => margin.spare) == [1, 4, 2]
+}
