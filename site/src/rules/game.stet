@@ -1,7 +1,7 @@
 // A game joins the hidden river to the village's chart of it. Only this file can see both.
 import ./chart { Chart, Refusal, Visit, days_to_thaw }
 import ./ice { Burden, Clue, strain_per_stop }
-import ./river { River, Spot, card_count, stretch_count }
+import ./river { River, Spot, Thickness, card_count, stretch_count }
 import ./route { Route }
 import ./team { Bell, Roll, Team }
 
@@ -112,6 +112,28 @@ spec fn is_up_to_date(visit: Visit, river: River, morning: Chart, roll: Roll) ->
     })
 }
 
+// Whether a card of this thickness would have made the same sounds today as the real one did.
+spec fn sounds_alike(
+  thickness: Thickness,
+  river: River,
+  morning: Chart,
+  roll: Roll,
+  spot: Spot,
+) -> Bool {
+  arriving = morning.burden(spot, roll.horses())
+  real = river.thickness(spot)
+  ice.bear(thickness, arriving) == ice.bear(real, arriving)
+    and (if spends_the_night(river, morning, roll, spot) {
+      ice.bear(thickness, arriving.stopped()) == ice.bear(real, arriving.stopped())
+    })
+}
+
+spec fn knows_no_more(earlier: Chart, later: Chart) -> Bool {
+  every i in 0..card_count {
+    earlier.clues[i].least <= later.clues[i].least and later.clues[i].most <= earlier.clues[i].most
+  }
+}
+
 // Plays a day. The sledge can't brake, so it goes the whole distance that was rolled. The result
 // has the chart as it stood after each thing that happened, for the page to show one at a time.
 pub fn Game.haul(edit self, roll: Roll, route: Route) -> List<Chart> {
@@ -160,11 +182,31 @@ pub fn Game.haul(edit self, roll: Roll, route: Route) -> List<Chart> {
 
   claim @chart.bell == old @chart.bell
   claim @chart.coins == old @chart.coins
+  claim @chart.holes == old @chart.holes
 
-  // Nothing is learned about a card that the sledge hasn't been on.
+  // Nothing is learned about a card that the sledge hasn't been on today.
   claim every spot: Spot {
-    (route.passes(spot) and spot.stretch < @chart.trail.size)
+    (route.passes(spot) and old @chart.trail.size - 1 <= spot.stretch < @chart.trail.size)
       or @chart.clue(spot) == old @chart.clue(spot)
+  }
+
+  // Of a card that it has been on, the village learns what the sounds tell, and no more.
+  claim if succeeds {
+    every spot: Spot {
+      if route.passes(spot) and old @chart.trail.size - 1 <= spot.stretch < @chart.trail.size {
+        every thickness: Thickness {
+          @chart.clue(spot).allows(thickness)
+            == ((old @chart).clue(spot).allows(thickness)
+              and sounds_alike(thickness, @river, old @chart, roll, spot))
+        }
+      }
+    }
+  }
+
+  // What's shown on the way ends with the real chart, and never says more about a card than that.
+  claim if succeeds { result.last() == @chart }
+  claim if succeeds {
+    every moment in result { knows_no_more(moment, @chart) }
   }
 
   if @chart.is_over() { fail Refusal.over }
