@@ -1,13 +1,16 @@
 // A game joins the hidden river to the village's chart of it. Only this file can see both.
 import ./chart { Chart, Refusal, Visit, days_to_thaw }
 import ./ice { Burden, Clue, strain_per_stop }
-import ./river { River, Spot, Thickness, card_count, stretch_count }
+import ./river { River, Spot, Thickness, card_count, stretch_count, thickest, thinnest }
 import ./route { Route }
 import ./team { Bell, Roll, Team }
+
+part secrecy
 
 pub type Game { river: River, pub readonly chart: Chart }
   // No clue is ever false.
   claim every i in 0..card_count { @chart.clues[i].allows(@river.cards[i]) }
+  claim every clue in @chart.clues { thinnest <= clue.least and clue.most <= thickest }
   claim @chart.coins >= 0
   // At every moment, the ice is broken exactly if the load exceeds thickness minus strain.
   claim (@chart.fate == :sunk) == is_overloaded(@river, @chart)
@@ -56,6 +59,8 @@ pub fn Game.drill(edit self, spot: Spot) {
     @chart.coins == old @chart.coins - old @chart.drill_price(spot)
   }
 
+  claim if succeeds { @chart.holes == old @chart.holes + [spot] }
+
   // Nobody pays for a thickness that they knew already.
   claim if @chart.coins < old @chart.coins { @chart.clue(spot) != old @chart.clue(spot) }
 
@@ -96,7 +101,7 @@ spec fn spends_the_night(river: River, chart: Chart, roll: Roll, spot: Spot) -> 
     and river.thickness(spot) >= chart.burden(spot, roll.horses()).total()
 }
 
-// Whether a visit has all of its card's strain, and the worst moment of today and the days before.
+// Whether a visit has its card's strain and latest sound, and the worst moment of today and before.
 spec fn is_up_to_date(visit: Visit, river: River, morning: Chart, roll: Roll) -> Bool {
   before = morning.trail.get(visit.spot.stretch) else Visit { spot: visit.spot }
   load = team.load(morning.bell, roll.horses())
@@ -105,6 +110,7 @@ spec fn is_up_to_date(visit: Visit, river: River, morning: Chart, roll: Roll) ->
   is_new_worst = load + strain > before.worst.load + before.worst.strain
 
   visit.strain == strain
+    and visit.sound == ice.bear(river.thickness(visit.spot), Burden { load, strain: visit.strain })
     and (if is_new_worst {
       visit.worst.load == load and visit.worst.strain == strain
     } else {
