@@ -2,6 +2,7 @@
 import router
 import widgets/dialog
 import widgets/toasts
+import ./dealer
 import ./play
 import ./rules/deal { RiverNumber }
 import ./rules/team { Bell }
@@ -20,7 +21,7 @@ pub view NewCrossing(on.close) {
 
   fn start() {
     if @is_mistyped { return }
-    play.start(@river else play.any_river(), @bell)
+    play.start(@river else dealer.any_river(), @bell)
     on.close()
   }
 

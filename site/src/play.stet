@@ -1,11 +1,10 @@
 // The state of the page, and what the player can do to it.
-import storage
 import ./advice/belief { Belief }
 import ./advice/forecast { Forecast }
 import ./advice/suggestion
+import ./dealer
 import ./rules/chart { Chart }
 import ./rules/deal { RiverNumber }
-import ./rules/logbook { Crossing, Logbook, Move }
 import ./rules/review
 import ./rules/river { Spot }
 import ./rules/team { Bell, Roll, Team }
@@ -16,14 +15,6 @@ import ./words
 
 const tumble_time = 800ms
 const moment_time = 450ms
-
-var first_river = any_river()
-
-live saved = storage.slot(
-  "logbook",
-  Logbook { crossing: Crossing { river: @first_river, bell: :church } },
-  on.outside_change: forget_the_moment(),
-)
 
 // What choosing a card does.
 pub type Tool = drill | flag
@@ -43,15 +34,14 @@ var showing: Showing? = none
 pub var latest_roll: Roll? = none
 pub var hauls_begun = 0
 
-pub live logbook = @saved.value
+pub live logbook = dealer.logbook
 pub live crossing = @logbook.crossing
-live game = @crossing.game()
-pub live chart = @showing?.chart else @game.chart
-pub live is_underway = not @crossing.moves.is_empty() and not @game.chart.is_over()
+pub live chart = @showing?.chart else dealer.chart
+pub live is_underway = not @crossing.moves.is_empty() and not dealer.chart.is_over()
 pub live day = @showing?.day else @chart.days_used + (if @chart.is_over() { 0 } else { 1 })
 
 // The cards are turned over only when the last haul has been shown to its end.
-pub live revealed = if @showing is none { @game.revealed() } else { none }
+pub live revealed = if @showing is none { dealer.revealed } else { none }
 pub live margins = @revealed.map(cards => review.margins(@chart, cards)) else []
 
 pub live belief = Belief(@chart)
@@ -66,19 +56,11 @@ pub live forecasts = @showing?.forecasts else List.filled_by(
 
 pub live plan = @forecasts[@horses - 1]
 
-pub fn any_river() -> RiverNumber { 1 + Random.below(999_999) }
-
 pub fn start(number: RiverNumber, bell: Bell) {
-  @saved.change(it => it.crossing = Crossing { river: number, bell })
+  dealer.start(number, bell)
   forget_the_moment()
   @horses = 3
   @tool = :drill
-}
-
-// Returns false if another tab got there first.
-fn record(move: Move) -> Bool {
-  seen = @crossing
-  @saved.change(it => it.record(seen, move))
 }
 
 pub fn hitch(count: Team) {
@@ -120,7 +102,7 @@ pub fn clear_flags() {
 fn drill(spot: Spot) {
   if @chart.drill_refusal(spot) is some(why) {
     @news = words.refusal(why, @chart, spot)
-  } else if record(:drill(spot)) {
+  } else if dealer.drill(spot) {
     speaker.sound(:drill)
     @news = "The drill shows that {spot.name()} is {@chart.clue(spot).least} thick."
   }
@@ -130,12 +112,8 @@ pub action haul() {
   skip if running
 
   if @chart.is_over() { return }
-  roll = @crossing.roll(@game, @horses)
-  route = @plan.route
   morning = Showing { chart: @chart, day: @day, forecasts: @forecasts }
-  var rehearsal = copy @game
-  moments = rehearsal.haul(roll, route)
-  if not record(:haul(@horses, route)) { return }
+  (roll, moments) = dealer.haul(@horses, @plan.route) else return
 
   @showing = morning
   @latest_roll = roll
@@ -155,7 +133,7 @@ pub action haul() {
 }
 
 // What was being shown or said no longer applies, because the game has changed under it.
-fn forget_the_moment() {
+pub fn forget_the_moment() {
   haul.stop()
   @flags = []
   @showing = none

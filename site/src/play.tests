@@ -1,4 +1,6 @@
 import test_tabs { BrowserTab, css, open_tab, wait }
+import ./rules/game { Game }
+import ./rules/samples { at }
 import ./visits { card, color_on, haul, open_river, route_shown, steer, team, text_of }
 
 with test_tabs
@@ -125,4 +127,38 @@ test "the game goes on when the browser has no room to save it" {
   wait(6s)
   tab.click(card("C4"))
   expect text_of(tab, ".gauges p") == "Day 2 of 6 | 10 coins"
+}
+
+// Expects the page's route, risks and guesses to be what the ferryman makes of this chart alone.
+fn expect_advice_from(known: Chart, tab: BrowserTab, count: Team) {
+  guesses = Belief(known)
+  plans = List.filled_by(5, i => forecast.forecast(known, guesses, i + 1, []))
+  lanes = plans[count - 1].route.lanes[known.trail.size..]
+  expect route_shown(tab) == lanes.map(lane => river.lane_letter(lane)).join("")
+  expect tab.texts(css(".team span:nth-of-type(2) b")) == plans.map(it => words.percent(it.risk))
+  for spot in river.spots {
+    said = tab.name_of(card(spot.name())).split_text(", ").list()[0]
+    expect said == "{spot.name()}: {words.card(known, guesses, spot, count).cut(',').0}"
+  }
+}
+
+// The test plays its own game beside the page's, and its chart is proved to hide every other card.
+test "on every day, the page's advice comes from the holes and hauls so far and nothing else" {
+  set_time_limit(120s)
+  tab = open_river(7, :chapel)
+  var mirror = Game(deal.deal(7), :chapel)
+  days: List<(Str, Team)> = [("C2", 2), ("C4", 3), ("C6", 2), ("C8", 2), ("D10", 3), ("D11", 4)]
+  for (hole, count) in days {
+    tab.click(team(count))
+    tab.click(card(hole))
+    mirror.drill(at(hole))
+    expect_advice_from(mirror.chart, tab, count)
+
+    route = suggestion.suggest(mirror.chart, Belief(mirror.chart), count, [])
+    _ = mirror.haul(team.roll(7, mirror.chart.days_used, count), route)
+    haul(tab, count)
+  }
+
+  // He can't know that C12 is only 9 thick, and leads the sledge onto it.
+  expect text_of(tab, ".news").ends_with("C12 gives way!")
 }

@@ -1,0 +1,47 @@
+// Keeps the saved crossing. A river's number is no secret, and gives its cards and dice to any code
+// that can deal it or try out a move. package.stet lets no other file of the page do either, so the
+// rest learn only what a recorded move has shown.
+import storage
+import ./play
+import ./rules/chart { Chart }
+import ./rules/deal { RiverNumber }
+import ./rules/logbook { Crossing, Logbook, Move }
+import ./rules/river { Spot }
+import ./rules/route { Route }
+import ./rules/team { Bell, Roll, Team }
+
+var first_river = any_river()
+
+live saved = storage.slot(
+  "logbook",
+  Logbook { crossing: Crossing { river: @first_river, bell: :church } },
+  on.outside_change: play.forget_the_moment(),
+)
+
+pub live logbook = @saved.value
+live crossing = @logbook.crossing
+live game = @crossing.game()
+pub live chart = @game.chart
+pub live revealed = @game.revealed()
+
+pub fn any_river() -> RiverNumber { 1 + Random.below(999_999) }
+
+pub fn start(number: RiverNumber, bell: Bell) {
+  @saved.change(it => it.crossing = Crossing { river: number, bell })
+}
+
+pub fn drill(spot: Spot) -> Bool { record(:drill(spot)) }
+
+// Gives the dice and the day's moments, but only once the haul can't be taken back.
+pub fn haul(horses: Team, route: Route) -> (Roll, List<Chart>)? {
+  roll = @crossing.roll(@game, horses)
+  var rehearsal = copy @game
+  moments = rehearsal.haul(roll, route)
+  if record(:haul(horses, route)) { (roll, moments) } else { none }
+}
+
+// Returns false if another tab got there first.
+fn record(move: Move) -> Bool {
+  seen = @crossing
+  @saved.change(it => it.record(seen, move))
+}
