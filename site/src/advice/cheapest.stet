@@ -17,6 +17,17 @@ pub spec fn paid_from(tolls: Tolls, route: Route, stretch: Int) -> Int {
   tolls.cards[route.spot(stretch).index()] + paid_from(tolls, route, stretch + 1)
 }
 
+pub spec fn has_no_toll_over(tolls: Tolls, route: Route, limit: Int) -> Bool {
+  every stretch in 0..stretch_count { tolls.cards[route.spot(stretch).index()] <= limit }
+}
+
+// A route that pays no more than another has no card that costs more than the whole of that one.
+pub proof fn shuns_high_tolls(tolls: Tolls, found: Route, other: Route, limit: Toll) {
+  require paid_from(tolls, found, 0) <= paid_from(tolls, other, 0)
+  require has_no_toll_over(tolls, other, limit)
+  claim has_no_toll_over(tolls, found, stretch_count * limit)
+}
+
 // Where routes tie, it keeps straight, and starts near the middle of the river.
 pub fn cheapest(tolls: Tolls) -> Route {
   claim every other: Route { paid_from(tolls, result, 0) <= paid_from(tolls, other, 0) }

@@ -57,6 +57,16 @@ pub fn Chart.can_follow(self, route: Route) -> Bool {
   route.passes(here.spot)
 }
 
+// Whether the sledge has taken the stretches in order, and never jumped a lane.
+pub spec fn Chart.has_unbroken_trail(self) -> Bool {
+  every stretch, visit in @trail {
+    visit.spot.stretch == stretch
+      and (every earlier in 0..stretch {
+        earlier < stretch - 1 or -1 <= visit.spot.lane - @trail[earlier].spot.lane <= 1
+      })
+  }
+}
+
 pub spec fn Chart.has_crossed(self, spot: Spot) -> Bool {
   spot.stretch < @trail.size and @trail[spot.stretch].spot == spot
 }

@@ -14,7 +14,7 @@ pub type Game { river: River, pub readonly chart: Chart }
   claim @chart.coins >= 0
   // At every moment, the ice is broken exactly if the load exceeds thickness minus strain.
   claim (@chart.fate == :sunk) == is_overloaded(@river, @chart)
-  claim every stretch in 0..@chart.trail.size { @chart.trail[stretch].spot.stretch == stretch }
+  claim @chart.has_unbroken_trail()
   // In the record that the ending shows, no card bore more than its thickness and still held.
   claim every stretch, visit in @chart.trail {
     has_broken = @chart.fate == :sunk and stretch == @chart.trail.size - 1
@@ -243,7 +243,7 @@ fn Game.hitch(edit self, horses: Team) {
 }
 
 fn Game.advance(edit self, route: Route) {
-  require @chart.fate == :crossing
+  require @chart.fate == :crossing and @chart.can_follow(route)
 
   if @chart.trail.size == stretch_count {
     @chart.fate = :delivered

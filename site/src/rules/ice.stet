@@ -63,6 +63,8 @@ pub fn Clue.verdict(self, burden: Burden) -> Verdict {
     }
   }
 
+  // It's unsure only if the thinnest card that it allows would break, and the thickest wouldn't.
+  claim if result == :unsure { @least < burden.load + burden.strain <= @most }
   claim if @is_exact() { result != :unsure }
 
   if @least >= burden.total() { return :holds }
