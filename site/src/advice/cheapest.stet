@@ -31,6 +31,8 @@ pub proof fn shuns_high_tolls(tolls: Tolls, found: Route, other: Route, limit: T
 // Where routes tie, it keeps straight, and starts near the middle of the river.
 pub fn cheapest(tolls: Tolls) -> Route {
   claim every other: Route { paid_from(tolls, result, 0) <= paid_from(tolls, other, 0) }
+  claim never panics
+  claim terminates
 
   onward = least_onward(tolls)
   found = walk(onward)

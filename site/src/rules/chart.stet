@@ -48,11 +48,30 @@ pub fn Chart.underfoot(self) -> Visit? {
 
 // Whether the sledge is on this card, or could still get to it.
 pub fn Chart.can_reach(self, spot: Spot) -> Bool {
+  // No card is ruled out that lies ahead on a route from here.
+  claim every route: Route {
+    if @can_follow(route)
+        and route.passes(spot)
+        and @has_unbroken_trail()
+        and spot.stretch >= @trail.size - 1 {
+      result
+    }
+  }
+
+  // And none is offered that's behind the sledge, or too far to one side.
+  claim if result and @trail.last() is some(here) {
+    (spot.lane - here.spot.lane).abs() <= spot.stretch - here.spot.stretch
+  }
+
   here = @trail.last() else return true
   here.spot == spot or here.spot.leads_to(spot)
 }
 
 pub fn Chart.can_follow(self, route: Route) -> Bool {
+  claim result
+    == (@trail.is_empty()
+      or route.spot(@trail[@trail.size - 1].spot.stretch) == @trail[@trail.size - 1].spot)
+
   here = @trail.last() else return true
   route.passes(here.spot)
 }
@@ -96,6 +115,8 @@ pub fn Chart.hear(edit self, burden: Burden, sound: Sound) {
 }
 
 pub fn Chart.drill_price(self, spot: Spot) -> Int {
+  claim result == (if spot.stretch - (@trail.size - 1) <= 3 { 1 } else { 2 })
+
   if spot.stretch < @trail.size + cheap_reach { 1 } else { 2 }
 }
 
@@ -103,6 +124,14 @@ pub type Refusal = over | out_of_reach | already_known | too_poor
 
 // Why a hole can't be drilled here, or none if it can.
 pub fn Chart.drill_refusal(self, spot: Spot) -> Refusal? {
+  // Any card may be drilled that's still in doubt, if the sledge can get to it and the purse can
+  // pay.
+  claim (result is none)
+    == (@fate == :crossing
+      and @can_reach(spot)
+      and @clue(spot).least != @clue(spot).most
+      and @coins >= @drill_price(spot))
+
   if @is_over() { return :over }
   if not @can_reach(spot) { return :out_of_reach }
   if @clue(spot).is_exact() { return :already_known }

@@ -37,6 +37,9 @@ pub fn Game.new(take river: River, bell: Bell) -> Game {
   Game { river, chart: Chart { bell } }
 }
 
+// For claims only. Code that runs can't call this.
+pub spec fn Game.cards(self) -> River { @river }
+
 // The cards are turned over only once the crossing has ended.
 pub fn Game.revealed(self) -> River? {
   claim result == (if @chart.fate == :crossing { none } else { some(@river) })
@@ -221,6 +224,9 @@ pub fn Game.haul(edit self, roll: Roll, route: Route) -> List<Chart> {
   @hitch(roll.horses())
   var moments: List<Chart> = [@chart]
   for _ in 0..roll.distance() {
+    // The prover can find this itself, but takes a minute longer.
+    invariant every moment in moments { knows_no_more(moment, @chart) }
+
     if @chart.is_over() { break }
     @advance(route)
     moments.push(@chart)

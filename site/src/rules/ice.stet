@@ -21,6 +21,7 @@ pub type Sound = quiet | creak | crack
 
 pub fn bear(thickness: Thickness, burden: Burden) -> Sound {
   claim (result == :crack) == (burden.load > thickness - burden.strain)
+  claim (result == :creak) == (0 <= thickness - burden.strain - burden.load <= 2)
 
   match thickness - burden.total() {
     spare if spare < 0 => :crack

@@ -18,11 +18,16 @@ pub data Logbook { crossing: Crossing, results: List<Result> = [] }
 pub Logbook is Json
 
 pub fn Crossing.roll(self, game: Game, horses: Team) -> Roll {
+  claim result.horses() == horses
+
   team.roll(@river, game.chart.days_used, horses)
 }
 
 // A move that the rules refuse can only have been saved by hand, and is passed over.
 pub fn Crossing.game(self) -> Game {
+  // Whatever moves are made or saved, the cards are the ones that the river's number deals.
+  claim result.cards() == deal.deal(@river) and result.chart.bell == @bell
+
   var game = Game(deal.deal(@river), @bell)
   for move in @moves { _ = @play(edit game, move) }
   game
@@ -46,6 +51,7 @@ pub fn Logbook.record(edit self, seen: Crossing, move: Move) -> Bool {
   }
 
   claim if not result { identical(self, old self) }
+  claim @crossing.river == old @crossing.river and @crossing.bell == old @crossing.bell
 
   var game = seen.game()
   if @crossing != seen or not seen.play(edit game, move) { return false }

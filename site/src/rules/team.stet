@@ -20,7 +20,11 @@ pub type Die = Int where 1 <= it <= 6
 // Each horse rolls one die.
 pub data Roll { dice: List<Die> } where 1 <= dice.size <= largest_team
 
-pub fn load(bell: Bell, horses: Team) -> Int { bell.weight + horses * horse_weight }
+pub fn load(bell: Bell, horses: Team) -> Int {
+  claim result == bell.weight + 2 * horses
+
+  bell.weight + horses * horse_weight
+}
 
 pub proof fn every_horse_adds_weight(bell: Bell, fewer: Team, more: Team) {
   claim if fewer < more { load(bell, fewer) < load(bell, more) }
@@ -36,4 +40,9 @@ pub fn roll(seed: Int, day: Int, horses: Team) -> Roll {
 
 pub fn Roll.horses(self) -> Team { @dice.size }
 pub fn Roll.pips(self) -> Int { @dice.sum(die => Int(die)) }
-pub fn Roll.distance(self) -> Int { @pips() / pips_per_stretch }
+
+pub fn Roll.distance(self) -> Int {
+  claim 0 <= @dice.sum(die => Int(die)) - 4 * result < 4
+
+  @pips() / pips_per_stretch
+}
