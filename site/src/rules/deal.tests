@@ -46,3 +46,14 @@ test "thick ice is no ford if the sledge can't get from one part of it to the ne
   expect has_ford(River.of(spot => if spot.lane == spot.stretch / 6 { 14 } else { 13 }))
   expect not has_ford(River.of(spot => if spot.lane == spot.stretch / 6 * 2 { 14 } else { 13 }))
 }
+
+// Saves and links hold only a river's number, so a change to the deal would change their cards.
+// This sum was taken from the first version, and mustn't be updated to suit a later one.
+test "rivers are still dealt as they were when players saved and shared them" {
+  var checksum = 0
+  for step in 1..=300 {
+    for card in deal(step * 3333).cards { checksum = (checksum * 31 + card) % 1_000_000_007 }
+  }
+
+  expect checksum == 148_287_887
+}

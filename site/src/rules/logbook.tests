@@ -1,3 +1,6 @@
+import random
+import ./chart { Fate }
+import ./review
 import ./samples { at, straight }
 
 fn fresh(river: RiverNumber, bell: Bell = :church) -> Logbook {
@@ -38,4 +41,153 @@ test "only the first try at a river is counted, under its own bell" {
   book.play_out(3)
   expect book.crossing.game().chart.is_over()
   expect book.tally(:great) == (0, 1) and book.tally(:chapel) == (0, 0)
+}
+
+test "a save from the first version is read as the same crossing" {
+  drilled = `{"drill":{"stretch":1,"lane":2}}`
+  hauled = `{"haul":[3,{"lanes":[3,3,3,3,3,3,3,3,3,3,3,3]}]}`
+  book = json.decode<Logbook>(
+    `{"crossing":{"river":7,"bell":"church","moves":[`
+      + drilled
+      + ","
+      + hauled
+      + "]},"
+      + `"results":[{"river":5,"bell":"great","is_delivered":true}]}`
+  )
+
+  known = book.crossing.game().chart
+  expect known.clue(at("C2")).least == 18 and known.underfoot()?.spot == at("D3")
+  expect book.tally(:great) == (1, 1)
+}
+
+// The rules as "How to play" tells them, with none of the game's code. It lists every weighing.
+data Model {
+  cards: List<Int>,
+  stretch: Int = -1,
+  lane: Int = 0,
+  strain: Int = 0,
+  days: Int = 0,
+  coins: Int = 12,
+  fate: Fate = :crossing,
+  holes: List<Int> = [],
+  // Each has a card's position, and its load and strain together.
+  weighings: List<(Int, Int)> = [],
+}
+
+fn Model.weigh(edit self, load: Int) {
+  if @stretch < 0 or @fate != :crossing { return }
+  card = @stretch * 6 + @lane
+  @weighings.push((card, load + @strain))
+  if load > @cards[card] - @strain { @fate = :sunk }
+}
+
+fn Model.haul(edit self, bell_weight: Int, dice: [Int], lanes: [Int]) {
+  load = bell_weight + 2 * dice.size
+  @days += 1
+  @weigh(load)
+  for _ in 0..dice.sum() / 4 {
+    if @fate != :crossing { return }
+    if @stretch == 11 {
+      @fate = :delivered
+      return
+    }
+
+    @stretch += 1
+    @lane = lanes[@stretch]
+    @strain = 0
+    @weigh(load)
+  }
+
+  if @stretch >= 0 { @strain += 2 }
+  @weigh(load)
+  if @fate == :crossing and @days == 6 { @fate = :thawed }
+}
+
+fn Model.drill(edit self, stretch: Int, lane: Int) -> Bool {
+  (card, ahead) = (stretch * 6 + lane, stretch - @stretch)
+  price = if ahead <= 3 { 1 } else { 2 }
+  is_in_reach = @stretch < 0 or (lane - @lane).abs() <= ahead
+  if not is_in_reach or @possible(card).size == 1 or price > @coins { return false }
+  @coins -= price
+  @holes.push(card)
+  true
+}
+
+// The thicknesses that would have broken, creaked and kept quiet just when this card did.
+fn Model.possible(self, card: Int) -> List<Int> {
+  real = @cards[card]
+  if @holes.has(card) { return [real] }
+  borne = @weighings.filter(it => it.0 == card).map(it => it.1)
+  List.filled_by(21, i => i + 4).filter(other => {
+    borne.all(
+      total => (other < total) == (real < total) and (other <= total + 2) == (real <= total + 2)
+    )
+  })
+}
+
+// A route that wanders at random, and passes the card that the sledge is on.
+fn Model.any_route(self, edit rng: random.Rng) -> Route {
+  var lane = if @stretch < 0 { rng.below(6) } else { @lane }
+  var lanes = List<river.Lane>()
+  for stretch in 0..12 {
+    if stretch > @stretch { lane = (lane + rng.below(3) - 1).clamp(0, 5) }
+    lanes.push(lane)
+  }
+
+  Route { lanes }
+}
+
+fn Model.expect_same_as(self, game: Game) {
+  known = game.chart
+  expect (known.fate, known.days_used, known.coins) == (@fate, @days, @coins)
+  for card, clue in known.clues {
+    possible = @possible(card)
+    expect possible.first() == clue.least and possible.last() == clue.most
+  }
+
+  cards = game.revealed() else return
+  expect cards.cards.map(card => Int(card)) == @cards
+
+  var closest = Map<Int, Int>()
+  for (card, total) in @weighings {
+    closest[card] = min(closest.get(card) else 99, @cards[card] - total)
+  }
+
+  expect review.margins(known, cards).map(it => (it.spot.index(), it.spare))
+    == closest.map((card, spare) => (card, spare))
+}
+
+// Plays a river at random to its end, through the logbook and the model alike.
+fn play_beside_model(number: RiverNumber, bell: Bell) -> Fate {
+  var book = fresh(number, bell), rng = random.new(number)
+  var model = Model { cards: deal.deal(number).cards.map(card => Int(card)) }
+  while model.fate == :crossing {
+    spot = Spot.at(rng.below(72))
+    if rng.below(3) > 0 {
+      expect book.record(copy book.crossing, :drill(spot)) == model.drill(spot.stretch, spot.lane)
+    } else {
+      (horses, route) = (Team(1 + rng.below(5)), model.any_route(edit rng))
+      dice = team.roll(number, model.days, horses).dice
+      expect book.record(copy book.crossing, :haul(horses, route))
+      model.haul(
+        [4, 6, 7][Int(bell)],
+        dice.map(die => Int(die)),
+        route.lanes.map(lane => Int(lane)),
+      )
+    }
+
+    model.expect_same_as(book.crossing.game())
+  }
+
+  expect book.tally(bell) == (if model.fate == :delivered { 1 } else { 0 }, 1)
+  model.fate
+}
+
+test "any crossing goes as a plain model of the rules says" (number: RiverNumber, bell: Bell) {
+  _ = play_beside_model(number, bell)
+}
+
+test "the model agrees about crossings that end in each of the three ways" {
+  fates = List.filled_by(60, i => play_beside_model(i + 1, :chapel))
+  expect fates.has(:delivered) and fates.has(:sunk) and fates.has(:thawed)
 }

@@ -15,3 +15,22 @@ test "the dice are fair, and one day's say nothing of the next day's" {
 
   expect pairs.all(count => 150 < count < 250)
 }
+
+// A saved haul has no dice in it, so other dice would move a saved sledge. This sum was taken from
+// the first version.
+test "dice still fall as they did when players saved their crossings" {
+  var checksum = 0
+  for step in 1..=300 {
+    for day in 0..6 {
+      for die in roll(step * 3333, day, 5).dice { checksum = (checksum * 31 + die) % 1_000_000_007 }
+    }
+  }
+
+  expect checksum == 157_918_803
+}
+
+test "an extra horse adds a die, and leaves the others as they were" (seed: u32, day: u8) {
+  for horses in 2..=5 {
+    expect roll(seed, day, horses).dice[..horses - 1] == roll(seed, day, horses - 1).dice
+  }
+}
