@@ -59,6 +59,7 @@ test "a team's risk and pace are those of its dice, once the cards ahead are kno
   // break it unless they're stuck on the bank, with 1 of their 216.
   risks = tab.texts(css(".team span:nth-of-type(2) b"))
   expect risks == ["0%", "50%", ">99%", "100%", "100%"]
+  expect text_of(tab, ".team span:nth-of-type(2) b.good") == "0%"
   expect text_of(tab, ".team span:nth-of-type(3) b") == "0% | <1% | 70% | >99% | >99%"
   tab.click(team(2))
   expect tab.attribute(card("F1"), "data-tip")

@@ -113,6 +113,15 @@ test "crossed cards are painted with their ranges, and the odds count from the s
   expect facts(tab).last() == "E3: 16, strain 2"
 }
 
+test "the tag under a stuck sledge has all of the card's strain, though the team is lighter now" {
+  // Three horses move on river 1, and then one rolls 2.
+  tab = open_river(1, :chapel)
+  haul(tab, 3)
+  haul(tab, 1)
+  expect facts(tab).filter(it => it.contains("strain")).map(it => it.cut_last(',').1)
+    == [" strain 4"]
+}
+
 test "every roll that reaches the far bank is counted in the tag there" {
   set_time_limit(120s)
   tab = open_river(7)
@@ -167,4 +176,47 @@ test "a card's number is dark on thick ice, and light on thin" {
   for (name, ink) in [("B1", "#0c1a2e"), ("B12", "#f3f8fd")] {
     expect List.filled_by(30, x => color_on(tab, name, F64(x - 15), -6.0)).has(ink)
   }
+}
+
+test "the rope runs along the route, and a flag stands only on a flagged card" {
+  tab = open_river(7)
+  steer(tab, ["E4", "E5", "E6"])
+  tab.click("Steer")
+  tab.click(card("E5"))
+  wait(2s)
+
+  // The rope shows in the gap between two cards.
+  expect ["E4", "A4", "C4"].map(name => color_on(tab, name, 40.0, 0.0) == "#ffc94d")
+    == [true, false, false]
+  expect ["E4", "E5", "E6"].map(name => color_on(tab, name, 30.0, -26.0) == "#f0443a")
+    == [true, false, true]
+}
+
+test "a horse is painted for each one in the team" {
+  tab = open_river(7)
+  steer(tab, ["C3"])
+  haul(tab, 3)
+  coats = ["#8a4f2b", "#e9e0d2", "#4a332b", "#c27f3e", "#8f8f9b"]
+  for horses in [1, 4] {
+    tab.click(team(horses))
+    wait(1s)
+
+    // The horses partly hide one another, so it takes two lines down the card to see them all.
+    backs =
+      [30.0, 34.0].flat_map(x => List.filled_by(20, i => color_on(tab, "C3", x, F64(2 * i - 20))))
+    expect coats.count(coat => backs.has(coat)) == horses
+  }
+}
+
+// How many colors there are down the right of a card, clear of its words and its border.
+fn shades_on(tab: BrowserTab, name: Str) -> Int {
+  Set.of(List.filled_by(20, i => color_on(tab, name, 28.0, F64(2 * i - 20)))).size
+}
+
+test "a card that creaked is cracked, and one that was quiet isn't" {
+  tab = open_river(7)
+  tab.set_reduced_motion(true)
+  steer(tab, ["C1", "D2", "D3"])
+  haul(tab, 3)
+  expect shades_on(tab, "C1") == 1 and shades_on(tab, "D2") > 1
 }

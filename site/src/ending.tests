@@ -38,6 +38,8 @@ test "a sunk bell's ending gives the sum that broke the ice" {
   expect text_of(tab, ".verdict > p")
     .starts_with("D3 was 16 thick, less 2 of strain, and the load was 16.")
   expect column(tab, 5) == "0 to spare, 1 to spare, 2 too heavy"
+  expect text_of(tab, ".gauge.close") == "0 to spare | 1 to spare"
+  expect text_of(tab, ".gauge.broken") == "2 too heavy"
   (ice, borne) = (tab.bounding_boxes(css(".bar .ice")), tab.bounding_boxes(css(".bar .borne")))
   expect (borne[2].width / ice[2].width).is_near(18.0 / 16.0, 0.01)
 }

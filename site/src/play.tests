@@ -18,6 +18,28 @@ test "a haul shows its dice, moves the sledge, and says what the ice gave away" 
   expect text_of(tab, ".day") == "Day 2 of 6" and route_shown(tab).size == 9
 }
 
+test "a haul is shown a card at a time, and gives no clue before the sledge gets there" {
+  tab = open_river(7)
+  steer(tab, ["D1", "D2", "D3"])
+  tab.click("Haul with 3 horses")
+  wait(1s)
+  var seen = List<Text>()
+  for _ in 0..5 {
+    names = ["D1", "D2", "D3"].map(name => tab.name_of(card(name)))
+    under = names.first_where(it => it.contains("under the sledge")) else "on the bank"
+    seen.push("{under}; {names.count(it => it.contains("–") or it.contains("+"))} heard")
+    wait(450ms)
+  }
+
+  expect seen == [
+    "on the bank; 0 heard",
+    "D1: 12–14 thick, under the sledge with strain 0; 1 heard",
+    "D2: 12–14 thick, under the sledge with strain 0; 2 heard",
+    "D3: 15+ thick, under the sledge with strain 0; 3 heard",
+    "D3: 15–16 thick, under the sledge with strain 2; 3 heard",
+  ]
+}
+
 test "a low roll leaves the sledge stuck, and the strain adds up" {
   // One horse rolls 5, 2 and 3 on river 1.
   tab = open_river(1, :chapel)

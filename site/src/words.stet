@@ -41,6 +41,20 @@ pub table Footing | label: Str {
 
 // What a card is good for with this team. It's none unless the card is known and lies ahead.
 pub fn footing(chart: Chart, spot: Spot, team: Team) -> Footing? {
+  // Nobody is told that a card holds, or breaks, when it could do otherwise.
+  claim if result is some(told) {
+    burden = chart.burden(spot, team)
+    every thickness: river.Thickness {
+      if chart.clue(spot).allows(thickness) {
+        (told == :rotten) == (burden.load > thickness - burden.strain)
+          and (told == :firm) == (burden.load <= thickness - burden.strain - ice.strain_per_stop)
+      }
+    }
+  }
+
+  claim (result is none)
+    == (chart.is_over() or not chart.can_reach(spot) or not chart.clue(spot).is_exact())
+
   clue = chart.clue(spot)
   if chart.is_over() or not chart.can_reach(spot) or not clue.is_exact() { return none }
   burden = chart.burden(spot, team)

@@ -31,6 +31,15 @@ test "the strained card under the sledge counts too" {
   expect risks[1].is_near(3.0 / 36.0, 1e-9) and risks[2].is_near(1.0, 1e-9)
 }
 
+test "the chance of being in time counts only the days and the steps that are left" {
+  var game = Game(river_of(20), :church)
+  for _ in 0..4 { _ = game.haul(Roll { dice: [4, 4, 4] }, straight(0)) }
+
+  // One step and two days are left, and one horse moves on half of its rolls.
+  plan = forecast(game.chart, Belief(game.chart), 1, [])
+  expect plan.in_time == 0.75 and plan.stops == [0.5, 0.5]
+}
+
 data Season { delivered: Int = 0, sunk: Int = 0, foretold: F64 = 0.0 }
 
 // Plays many rivers as a sensible person might, drilling up to this many holes a day.

@@ -1,0 +1,34 @@
+import ./rules/game { Game }
+import ./rules/samples { at, river_of, straight }
+import ./rules/team { Roll }
+
+test percent {
+  0.0       => "0%"
+  0.0000001 => "<1%"
+  0.01      => "1%"
+  0.126     => "13%"
+  0.99      => "99%"
+  0.9999999 => ">99%"
+  1.0       => "100%"
+}
+
+// Ice with nothing to spare has held.
+test closeness {
+  -1 => :broken
+  0  => :close
+  2  => :close
+  3  => :easy
+}
+
+test "what's said of the card under the sledge counts its strain" {
+  var game = Game(river_of(20, [("A1", 13)]), :church)
+  game.drill(at("A1"))
+  _ = game.haul(Roll { dice: [4] }, straight(0))
+  (known, guesses) = (game.chart, Belief(game.chart))
+
+  // With 2 of strain, A1 bears 11 now and 9 after another night. The teams weigh 8, 10 and 12.
+  expect List.filled_by(3, i => card(known, guesses, at("A1"), i + 1))
+    == ["13 thick, holds", "13 thick, don’t stop", "13 thick, breaks"]
+  expect odds(known, guesses, at("A1"), 2) == "A1 holds 2 horses: 100% passing, 0% stopping."
+  expect odds(known, guesses, at("A1"), 3) == "A1 holds 3 horses: 0% passing, 0% stopping."
+}
