@@ -5,6 +5,7 @@ import ./river { River, Spot, Thickness, card_count, stretch_count, thickest, th
 import ./route { Route }
 import ./team { Bell, Roll, Team }
 
+part midway
 part secrecy
 
 pub type Game { river: River, pub readonly chart: Chart }
@@ -223,9 +224,13 @@ pub fn Game.haul(edit self, roll: Roll, route: Route) -> List<Chart> {
 
   @hitch(roll.horses())
   var moments: List<Chart> = [@chart]
-  for _ in 0..roll.distance() {
-    // The prover can find this itself, but takes a minute longer.
-    invariant every moment in moments { knows_no_more(moment, @chart) }
+  for step in 0..roll.distance() {
+    // The prover can find these itself, but only after a long search.
+    invariant @river == old @river and is_rolling(@chart, old @chart, roll, route, step)
+    invariant has_noted_arrivals(@chart, @river, old @chart, route)
+    invariant has_heard_arrivals(@chart, @river, old @chart, route)
+    invariant moments.last() == @chart
+      and (every moment in moments { knows_no_more(moment, @chart) })
 
     if @chart.is_over() { break }
     @advance(route)
