@@ -57,9 +57,6 @@ proof fn same_range(one: Clue, other: Clue) {
   require thinnest <= other.least <= other.most <= thickest
   require every thickness: Thickness { one.allows(thickness) == other.allows(thickness) }
   claim one == other
-
-  prove other.allows(one.least) and other.allows(one.most)
-  prove one.allows(other.least) and one.allows(other.most)
 }
 
 fn could_be(chart: Chart, cards: River) -> Bool {
