@@ -25,39 +25,57 @@ It's written in Stet, whose pages are experimental. It has been tried only in Ch
 **Ice breaks exactly when the load exceeds its thickness minus its strain.** This is proved for every
 river, roll and route. A haul sinks the sledge if and only if it asks too much of the card where the
 team is hitched, of one that it passes over, or of the one that it stops on. It's also proved that a
-stop's strain adds to what was there, and that a sledge that doesn't sink goes the distance rolled.
-Each horse is proved to add a die and some weight. The amounts, and adding up the pips, are only
-tested.
+stop's strain adds to what was there, that each horse adds a die and 2 to the load, and that a sledge
+that doesn't sink goes a card for every 4 pips, or to the far bank. The bells' weights, the 2 strain
+of a stop, the six days and the 12 coins are only tested.
 
-**Cards never change after the deal.** Only game.stet can reach a game's cards, and both of its moves
-are proved to leave them alone. A saved crossing is dealt again from its river's number, and that
-this gives the same cards is only tested.
+**Cards never change after the deal.** Both of a game's moves are proved to leave its cards alone,
+and a saved crossing is proved to have the cards that its river's number deals, whatever its moves.
+That a later version deals the same cards and dice is only tested, on 300 rivers.
 
 **Drilling tells the truth.** It's proved that a hole gives that card's exact thickness and changes no
-other card's clue, and that the purse is never overdrawn. Crossing a card tells you a range, because
-ice creaks when it has 2 or less to spare. It's proved that no range ever leaves out the true
-thickness.
+other card's clue, and that the purse is never overdrawn. So are a hole's price, and that any card
+that's in doubt and in reach may be drilled. Crossing a card tells you a range, because ice creaks
+when it has 2 or less to spare. It's proved that no range ever leaves out the true thickness, and
+that a card marked "holds", "don't stop" or "breaks" would do just that.
 
 **The suggested route uses only what drilling and crossing have revealed.** The code in advice/ is
-given the village's chart, which holds clues and no cards. It's proved that a haul changes no clue
-for a card that the sledge hasn't been on, and that a game gives out its cards only once it's over.
-A test also swaps every unseen card, and gets the same chart and the same suggestion. The route is
-proved to be the cheapest for the tolls that it's given, if the search returns. That those tolls
-make it start from the sledge, pass your flags and avoid ice that's known to break is only tested.
+given the village's chart, which holds clues and no cards.
 
-**The ending is true to the cards.** Each margin is proved to be the card's thickness less the load
-and strain that were recorded for it, and those are proved to exceed the thickness only for a card
-that broke. That the record is of the card's worst moment is only tested.
+- It's proved that a haul tells you what its sounds do and no more, and that a game gives out its
+  cards only once it's over. For each move, it's proved that another river which fits the same clues
+  would have given the very same chart (rules/secrecy.stet).
+- A river's number would give its cards and dice to any code that could deal it or try out a move.
+  The compiler lets only rules/logbook.stet and dealer.stet do that (package.stet).
+- That those two files and play.stet hand the ferryman the real chart is only tested. A test plays six
+  days, and compares the page's route, risks and guesses with those from a chart of its own.
+
+The route is proved to start from the sledge, and to pass your flags if any route can. It's then
+proved to avoid cards that are known to break as the team passes, if any such route can, and to be the
+cheapest for its tolls. That the flags you plant can always be joined, and that a toll reflects a
+card's risk, are only tested.
+
+**The ending is true to the cards.** It's proved that each haul records the worst moment of every card
+that the sledge is on, whether as the team is hitched, as it passes or as it stops, and leaves the
+earlier cards' records alone. Each margin is proved to be the card's thickness less that load and
+strain, and to be below 0 only for a card that broke.
 
 ## What's only tested
 
-- Neighboring cards are alike, and every river has a way over that is at least 14 thick.
-- Which cards may be drilled and at what price, and which routes a haul accepts.
+The proofs stop at the values that the page is given. None says what it draws.
+
+- What the page shows. Tests read back its text, and the words and figures that are painted on the
+  canvas, with the card that each lies on. They get those as they're handed to the pen
+  (picture/reader.stet), and read the canvas's colors only at chosen points. So a figure that was
+  covered up could go unnoticed, as could a fault in the scenery, a card's dimming or a hole's dot.
+  Nobody has listened to the sounds.
+- Neighboring cards are alike. Every river has a way over that is at least 14 thick, which is checked
+  on every deal. That check is only tested, and so is that dealing comes to an end.
 - The odds. The dice's are checked against a count of every roll. "Risk" is an estimate, which is
   checked against hundreds of played crossings, and runs a little high for the church bell.
+- That a saved crossing replays its moves in order with the right dice. Whole crossings are played
+  beside a plain model of the rules.
 - Saving, links, the tally, two tabs at once, the keyboard and the phone's layout.
-- What the page shows. Tests read back its text, and the canvas's colors at chosen points. The digits
-  that are painted on the canvas were checked only by eye, and nobody has listened to the sounds.
 
 ## Where the brief was silent
 
@@ -77,6 +95,7 @@ It's in site/src, with each file's tests beside it.
 | rules/ | The deal, the ice, the chart, the game and the saved logbook. Start with game.stet |
 | advice/ | The ferryman: his guess at each card, his route and his odds |
 | picture/ | Painting the canvas |
+| dealer.stet | The saved crossing, and the page's only way to make a move in it |
 | play.stet | The page's state, and what the player can do |
 | The rest | The views, their words and the sounds |
 
