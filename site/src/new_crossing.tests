@@ -1,4 +1,4 @@
-import test_tabs { css, role }
+import test_tabs { css, open_tab, role }
 import ./visits { card, deliver, haul, open_river, route_shown, steer, text_of }
 
 with test_tabs
@@ -59,6 +59,22 @@ test "the shared link names the river and the bell" {
   haul(tab, 3)
   tab.click("Share this river")
   expect (tab.copied() else "").ends_with("/?river=7&bell=great")
+}
+
+test "the shared link is a whole address, which deals a friend the same river" {
+  tab = open_river(7, :great)
+  steer(tab, ["E1"])
+  haul(tab, 3)
+  tab.visit(each("/", "/#top", "/?from=mail#top"))
+  tab.click("Share this river")
+
+  (scheme, rest) = (tab.copied() else "").cut_text("://")
+  (host, path) = (rest else "").cut('/')
+  expect scheme is "http" | "https"
+  expect not host.is_empty() and path == "?river=7&bell=great"
+
+  friend = open_tab("/{path else ""}", browser: "friend")
+  expect text_of(friend, ".crossing") == "Great bell, river 7"
 }
 
 test "a link asks before it replaces a crossing that's under way" {
