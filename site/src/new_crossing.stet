@@ -1,4 +1,5 @@
 // Ways to start another crossing: by choosing a bell and a river, or by following a friend's link.
+import browser
 import router
 import widgets/dialog
 import widgets/toasts
@@ -83,8 +84,7 @@ fn river_number(text: Str) -> RiverNumber? { RiverNumber.of(try text.trim().to_i
 pub action copy_link() {
   skip if running
 
-  (page, _) = Window.address().cut('?')
-  link = "{page}?river={play.crossing.river}&bell={play.crossing.bell.name}"
+  link = "{window.location.origin}/?river={play.crossing.river}&bell={play.crossing.bell.name}"
   if await Clipboard.write(link) {
     toasts.show("Link copied. It deals the same ice and the same dice.", kind: :success)
   } else {
