@@ -107,3 +107,22 @@ test "a damaged save gives a fresh crossing" {
   tab.click(card("C1"))
   expect text_of(tab, ".gauges p") == "Day 1 of 6 | 11 coins"
 }
+
+// A tab that's frozen, or that Back returns to, hasn't heard what was saved meanwhile.
+test "a tab that has fallen behind doesn't deal over a crossing that it never showed" {
+  tab = open_river(7)
+  steer(tab, ["E1"])
+  haul(tab, 3)
+  tab.store(
+    :local,
+    "logbook",
+    `{"crossing":{"river":9,"bell":"church","moves":[{"drill":{"stretch":1,"lane":2}}]}}`,
+    is_heard: false,
+  )
+
+  for button in each(["Cross another river"][..], ["Change the bell", "Deal the river"][..]) {
+    tab.click(button)
+  }
+
+  expect text_of(tab, ".crossing, .purse") == "Church bell, river 9 | 11 coins"
+}
