@@ -5,7 +5,7 @@ import storage
 import ./play
 import ./rules/chart { Chart }
 import ./rules/deal { RiverNumber }
-import ./rules/logbook { Crossing, Logbook, Move }
+import ./rules/logbook { Logbook, Move }
 import ./rules/river { Spot }
 import ./rules/route { Route }
 import ./rules/team { Bell, Roll, Team }
@@ -14,7 +14,7 @@ var first_river = any_river()
 
 live saved = storage.slot(
   "logbook",
-  Logbook { crossing: Crossing { river: @first_river, bell: :church } },
+  Logbook(@first_river, :church),
   on.outside_change: play.forget_the_moment(),
 )
 
@@ -26,8 +26,9 @@ pub live revealed = @game.revealed()
 
 pub fn any_river() -> RiverNumber { 1 + Random.below(999_999) }
 
-pub fn start(number: RiverNumber, bell: Bell) {
-  @saved.change(it => it.crossing = Crossing { river: number, bell })
+pub fn start(number: RiverNumber, bell: Bell) -> Bool {
+  seen = @crossing
+  @saved.change(it => it.start(seen, number, bell))
 }
 
 pub fn drill(spot: Spot) -> Bool { record(:drill(spot)) }

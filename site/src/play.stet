@@ -57,7 +57,7 @@ pub live forecasts = @showing?.forecasts else List.filled_by(
 pub live plan = @forecasts[@horses - 1]
 
 pub fn start(number: RiverNumber, bell: Bell) {
-  dealer.start(number, bell)
+  _ = dealer.start(number, bell)
   forget_the_moment()
   @horses = 3
   @tool = :drill

@@ -14,8 +14,14 @@ pub data Crossing { river: RiverNumber, bell: Bell, moves: List<Move> = [] }
 // How a crossing ended.
 pub data Result { river: RiverNumber, bell: Bell, is_delivered: Bool }
 
-pub data Logbook { crossing: Crossing, results: List<Result> = [] }
+// Every tab shares this, and a tab may have missed what another saved. So it changes only by the
+// methods here, each of which is told what the player was looking at.
+pub type Logbook { pub readonly crossing: Crossing, pub readonly results: List<Result> = [] }
 pub Logbook is Json
+
+pub fn Logbook.new(river: RiverNumber, bell: Bell) -> Logbook {
+  Logbook { crossing: Crossing { river, bell } }
+}
 
 pub fn Crossing.roll(self, game: Game, horses: Team) -> Roll {
   claim result.horses() == horses
@@ -40,6 +46,19 @@ fn Crossing.play(self, edit game: Game, move: Move) -> Bool {
     :haul(horses, route) => _ = game.haul(@roll(game, horses), route) catch _ { return false }
   }
 
+  true
+}
+
+// Gives up `seen` for a new crossing. It's refused if another tab has moved on since.
+pub fn Logbook.start(edit self, seen: Crossing, river: RiverNumber, bell: Bell) -> Bool {
+  // Nobody loses a crossing that they weren't looking at, or any of their tally.
+  claim if old @crossing != seen { identical(self, old self) }
+  claim @results == old @results
+
+  claim result == (old @crossing == seen)
+  claim if result { @crossing == Crossing { river, bell } }
+
+  @crossing = Crossing { river, bell }
   true
 }
 

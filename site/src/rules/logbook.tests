@@ -3,9 +3,7 @@ import ./chart { Fate }
 import ./review
 import ./samples { at, straight }
 
-fn fresh(river: RiverNumber, bell: Bell = :church) -> Logbook {
-  Logbook { crossing: Crossing { river, bell } }
-}
+fn fresh(river: RiverNumber, bell: Bell = :church) -> Logbook { Logbook(river, bell) }
 
 fn Logbook.play_out(edit self, horses: Team) {
   while @record(copy @crossing, :haul(horses, straight(2))) {}
