@@ -26,6 +26,7 @@ pub live revealed = @game.revealed()
 
 pub fn any_river() -> RiverNumber { 1 + Random.below(999_999) }
 
+// This and the changes below are refused if another tab got there first.
 pub fn start(number: RiverNumber, bell: Bell) -> Bool {
   seen = @crossing
   @saved.change(it => it.start(seen, number, bell))
@@ -41,7 +42,6 @@ pub fn haul(horses: Team, route: Route) -> (Roll, List<Chart>)? {
   if record(:haul(horses, route)) { (roll, moments) } else { none }
 }
 
-// Returns false if another tab got there first.
 fn record(move: Move) -> Bool {
   seen = @crossing
   @saved.change(it => it.record(seen, move))

@@ -1,5 +1,5 @@
 import test_tabs { css, open_tab, role }
-import ./visits { card, deliver, haul, open_river, route_shown, steer, text_of }
+import ./visits { card, deliver, haul, open_river, play_elsewhere, route_shown, steer, text_of }
 
 with test_tabs
 
@@ -108,18 +108,11 @@ test "a damaged save gives a fresh crossing" {
   expect text_of(tab, ".gauges p") == "Day 1 of 6 | 11 coins"
 }
 
-// A tab that's frozen, or that Back returns to, hasn't heard what was saved meanwhile.
 test "a tab that has fallen behind doesn't deal over a crossing that it never showed" {
   tab = open_river(7)
   steer(tab, ["E1"])
   haul(tab, 3)
-  tab.store(
-    :local,
-    "logbook",
-    `{"crossing":{"river":9,"bell":"church","moves":[{"drill":{"stretch":1,"lane":2}}]}}`,
-    is_heard: false,
-  )
-
+  play_elsewhere(tab)
   for button in each(["Cross another river"][..], ["Change the bell", "Deal the river"][..]) {
     tab.click(button)
   }

@@ -57,7 +57,7 @@ pub live forecasts = @showing?.forecasts else List.filled_by(
 pub live plan = @forecasts[@horses - 1]
 
 pub fn start(number: RiverNumber, bell: Bell) {
-  _ = dealer.start(number, bell)
+  if not dealer.start(number, bell) { return catch_up() }
   forget_the_moment()
   @horses = 3
   @tool = :drill
@@ -105,6 +105,8 @@ fn drill(spot: Spot) {
   } else if dealer.drill(spot) {
     speaker.sound(:drill)
     @news = "The drill shows that {spot.name()} is {@chart.clue(spot).least} thick."
+  } else {
+    catch_up()
   }
 }
 
@@ -113,7 +115,7 @@ pub action haul() {
 
   if @chart.is_over() { return }
   morning = Showing { chart: @chart, day: @day, forecasts: @forecasts }
-  (roll, moments) = dealer.haul(@horses, @plan.route) else return
+  (roll, moments) = dealer.haul(@horses, @plan.route) else return catch_up()
 
   @showing = morning
   @latest_roll = roll
@@ -130,6 +132,12 @@ pub action haul() {
 
   @showing = none
   @news = story.day(roll, moments)
+}
+
+// The dealer has refused something, because this tab had missed what another one saved.
+fn catch_up() {
+  forget_the_moment()
+  @news = "That wasn’t done, because the game has moved on in another tab."
 }
 
 // What was being shown or said no longer applies, because the game has changed under it.

@@ -1,7 +1,9 @@
 import test_tabs { BrowserTab, css, open_tab, wait }
 import ./rules/game { Game }
 import ./rules/samples { at }
-import ./visits { card, color_on, haul, open_river, route_shown, steer, team, text_of }
+import ./visits {
+  card, color_on, haul, open_river, play_elsewhere, route_shown, steer, team, text_of,
+}
 
 with test_tabs
 
@@ -91,6 +93,23 @@ test "two tabs play one game, even while one of them is showing a haul" {
     expect text_of(tab, ".gauges p") == "Day 3 of 6 | 11 coins"
     expect tab.name_of(card("C4")) == "C4: 20 thick"
   }
+}
+
+test "a tab that has fallen behind saves nothing, and catches up and says so" {
+  tab = open_river(7)
+  steer(tab, ["F12"])
+  play_elsewhere(tab)
+  match each("drill", "haul", "deal") {
+    "drill" => tab.click(card("A1"))
+    "haul" => tab.press("h")
+    else => for button in ["New crossing", "Deal the river"] { tab.click(button) }
+  }
+
+  expect text_of(tab, ".news") == "That wasn’t done, because the game has moved on in another tab."
+  expect text_of(tab, "header p") == "Church bell, river 9 | Day 1 of 6 | 11 coins"
+  expect not tab.name_of(card("F12")).contains("flagged")
+  haul(tab, 2)
+  expect text_of(tab, ".day") == "Day 2 of 6"
 }
 
 test "cards that the sledge can't reach are neither drilled nor flagged" {

@@ -61,3 +61,9 @@ pub fn deliver(tab: BrowserTab) {
   steer(tab, ["C1", "C2", "C3", "C4", "D5", "D6", "D7", "D8", "D9", "D10", "E11", "E12"])
   for horses in [3, 3, 3, 3, 2] { haul(tab, horses) }
 }
+
+// Saves a crossing of river 9 with one hole, which the tab misses, as it would if it were frozen.
+pub fn play_elsewhere(tab: BrowserTab) {
+  saved = `{"crossing":{"river":9,"bell":"church","moves":[{"drill":{"stretch":1,"lane":2}}]}}`
+  tab.store(:local, "logbook", saved, is_heard: false)
+}

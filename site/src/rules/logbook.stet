@@ -58,6 +58,7 @@ pub fn Logbook.start(edit self, seen: Crossing, river: RiverNumber, bell: Bell) 
   claim result == (old @crossing == seen)
   claim if result { @crossing == Crossing { river, bell } }
 
+  if @crossing != seen { return false }
   @crossing = Crossing { river, bell }
   true
 }
