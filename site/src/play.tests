@@ -81,6 +81,14 @@ test "reloading in the middle of a haul doesn't take it back" {
   expect text_of(tab, ".news") == "The bell is on its way, with 5 days to go."
 }
 
+test "a reload keeps the player's flags and team" {
+  tab = open_river(7)
+  steer(tab, ["A1", "F6", "A11"])
+  haul(tab, 1)
+  tab.reload()
+  expect (route_shown(tab), text_of(tab, "#haul")) == ("BCDEFEDCBAA", "Haul with 1 horse")
+}
+
 test "two tabs play one game, even while one of them is showing a haul" {
   first = open_river(7)
   second = open_tab("/")
