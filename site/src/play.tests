@@ -89,6 +89,38 @@ test "a reload keeps the player's flags and team" {
   expect (route_shown(tab), text_of(tab, "#haul")) == ("BCDEFEDCBAA", "Haul with 1 horse")
 }
 
+// All that the page says of the game, apart from what has only just happened.
+fn position(tab: BrowserTab) -> List<Text> {
+  tab.texts(css("header p, .teams, #haul"))
+    + river.spots.map(spot => tab.name_of(card(spot.name())))
+}
+
+// The clicks for each kind of thing that a player can do to a game.
+const deeds: List<List<Text>> = [
+  [team(5)],
+  [card("B2")],
+  ["Steer", card("A1")],
+  ["Steer", card("F12")],
+  ["Steer", "Clear flags"],
+  [css("#haul")],
+  ["New crossing", "Deal the river"],
+]
+
+test "whatever is done in one tab, another shows the same game, and so does a reload" {
+  set_time_limit(120s)
+  first = open_river(7)
+  steer(first, ["F12"])
+  second = open_river(7)
+  before = position(first)
+
+  for target in deeds[each(0..deeds.size)] { second.click(target) }
+  wait(4s)
+  after = position(second)
+  expect after != before and position(first) == after
+  second.reload()
+  expect position(second) == after
+}
+
 test "two tabs play one game, even while one of them is showing a haul" {
   first = open_river(7)
   second = open_tab("/")
