@@ -5,7 +5,7 @@ import storage
 import ./play
 import ./rules/chart { Chart }
 import ./rules/deal { RiverNumber }
-import ./rules/logbook { Logbook, Move }
+import ./rules/logbook { Choices, Logbook, Move }
 import ./rules/river { Spot }
 import ./rules/route { Route }
 import ./rules/team { Bell, Roll, Team }
@@ -30,6 +30,11 @@ pub fn any_river() -> RiverNumber { 1 + Random.below(999_999) }
 pub fn start(number: RiverNumber, bell: Bell) -> Bool {
   seen = @crossing
   @saved.change(it => it.start(seen, number, bell))
+}
+
+pub fn choose(choices: Choices) -> Bool {
+  seen = @logbook
+  @saved.change(it => it.choose(seen, choices))
 }
 
 pub fn drill(spot: Spot) -> Bool { record(:drill(spot)) }

@@ -89,6 +89,14 @@ test "a link asks before it replaces a crossing that's under way" {
   expect text_of(tab, ".crossing") == "Chapel bell, river 8"
 }
 
+test "a link asks before it pulls up flags, though no move has been made" {
+  tab = open_river(7)
+  steer(tab, ["A1"])
+  tab.visit("/?river=8&bell=chapel")
+  tab.click("Keep hauling")
+  expect tab.name_of(card("A1")) == "A1: face down, flagged"
+}
+
 test "a broken link says so, and changes nothing" {
   tab = open_river(7)
   tab.visit(each("/?river=0", "/?river=8&bell=cow"))

@@ -5,6 +5,7 @@ import ./advice/suggestion
 import ./dealer
 import ./rules/chart { Chart }
 import ./rules/deal { RiverNumber }
+import ./rules/logbook { Choices }
 import ./rules/review
 import ./rules/river { Spot }
 import ./rules/team { Bell, Roll, Team }
@@ -19,9 +20,7 @@ const moment_time = 450ms
 // What choosing a card does.
 pub type Tool = drill | flag
 
-pub var horses: Team = 3
 pub var tool = Tool.drill
-var flags = List<Spot>()
 
 // The latest thing that happened, or why it couldn't.
 pub var news: Text? = none
@@ -36,8 +35,13 @@ pub var hauls_begun = 0
 
 pub live logbook = dealer.logbook
 pub live crossing = @logbook.crossing
+live choices = @logbook.choices
+pub live horses = @choices.horses
 pub live chart = @showing?.chart else dealer.chart
-pub live is_underway = not @crossing.moves.is_empty() and not dealer.chart.is_over()
+
+pub live is_underway =
+  not (@crossing.moves.is_empty() and @choices.flags.is_empty()) and not dealer.chart.is_over()
+
 pub live day = @showing?.day else @chart.days_used + (if @chart.is_over() { 0 } else { 1 })
 
 // The cards are turned over only when the last haul has been shown to its end.
@@ -47,7 +51,7 @@ pub live margins = @revealed.map(cards => review.margins(@chart, cards)) else []
 pub live belief = Belief(@chart)
 
 pub live flags_ahead =
-  @flags.filter(flag => flag.stretch >= @chart.trail.size and @chart.can_reach(flag))
+  @choices.flags.filter(flag => flag.stretch >= @chart.trail.size and @chart.can_reach(flag))
 
 pub live forecasts = @showing?.forecasts else List.filled_by(
   team.largest_team,
@@ -59,13 +63,12 @@ pub live plan = @forecasts[@horses - 1]
 pub fn start(number: RiverNumber, bell: Bell) {
   if not dealer.start(number, bell) { return catch_up() }
   forget_the_moment()
-  @horses = 3
   @tool = :drill
 }
 
 pub fn hitch(count: Team) {
   if haul.running or @chart.is_over() { return }
-  @horses = count
+  if not dealer.choose(Choices { ..@choices, horses: count }) { return catch_up() }
   @latest_roll = none
 }
 
@@ -85,8 +88,9 @@ fn flag(spot: Spot) {
     return
   }
 
-  @flags = suggestion.toggle_flag(@flags_ahead, spot)
-  @news = if @flags.has(spot) {
+  flags = suggestion.toggle_flag(@flags_ahead, spot)
+  if not dealer.choose(Choices { ..@choices, flags }) { return catch_up() }
+  @news = if flags.has(spot) {
     "The route now goes by {spot.name()}."
   } else {
     "You pull up the flag at {spot.name()}."
@@ -95,7 +99,7 @@ fn flag(spot: Spot) {
 
 pub fn clear_flags() {
   if haul.running { return }
-  @flags = []
+  if not dealer.choose(Choices { ..@choices, flags: [] }) { return catch_up() }
   @news = "The route is the ferryman’s again."
 }
 
@@ -143,7 +147,6 @@ fn catch_up() {
 // What was being shown or said no longer applies, because the game has changed under it.
 pub fn forget_the_moment() {
   haul.stop()
-  @flags = []
   @showing = none
   @latest_roll = none
   @news = none

@@ -139,12 +139,7 @@ test "a tab that has fallen behind saves nothing, and catches up and says so" {
   tab = open_river(7)
   steer(tab, ["F12"])
   play_elsewhere(tab)
-  match each("drill", "haul", "deal") {
-    "drill" => tab.click(card("A1"))
-    "haul" => tab.press("h")
-    else => for button in ["New crossing", "Deal the river"] { tab.click(button) }
-  }
-
+  for target in deeds[each(0..deeds.size)] { tab.click(target) }
   expect text_of(tab, ".news") == "That wasn’t done, because the game has moved on in another tab."
   expect text_of(tab, "header p") == "Church bell, river 9 | Day 1 of 6 | 11 coins"
   expect not tab.name_of(card("F12")).contains("flagged")
@@ -208,6 +203,8 @@ test "the game goes on when the browser has no room to save it" {
   wait(6s)
   tab.click(card("C4"))
   expect text_of(tab, ".gauges p") == "Day 2 of 6 | 10 coins"
+  tab.press("2")
+  expect text_of(tab, "#haul") == "Haul with 2 horses"
 }
 
 // Expects the page's route, risks and guesses to be what the ferryman makes of this chart alone.

@@ -1,5 +1,6 @@
-// What's kept in the browser: the moves of the latest crossing, and a tally of the earlier ones.
-// The game is always worked out again from its moves, so nothing that's saved can break its rules.
+// What's kept in the browser: the moves of the latest crossing, the choices for its next haul, and
+// a tally of the earlier ones. The game is always worked out again from its moves, so nothing
+// that's saved can break its rules.
 import json { Json }
 import ./deal { RiverNumber }
 import ./game { Game }
@@ -11,12 +12,20 @@ pub type Move = drill(Spot) | haul(Team, Route)
 
 pub data Crossing { river: RiverNumber, bell: Bell, moves: List<Move> = [] }
 
+// What the player has in mind for the next haul. Unlike a move, it can be taken back.
+pub data Choices { horses: Team = 3, flags: List<Spot> = [] }
+
 // How a crossing ended.
 pub data Result { river: RiverNumber, bell: Bell, is_delivered: Bool }
 
 // Every tab shares this, and a tab may have missed what another saved. So it changes only by the
 // methods here, each of which is told what the player was looking at.
-pub type Logbook { pub readonly crossing: Crossing, pub readonly results: List<Result> = [] }
+pub type Logbook {
+  pub readonly crossing: Crossing,
+  pub readonly choices: Choices = Choices {},
+  pub readonly results: List<Result> = [],
+}
+
 pub Logbook is Json
 
 pub fn Logbook.new(river: RiverNumber, bell: Bell) -> Logbook {
@@ -56,10 +65,23 @@ pub fn Logbook.start(edit self, seen: Crossing, river: RiverNumber, bell: Bell) 
   claim @results == old @results
 
   claim result == (old @crossing == seen)
-  claim if result { @crossing == Crossing { river, bell } }
+  claim if result {
+    @crossing == Crossing { river, bell } and @choices == Choices {}
+  }
 
   if @crossing != seen { return false }
   @crossing = Crossing { river, bell }
+  @choices = Choices {}
+  true
+}
+
+// It's refused if another tab has moved on since `seen`, or made choices of its own.
+pub fn Logbook.choose(edit self, seen: Logbook, choices: Choices) -> Bool {
+  claim result == (old self == seen)
+  claim self == (if result { Logbook { ..seen, choices } } else { old self })
+
+  if self != seen { return false }
+  @choices = choices
   true
 }
 
@@ -72,6 +94,7 @@ pub fn Logbook.record(edit self, seen: Crossing, move: Move) -> Bool {
 
   claim if not result { identical(self, old self) }
   claim @crossing.river == old @crossing.river and @crossing.bell == old @crossing.bell
+  claim @choices == old @choices
 
   var game = seen.game()
   if @crossing != seen or not seen.play(edit game, move) { return false }

@@ -56,6 +56,7 @@ test "a save from the first version is read as the same crossing" {
   known = book.crossing.game().chart
   expect known.clue(at("C2")).least == 18 and known.underfoot()?.spot == at("D3")
   expect book.tally(:great) == (1, 1)
+  expect book.choices == Choices { horses: 3, flags: [] }
 }
 
 // The rules as "How to play" tells them, with none of the game's code. It lists every weighing.
