@@ -65,6 +65,15 @@ test "while the sledge moves, nothing else can be done, and the ending isn't giv
   expect text_of(tab, ".news") == "You roll 13, enough for 3 stretches. E1 gives way!"
 }
 
+test "the tally doesn't give the ending away while the dice are still rolling" {
+  tab = open_river(7)
+  steer(tab, ["E1"])
+  for key in ["h", "n"] { tab.press(key) }
+  expect text_of(tab, "dialog .tally") == "Not tried yet | Not tried yet | Not tried yet"
+  wait(6s)
+  expect text_of(tab, "dialog .tally") == "Not tried yet | 0 of 1 delivered | Not tried yet"
+}
+
 test "a second press doesn't haul twice" {
   tab = open_river(7)
   tab.double_click("Haul with 3 horses")
