@@ -74,6 +74,40 @@ test "the tally doesn't give the ending away while the dice are still rolling" {
   expect text_of(tab, "dialog .tally") == "Not tried yet | 0 of 1 delivered | Not tried yet"
 }
 
+// All that can be found out about the game, in the page or in its dialogs.
+fn findings(tab: BrowserTab) -> List<Text> {
+  var found = position(tab)
+  for key in ["n", "?"] {
+    tab.press(key)
+    found.push(text_of(tab, "dialog"))
+    tab.press("escape")
+  }
+
+  found
+}
+
+// Each has a card to flag on river 7 and the days' teams. The last haul ends with that headline.
+const endings: List<(Text, List<Team>, Text)> = [
+  ("E1", [3], "The river takes the bell"),
+  ("E12", [5, 5, 2], "The bell rings out!"),
+  ("C6", [1, 1, 1, 1, 1, 1], "The thaw has come"),
+]
+
+test "however a crossing ends, nothing says so while its last dice are rolling" {
+  set_time_limit(120s)
+  (flagged, teams, headline) = endings[each(0..endings.size)]
+  tab = open_river(7, :chapel)
+  steer(tab, [flagged])
+  for count in teams[..teams.size - 1] { haul(tab, count) }
+  tab.click(team(teams[teams.size - 1]))
+
+  before = findings(tab)
+  tab.press("h")
+  expect findings(tab).filter(it => not before.has(it)) == []
+  wait(6s)
+  expect text_of(tab, "#verdict") == headline
+}
+
 test "a second press doesn't haul twice" {
   tab = open_river(7)
   tab.double_click("Haul with 3 horses")
@@ -100,8 +134,7 @@ test "a reload keeps the player's flags and team" {
 
 // All that the page says of the game, apart from what has only just happened.
 fn position(tab: BrowserTab) -> List<Text> {
-  tab.texts(css("header p, .teams, #haul"))
-    + river.spots.map(spot => tab.name_of(card(spot.name())))
+  tab.texts(css("header p, .team, #haul")) + river.spots.map(spot => tab.name_of(card(spot.name())))
 }
 
 // The clicks for each kind of thing that a player can do to a game.
@@ -127,7 +160,7 @@ test "whatever is done in one tab, another shows the same game, and so does a re
   after = position(second)
   expect after != before and position(first) == after
   second.reload()
-  expect position(second) == after
+  expect position(second) == after and text_of(second, ".needs") == text_of(first, ".needs")
 }
 
 test "two tabs play one game, even while one of them is showing a haul" {
