@@ -5,7 +5,7 @@ import ./advice/suggestion
 import ./dealer
 import ./rules/chart { Chart }
 import ./rules/deal { RiverNumber }
-import ./rules/logbook { Choices }
+import ./rules/logbook { Choices, Logbook }
 import ./rules/review
 import ./rules/river { Spot }
 import ./rules/team { Bell, Roll, Team }
@@ -26,22 +26,21 @@ pub var tool = Tool.drill
 pub var news: Text? = none
 
 // A haul is settled and saved at once, and then shown a moment at a time. Meanwhile the page keeps
-// the day and the forecasts that it began with.
-data Showing { chart: Chart, day: Int, forecasts: List<Forecast> }
+// the day, the forecasts and the logbook that it began with.
+data Showing { chart: Chart, day: Int, forecasts: List<Forecast>, logbook: Logbook }
 
 var showing: Showing? = none
 pub var latest_roll: Roll? = none
 pub var hauls_begun = 0
 
-pub live logbook = dealer.logbook
+pub live logbook = @showing?.logbook else dealer.logbook
 pub live crossing = @logbook.crossing
 live choices = @logbook.choices
 pub live horses = @choices.horses
 pub live chart = @showing?.chart else dealer.chart
 
-pub live is_underway =
-  not (@crossing.moves.is_empty() and @choices.flags.is_empty()) and not dealer.chart.is_over()
-
+live has_begun = not @crossing.moves.is_empty() or not @choices.flags.is_empty()
+pub live is_underway = @showing is not none or (@has_begun and not @chart.is_over())
 pub live day = @showing?.day else @chart.days_used + (if @chart.is_over() { 0 } else { 1 })
 
 // The cards are turned over only when the last haul has been shown to its end.
@@ -118,7 +117,7 @@ pub action haul() {
   skip if running
 
   if @chart.is_over() { return }
-  morning = Showing { chart: @chart, day: @day, forecasts: @forecasts }
+  morning = Showing { chart: @chart, day: @day, forecasts: @forecasts, logbook: @logbook }
   (roll, moments) = dealer.haul(@horses, @plan.route) else return catch_up()
 
   @showing = morning

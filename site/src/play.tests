@@ -89,7 +89,7 @@ fn findings(tab: BrowserTab) -> List<Text> {
 // Each has a card to flag on river 7 and the days' teams. The last haul ends with that headline.
 const endings: List<(Text, List<Team>, Text)> = [
   ("E1", [3], "The river takes the bell"),
-  ("E12", [5, 5, 2], "The bell rings out!"),
+  ("E12", [5, 4, 5], "The bell rings out!"),
   ("C6", [1, 1, 1, 1, 1, 1], "The thaw has come"),
 ]
 
