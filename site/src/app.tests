@@ -1,5 +1,5 @@
 // Most of these play river 7, whose cards and dice are written out in visits.tests.
-import test_tabs { css, wait }
+import test_tabs { css, role, wait }
 import ./visits { card, color_on, haul, open_river, route_shown, steer, team, text_of }
 
 with test_tabs
@@ -175,4 +175,15 @@ test "a card is painted by its thickness, and the backs around it by the guess a
     name => color_on(tab, name, 26.0, -20.0)[3..5].parse_digits(16) else panic("not a color")
   )
   expect greens[0] > greens[1] > greens[2]
+}
+
+test "a card can be drilled though its neighbor's tip lies over it" {
+  tab = open_river(7)
+  tab.hover(card("C2"))
+  wait(1s)
+  expect tab.bounding_box(role(:tooltip)).overlaps(tab.bounding_box(card("D2")))
+  tab.point_at(card("D2"), 40.0, 35.0)
+  tab.pointer_down()
+  tab.pointer_up()
+  expect text_of(tab, ".news") == "The drill shows that D2 is 13 thick."
 }
