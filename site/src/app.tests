@@ -187,3 +187,24 @@ test "a card can be drilled though its neighbor's tip lies over it" {
   tab.pointer_up()
   expect text_of(tab, ".news") == "The drill shows that D2 is 13 thick."
 }
+
+test "no kind of tip stands between the pointer and the page" {
+  tab = open_river(7)
+  tab.resize(900, 900)
+  tab.hover(
+    each(
+      card("C6"),
+      card("F6"),
+      css("#team-3 span:nth-of-type(2)"),
+      css("#team-3 span:nth-of-type(3)"),
+    )
+  )
+  wait(1s)
+
+  // This step fails if the pointer would land on anything but what it's aimed at.
+  tip = tab.bounding_box(role(:tooltip))
+  (x, y) = (tip.x + tip.width / 2.0, tip.y + tip.height - 5.0)
+  below = if y > tab.bounding_box(css(".dock")).y { css(".dock") } else { css(".board") }
+  corner = tab.bounding_box(below)
+  expect tab.point_at(below, x - corner.x, y - corner.y) succeeds
+}
