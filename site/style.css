@@ -60,6 +60,11 @@ h1,
   text-align: center;
 }
 
+/* A tip lies over other cards and buttons, which the pointer still has to reach. */
+.tip {
+  pointer-events: none;
+}
+
 @media (max-width: 720px) and (prefers-reduced-motion: no-preference) {
   html {
     scroll-behavior: smooth;

@@ -54,6 +54,6 @@ view Page() {
     if @popup == :help { <Help on.close={@popup = none}/> }
     <dialog.ConfirmDialog/>
     <toasts.ToastList/>
-    <tooltips.Tooltips/>
+    <tooltips.Tooltips popup_class="tip"/>
   </main>
 }
