@@ -1,5 +1,5 @@
 // Most of these play river 7, whose cards and dice are written out in visits.tests.
-import test_tabs { css, role, wait }
+import test_tabs { BrowserTab, css, role, wait }
 import ./visits { card, color_on, haul, open_river, route_shown, steer, team, text_of }
 
 with test_tabs
@@ -119,6 +119,21 @@ test "on a phone, the sledge and the next cards stay clear of the controls" {
   third_ahead = tab.bounding_box(card("D9"))
   expect tab.bounding_box(card("D6")).y > tab.bounding_box(css(".purse")).y >= 0.0
   expect third_ahead.y + third_ahead.height < tab.bounding_box(css(".dock")).y
+}
+
+// Whether all of a card is on the screen, and clear of whatever floats over the river.
+fn is_in_view(tab: BrowserTab, name: Str, height: Int) -> Bool {
+  place = tab.bounding_box(card(name))
+  covers = tab.bounding_boxes(css("header, .floating, .verdict"))
+  0.0 <= place.y <= F64(height) - place.height and not covers.any(it => it.overlaps(place))
+}
+
+test "on a phone that's held sideways, the sledge can be seen" {
+  tab = open_river(7)
+  tab.set_reduced_motion(true)
+  tab.resize(667, 375)
+  haul(tab, 3)
+  expect tab.name_of(card("C3")).contains("under the sledge") and is_in_view(tab, "C3", 375)
 }
 
 test "with reduced motion, a drilled card is face up at once" {
