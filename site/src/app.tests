@@ -136,6 +136,24 @@ test "on a phone that's held sideways, the sledge can be seen" {
   expect tab.name_of(card("C3")).contains("under the sledge") and is_in_view(tab, "C3", 375)
 }
 
+test "on any shape of screen, the sledge and the next card are in view, and so is where it sinks" {
+  set_time_limit(120s)
+  (width, height) =
+    each((320, 568), (390, 420), (568, 320), (640, 400), (720, 500), (720, 501), (1024, 768))
+  tab = open_river(7)
+  tab.set_reduced_motion(true)
+  steer(tab, ["D1", "D2", "D3"])
+  tab.resize(width, height)
+  haul(tab, 3)
+  expect is_in_view(tab, "D3", height) and is_in_view(tab, "D4", height)
+  button = tab.bounding_box(css("#haul"))
+  expect button.y + button.height <= F64(height) and not tab.overflows_horizontally(css("html"))
+
+  haul(tab, 5)
+  expect tab.is_visible("The river takes the bell") and is_in_view(tab, "D3", height)
+  expect not tab.overflows_horizontally(css("html"))
+}
+
 test "with reduced motion, a drilled card is face up at once" {
   tab = open_river(7)
   tab.set_reduced_motion(true)
