@@ -99,3 +99,26 @@ h1,
     font-size: 0.95rem;
   }
 }
+
+/* On a phone that's held sideways, the controls would cover the river, so they go beside it. */
+@media (min-width: 540px) and (max-width: 720px) and (max-height: 500px) {
+  .game {
+    display: grid;
+    grid-template-columns: minmax(0, 1fr) 330px;
+    align-items: start;
+    column-gap: 0;
+    max-width: none;
+  }
+
+  .game > header {
+    grid-column: 1 / -1;
+  }
+
+  .game > .dock {
+    position: sticky;
+    top: 2.5rem;
+    display: flex;
+    max-height: calc(100dvh - 2.5rem);
+    overflow-y: auto;
+  }
+}

@@ -151,7 +151,7 @@ test "on any shape of screen, the sledge and the next card are in view, and so i
 
   haul(tab, 5)
   expect tab.is_visible("The river takes the bell") and is_in_view(tab, "D3", height)
-  expect not tab.overflows_horizontally(css("html"))
+  expect not tab.overflows_horizontally(css("html, .data-table"))
 }
 
 test "with reduced motion, a drilled card is face up at once" {

@@ -38,7 +38,8 @@ canvas {
   position: absolute;
   width: 1px;
   height: 1px;
-  scroll-margin: 150px 0 min(520px, 100dvh - 150px);
+  --behind: clamp(80px, 100dvh - 400px, 150px);
+  scroll-margin: var(--behind) 0 min(520px, 100dvh - var(--behind));
 }
 
 @media (max-width: 720px) {

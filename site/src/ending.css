@@ -93,6 +93,10 @@ h2 {
   .verdict .row { --gap: 4px; }
   .verdict button { flex: auto; padding-inline: 6px; font-size: 0.8rem; }
   .bar { display: none; }
-  .margins { padding-inline: 2px; }
+  .margins { padding-inline: 0; }
+  .margins :global(.data-table) { margin-inline: 0; padding-inline: 2px; }
   .margins :global(:is(td, th)) { padding-inline: 4px; font-size: 0.8rem; }
+
+  /* The headings would otherwise push the margins off the side of a narrow phone. */
+  .margins :global(th:not([aria-sort$="scending"]) svg) { display: none; }
 }
