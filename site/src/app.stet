@@ -10,11 +10,11 @@ import ./keys { Order }
 import ./new_crossing { NewCrossing }
 import ./picture/reader { Nobody, Reader }
 import ./play
-import ./speaker
+import ./speaker { Speaker, WebAudio }
 import ./story
 import ./top_bar { TopBar }
 
-with Reader = Nobody {}
+with Reader = Nobody {}, Speaker = WebAudio {}
 
 type Popup = new_crossing | help
 

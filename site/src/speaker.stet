@@ -11,7 +11,24 @@ var audio: AudioContext? = none
 pub fn toggle() { @choice.set(not @is_muted) }
 
 pub fn sound(cue: Cue) {
-  if @is_muted or not window.supports("AudioContext") { return }
+  if not @is_muted { Speaker.play(cue) }
+}
+
+// Sounds leave by a port, where a test can hear them.
+pub port Speaker {
+  play(cue: Cue)
+  hush()
+}
+
+pub data WebAudio {}
+
+pub WebAudio is Speaker {
+  fn play(self, cue: Cue) { start_notes(cue) }
+  fn hush(self) {}
+}
+
+fn start_notes(cue: Cue) {
+  if not window.supports("AudioContext") { return }
   if @audio is none { @audio = AudioContext() }
   context = @audio else return
   for note in tunes.notes(cue) { schedule(context, note) }
