@@ -1,5 +1,5 @@
-import test_tabs
-import ./visits { haul, open_river, steer }
+import test_tabs { BrowserTab }
+import ./visits { card, haul, open_river, steer }
 
 data Silence {}
 
@@ -18,4 +18,29 @@ test "muting stops a bell that's already ringing" {
   expect Speaker.play.calls.last()?.args.cue == :bell and Speaker.hush.calls.is_empty()
   tab.click("Mute")
   expect Speaker.hush.calls.size == 1
+}
+
+fn drill_and_haul(tab: BrowserTab, hole: Str) {
+  tab.click(card(hole))
+  haul(tab, 2)
+}
+
+test "however the page is muted, it falls silent and stays so until that's undone" {
+  tab = open_river(7)
+  drill_and_haul(tab, "C1")
+  expect Speaker.play.calls.map(it => it.args.cue) == [:drill, :dice, :hooves]
+
+  match each("button", "key", "another tab") {
+    "button" => tab.click("Mute")
+    "key" => tab.press("m")
+    else => tab.store(:local, "muted", "true")
+  }
+
+  expect Speaker.hush.calls.size == 1
+  drill_and_haul(tab, "C2")
+  expect Speaker.play.calls.size == 3
+
+  tab.click("Mute")
+  tab.click(card("C9"))
+  expect Speaker.play.calls.size == 4
 }
