@@ -8,6 +8,15 @@ pub live is_muted = @choice.value
 // A browser allows sound only after a click or a key press, so this is made for the first note.
 var audio: AudioContext? = none
 
+// Every note goes through this, so that unplugging it stops even those that are yet to start.
+var outlet: GainNode? = none
+
+task fall_silent {
+  run while @is_muted
+
+  Speaker.hush()
+}
+
 pub fn toggle() { @choice.set(not @is_muted) }
 
 pub fn sound(cue: Cue) {
@@ -24,17 +33,25 @@ pub data WebAudio {}
 
 pub WebAudio is Speaker {
   fn play(self, cue: Cue) { start_notes(cue) }
-  fn hush(self) {}
+  fn hush(self) { unplug() }
+}
+
+fn unplug() {
+  if @outlet is some(plugged) { plugged.disconnect() }
+  @outlet = none
 }
 
 fn start_notes(cue: Cue) {
   if not window.supports("AudioContext") { return }
   if @audio is none { @audio = AudioContext() }
   context = @audio else return
-  for note in tunes.notes(cue) { schedule(context, note) }
+  plugged = @outlet else GainNode(context)
+  plugged.connect(context.destination)
+  @outlet = plugged
+  for note in tunes.notes(cue) { schedule(context, plugged, note) }
 }
 
-fn schedule(context: AudioContext, note: Note) {
+fn schedule(context: AudioContext, plugged: GainNode, note: Note) {
   start = context.current_time + note.start
   end = start + note.length
   tone = OscillatorNode(context, type: if note.is_harsh { :sawtooth } else { :sine })
@@ -44,7 +61,7 @@ fn schedule(context: AudioContext, note: Note) {
   loudness.gain.set_value_at_time(note.volume, start)
   loudness.gain.exponential_ramp_to_value_at_time(0.001, end)
   tone.connect(loudness)
-  loudness.connect(context.destination)
+  loudness.connect(plugged)
   tone.start(start)
   tone.stop(end)
 }
