@@ -43,6 +43,9 @@ pub fn Chart.steps_left(self) -> Int { stretch_count + 1 - @trail.size }
 
 // The card under the sledge, which is none on either bank.
 pub fn Chart.underfoot(self) -> Visit? {
+  // The claims about breaking rely on this to find the sledge.
+  claim if @fate == :delivered { result is none } else { result == @trail.last() }
+
   if @fate == :delivered or @trail.is_empty() { none } else { @trail[@trail.size - 1] }
 }
 

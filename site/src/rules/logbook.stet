@@ -85,6 +85,13 @@ pub fn Logbook.choose(edit self, seen: Logbook, choices: Choices) -> Bool {
   true
 }
 
+spec fn is_allowed(move: Move, game: Game) -> Bool {
+  match move {
+    :drill(spot) => game.chart.drill_refusal(spot) is none
+    :haul(_, route) => game.chart.fate == :crossing and game.chart.can_follow(route)
+  }
+}
+
 // Adds a move that was chosen while looking at `seen`. It's refused if the rules refuse it, or if
 // another tab has moved on since.
 pub fn Logbook.record(edit self, seen: Crossing, move: Move) -> Bool {
@@ -95,6 +102,12 @@ pub fn Logbook.record(edit self, seen: Crossing, move: Move) -> Bool {
   claim if not result { identical(self, old self) }
   claim @crossing.river == old @crossing.river and @crossing.bell == old @crossing.bell
   claim @choices == old @choices
+
+  // Nobody is refused a move that the rules allow.
+  claim if old @crossing == seen { result == is_allowed(move, seen.game()) }
+
+  // No earlier result ever drops out of the tally.
+  claim @results.size >= old @results.size and @results[..old @results.size] == old @results
 
   var game = seen.game()
   if @crossing != seen or not seen.play(edit game, move) { return false }

@@ -30,7 +30,7 @@ pub fn margins(chart: Chart, cards: River) -> List<Margin> {
 pub fn closest(all: [Margin]) -> Margin? {
   claim (result is none) == all.is_empty()
   claim if result is some(found) {
-    every other in all { found.spare <= other.spare }
+    all.has(found) and (every other in all { found.spare <= other.spare })
   }
 
   all.min_by(margin => margin.spare)
