@@ -220,3 +220,17 @@ test "a card that creaked is cracked, and one that was quiet isn't" {
   haul(tab, 3)
   expect shades_on(tab, "C1") == 1 and shades_on(tab, "D2") > 1
 }
+
+test "cards that are out of reach are dimmed, and only a drilled card has a hole" {
+  tab = open_river(7)
+  tab.set_reduced_motion(true)
+  tab.click(card("B1"))
+  wait(1s)
+  expect color_on(tab, "B1", 28.0, -20.0) == "#ffffff"
+  expect ["B1", "A1"].map(name => color_on(tab, name, -26.5, -25.0) == "#0c1a2e") == [true, false]
+
+  // This is 45% of white, over the water.
+  steer(tab, ["C1"])
+  haul(tab, 3)
+  expect color_on(tab, "B1", 28.0, -20.0) == "#7a8696"
+}
