@@ -20,6 +20,19 @@ It's written in Stet, whose pages are experimental. It has been tried only in Ch
     stet prove
     stet release        # writes the site to site/dist, to be served at the top of a site
 
+## Questions for the owner
+
+- **Should every river be winnable?** Its dice are fixed, and some leave no way over even with the
+  cards face up. Of the first 5,000 rivers, that's none with the chapel bell, 34 with the church bell
+  (such as 94) and 319 with the great bell (such as 3). "Any river" could pass those over.
+- **Should giving up count in the tally?** It doesn't, so someone can drill a river, deal it again
+  with a full purse, and have the win counted. It could count as a loss, or leave that river out.
+- **Should the first day's dice be apart from the deal?** They share its first random numbers, so A1
+  is half a point thicker on average after a third die of 6 than after a 1. The ferryman doesn't use
+  this. Parting them would change the dice in every save and link.
+- **Should the canvas show more?** A stop whose chance is under 0.5% has no tag, though the card's tip
+  and the risk count it. On a phone, the sledge's tags cover the range on the card behind it.
+
 ## The rules that it keeps
 
 **Ice breaks exactly when the load exceeds its thickness minus its strain.** This is proved for every
@@ -58,7 +71,12 @@ card's risk, are only tested.
 **The ending is true to the cards.** It's proved that each haul records the worst moment of every card
 that the sledge is on, whether as the team is hitched, as it passes or as it stops, and leaves the
 earlier cards' records alone. Each margin is proved to be the card's thickness less that load and
-strain, and to be below 0 only for a card that broke.
+strain, and to be below 0 only for a card that broke. The closest call is proved to be the least of
+those margins.
+
+**The logbook loses nothing unseen.** It's proved that a tab can't move in, or deal over, a crossing
+other than the one that it says it saw, that otherwise every lawful move is recorded, and that no
+result drops out of the tally. That the page says what it really showed is only tested.
 
 ## What's only tested
 
@@ -67,12 +85,14 @@ The proofs stop at the values that the page is given. None says what it draws.
 - What the page shows. Tests read back its text, and the words and figures that are painted on the
   canvas, with the card that each lies on. They get those as they're handed to the pen
   (picture/reader.stet), and read the canvas's colors only at chosen points. So a figure that was
-  covered up could go unnoticed, as could a fault in the scenery, a card's dimming or a hole's dot.
-  Nobody has listened to the sounds.
+  covered up could go unnoticed, as could a fault in the scenery.
+- Which sounds are asked for, and that muting asks for silence. No test hears what the browser then
+  plays, and nobody has listened to it.
 - Neighboring cards are alike. Every river has a way over that is at least 14 thick, which is checked
   on every deal. That check is only tested, and so is that dealing comes to an end.
 - The odds. The dice's are checked against a count of every roll. "Risk" is an estimate, which is
-  checked against hundreds of played crossings, and runs a little high for the church bell.
+  checked against hundreds of played crossings with the church bell. It runs a little high for that
+  and the chapel bell, and a little low for the great bell.
 - That a saved crossing replays its moves in order with the right dice. Whole crossings are played
   beside a plain model of the rules.
 - Saving, links, the tally, two tabs at once, the keyboard and the phone's layout.
@@ -84,6 +104,8 @@ The proofs stop at the values that the page is given. None says what it draws.
 - Horses cost nothing but their weight. A roll that's too low to move still uses up the day, and
   strains the ice again.
 - A river's number fixes its dice as well as its cards, so reloading can't roll again.
+- The team and the flags are saved with the crossing, and every tab shares them. A tab that has missed
+  another's moves catches up at its next move, choice or deal, which it doesn't carry out.
 - The tally counts the first time that each river is played to its end. Giving up isn't counted.
 
 ## The code
