@@ -20,19 +20,6 @@ It's written in Stet, whose pages are experimental. It has been tried only in Ch
     stet prove
     stet release        # writes the site to site/dist, to be served at the top of a site
 
-## Questions for the owner
-
-- **Should every river be winnable?** Its dice are fixed, and some leave no way over even with the
-  cards face up. Of the first 5,000 rivers, that's none with the chapel bell, 34 with the church bell
-  (such as 94) and 319 with the great bell (such as 3). "Any river" could pass those over.
-- **Should giving up count in the tally?** It doesn't, so someone can drill a river, deal it again
-  with a full purse, and have the win counted. It could count as a loss, or leave that river out.
-- **Should the first day's dice be apart from the deal?** They share its first random numbers, so A1
-  is half a point thicker on average after a third die of 6 than after a 1. The ferryman doesn't use
-  this. Parting them would change the dice in every save and link.
-- **Should the canvas show more?** A stop whose chance is under 0.5% has no tag, though the card's tip
-  and the risk count it. On a phone, the sledge's tags cover the range on the card behind it.
-
 ## The rules that it keeps
 
 **Ice breaks exactly when the load exceeds its thickness minus its strain.** This is proved for every
@@ -74,9 +61,27 @@ earlier cards' records alone. Each margin is proved to be the card's thickness l
 strain, and to be below 0 only for a card that broke. The closest call is proved to be the least of
 those margins.
 
+**A river that the page picks can always be won.** That covers a first visit, "Cross another river"
+and a blank river number. With the chosen bell and that river's dice, some choice of teams and route
+delivers the bell within the six days. A typed or linked number is dealt whether it can be won or not.
+The ferryman learns nothing from this.
+
+**Giving up counts as not delivered.** Leaving an unfinished crossing that has a hole or a haul in it,
+by "New crossing" or by a link, adds a try under that crossing's bell. Flags and a team alone add
+nothing, and nor does a refused or canceled deal. Only a river's first try counts, so a later win
+there isn't tallied. A last haul that's still being shown counts once, as it really ended. Both
+warnings about giving up say that it counts, in the same words however that haul ends.
+
 **The logbook loses nothing unseen.** It's proved that a tab can't move in, or deal over, a crossing
 other than the one that it says it saw, that otherwise every lawful move is recorded, and that no
 result drops out of the tally. That the page says what it really showed is only tested.
+
+### Limits
+
+- The first day's dice share their random numbers with the deal, so A1 is half a point thicker on
+  average after a third die of 6 than after a 1. The ferryman doesn't use this. They stay as they are,
+  since parting them would change the dice in every save and link.
+- A stop whose chance is under 0.5% has no tag, though the card's tip and the risk count it.
 
 ## What's only tested
 
@@ -106,7 +111,6 @@ The proofs stop at the values that the page is given. None says what it draws.
 - A river's number fixes its dice as well as its cards, so reloading can't roll again.
 - The team and the flags are saved with the crossing, and every tab shares them. A tab that has missed
   another's moves catches up at its next move, choice or deal, which it doesn't carry out.
-- The tally counts the first time that each river is played to its end. Giving up isn't counted.
 
 ## The code
 
