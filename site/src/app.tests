@@ -66,6 +66,15 @@ test "a team's risk and pace are those of its dice, once the cards ahead are kno
     == "F1 holds 2 horses: 100% passing, 0% stopping. The dice stop you here 50% of the time."
 }
 
+test "a card that bears four horses is on their route, and five are led round it" {
+  tab = open_river(7)
+  tab.click(card("C10"))
+  tab.click(team(4))
+  expect tab.name_of(card("C10")) == "C10: 15 thick, don’t stop, on the route"
+  tab.click(team(5))
+  expect tab.name_of(card("C10")) == "C10: 15 thick, breaks"
+}
+
 test "flags bend the route for free, and clearing them gives it back" {
   tab = open_river(7)
   expect route_shown(tab) == "CCCCCCCCCCCC"

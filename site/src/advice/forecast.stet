@@ -19,6 +19,9 @@ pub data Forecast {
 }
 
 pub fn forecast(chart: Chart, belief: Belief, horses: Team, flags: [Spot]) -> Forecast {
+  // The route is the one for this team, so all that's proved of a suggestion holds for its load.
+  claim result.horses == horses and result.route == suggestion.suggest(chart, belief, horses, flags)
+
   route = suggestion.suggest(chart, belief, horses, flags)
   Forecast {
     horses,

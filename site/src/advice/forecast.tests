@@ -1,5 +1,6 @@
 import ../rules/deal
 import ../rules/game { Game }
+import ../rules/ice
 import ../rules/samples { at, river_of, straight }
 import ../rules/team { Bell, Roll }
 
@@ -38,6 +39,65 @@ test "the chance of being in time counts only the days and the steps that are le
   // One step and two days are left, and one horse moves on half of its rolls.
   plan = forecast(game.chart, Belief(game.chart), 1, [])
   expect plan.in_time == 0.75 and plan.stops == [0.5, 0.5]
+}
+
+// How many rolls of this many dice give each total, with one such roll to stand for them all.
+fn rolls_by_total(horses: Team) -> List<(Roll, Int)> {
+  var totals = Map<Int, (Roll, Int)>()
+  for code in 0..6.pow(horses) {
+    roll = Roll { dice: List.filled_by(horses, i => 1 + code / 6.pow(i) % 6) }
+    totals.get_or_insert(roll.pips(), (roll, 0)).1 += 1
+  }
+
+  totals.values()
+}
+
+test "once every card is known, each team's odds are what its own dice do on its own route" (
+  number: deal.RiverNumber,
+  bell: Bell,
+  flag: Spot,
+) {
+  set_time_limit(120s)
+  cards = deal.deal(number)
+  known = Chart { bell, clues: cards.cards.map(card => ice.Clue.exactly(card)) }
+  belief = Belief(known)
+  for horses in 1..=5 {
+    plan = forecast(known, belief, horses, [flag])
+    var sinkings = 0.0, stops = List.filled(plan.stops.size, 0.0)
+    for (roll, count) in rolls_by_total(horses) {
+      share = F64(count) / F64(6.pow(horses))
+      var game = Game(cards, bell)
+      _ = game.haul(roll, plan.route)
+      if game.chart.fate == :sunk { sinkings += share }
+      stops[roll.distance()] += share
+    }
+
+    expect plan.risk.is_near(sinkings, 1e-9)
+    for distance, chance in stops { expect plan.stops[distance].is_near(chance, 1e-9) }
+    expect plan.in_time == pace.chance_in_time(horses, 13, 6)
+  }
+}
+
+// Lanes A and F are the only ways over, and each has one card that this team can pass but not stop
+// on.
+test "each team is led over the weak card that its own dice are less likely to stop on" {
+  horses = Team(each(1..=5))
+  stops = pace.stop_chances(horses, 12)
+  for on_a in 0..8 {
+    for on_f in 0..8 {
+      if stops[on_a + 1] > stops[on_f + 1] - 0.001 { continue }
+      weak = [Spot { stretch: on_a, lane: 0 }, Spot { stretch: on_f, lane: 5 }]
+      load = team.load(:church, horses)
+      clues = river.spots.map(spot => {
+        ice.Clue.exactly(
+          if weak.has(spot) { load } else if spot.lane is 0 | 5 { load + 2 } else { 4 }
+        )
+      })
+
+      known = Chart { bell: :church, clues }
+      expect forecast(known, Belief(known), horses, []).route == straight(0)
+    }
+  }
 }
 
 data Season { delivered: Int = 0, sunk: Int = 0, foretold: F64 = 0.0 }
