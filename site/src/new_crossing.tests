@@ -1,7 +1,15 @@
-import test_tabs { css, open_tab, role }
+import test_tabs { BrowserTab, css, open_tab, role }
 import ./visits { card, deliver, haul, open_river, play_elsewhere, route_shown, steer, text_of }
 
 with test_tabs
+
+// What "New crossing" says of the chapel, church and great bells.
+fn tallies(tab: BrowserTab) -> Text {
+  tab.click("New crossing")
+  said = text_of(tab, "dialog .tally")
+  tab.click("Cancel")
+  said
+}
 
 test "a new crossing starts afresh, even in the middle of a haul" {
   tab = open_river(7)
@@ -51,6 +59,33 @@ test "the tally counts each finished river once, under its bell" {
 
   tab.click("Change the bell")
   expect text_of(tab, "dialog .tally") == "Not tried yet | 1 of 2 delivered | Not tried yet"
+}
+
+test "a bell that's delivered is tallied under no other" {
+  set_time_limit(120s)
+  tab = open_river(7, :chapel)
+  deliver(tab)
+  expect text_of(tab, ".tally") == "Chapel bell: 1 of 1 delivered"
+  expect tallies(tab) == "1 of 1 delivered | Not tried yet | Not tried yet"
+}
+
+test "each bell is shown with its own tries and deliveries" {
+  // No two of the six counts are the same.
+  var results = List<Text>()
+  for (bell, delivered, tries) in [(Bell.chapel, 1, 4), (Bell.church, 2, 5), (Bell.great, 3, 6)] {
+    for i in 0..tries {
+      number = 100 + results.size
+      results.push(
+        "\{\"river\":{number},\"bell\":\"{bell.name}\",\"is_delivered\":{i < delivered}}"
+      )
+    }
+  }
+
+  tab = open_river(7)
+  crossing = `{"river":7,"bell":"great","moves":[{"haul":[5,{"lanes":[4,4,4,4,4,4,4,4,4,4,4,4]}]}]}`
+  tab.store(:local, "logbook", "\{\"crossing\":{crossing},\"results\":[{results.join(",")}]}")
+  expect text_of(tab, ".tally") == "Great bell: 3 of 6 delivered"
+  expect tallies(tab) == "1 of 4 delivered | 2 of 5 delivered | 3 of 6 delivered"
 }
 
 test "the shared link names the river and the bell" {

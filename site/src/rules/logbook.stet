@@ -124,6 +124,9 @@ fn Logbook.note_result(edit self, is_delivered: Bool) {
 
 // How many of this bell's crossings succeeded, and how many were played to the end.
 pub fn Logbook.tally(self, bell: Bell) -> (Int, Int) {
+  claim result.0 == @results.count(it => it.bell == bell and it.is_delivered)
+  claim result.1 == @results.count(it => it.bell == bell)
+
   tries = @results.filter(it => it.bell == bell)
   (tries.count(it => it.is_delivered), tries.size)
 }
