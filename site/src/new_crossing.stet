@@ -8,6 +8,9 @@ import ./play
 import ./rules/deal { RiverNumber }
 import ./rules/team { Bell }
 
+// It's said whatever the crossing holds, so it can't give away a haul that's still being shown.
+const giving_up_counts = "After a hole or a haul, giving up counts as not delivered."
+
 table difficulty(bell: Bell) -> Str {
   :chapel => "Forgiving"
   :church => "A fair test"
@@ -64,7 +67,9 @@ pub view NewCrossing(on.close) {
         }
       </label>
       if play.is_underway {
-        <p class="warning">"This gives up the crossing that you’re on."</p>
+        <p class="warning">
+          <strong>"This gives up the crossing that you’re on."</strong> " {giving_up_counts}"
+        </p>
       }
       <footer>
         <button type="button" on.click={on.close()}>"Cancel"</button>
@@ -105,7 +110,7 @@ task follow_link {
   if river == play.crossing.river and chosen == play.crossing.bell { return }
   question = "Give up your crossing for river {river}?"
   if play.is_underway
-      and not await dialog.confirm(question, accept: "Give it up", decline: "Keep hauling") {
+      and not await dialog.confirm(question, detail: giving_up_counts, accept: "Give it up", decline: "Keep hauling") {
     return
   }
 

@@ -1,5 +1,5 @@
 import test_tabs { BrowserTab, css, open_tab, role }
-import ./visits { card, deliver, haul, open_river, play_elsewhere, route_shown, steer, text_of }
+import ./visits { card, deliver, haul, open_river, play_elsewhere, route_shown, steer, team, text_of }
 
 with test_tabs
 
@@ -86,6 +86,83 @@ test "each bell is shown with its own tries and deliveries" {
   tab.store(:local, "logbook", "\{\"crossing\":{crossing},\"results\":[{results.join(",")}]}")
   expect text_of(tab, ".tally") == "Great bell: 3 of 6 delivered"
   expect tallies(tab) == "1 of 4 delivered | 2 of 5 delivered | 3 of 6 delivered"
+}
+
+fn deal_river(tab: BrowserTab, number: Int, bell: Str = "Church bell") {
+  tab.click("New crossing")
+  tab.click(bell)
+  tab.type("River number", "{number}")
+  tab.click("Deal the river")
+}
+
+test "giving up after a hole or a haul counts under that bell, and a later win there doesn't" {
+  set_time_limit(120s)
+  tab = open_river(7)
+  if each(true, false) { tab.click(card("C1")) } else { haul(tab, 3) }
+  deal_river(tab, 7, "Chapel bell")
+  expect tallies(tab) == "Not tried yet | 0 of 1 delivered | Not tried yet"
+  deliver(tab)
+  expect text_of(tab, "#verdict") == "The bell rings out!"
+  expect tallies(tab) == "Not tried yet | 0 of 1 delivered | Not tried yet"
+}
+
+test "giving up a flag and a team counts for nothing" {
+  set_time_limit(120s)
+  tab = open_river(7)
+  steer(tab, ["C1"])
+  tab.click(team(5))
+  deal_river(tab, 7, "Chapel bell")
+  expect tallies(tab) == "Not tried yet | Not tried yet | Not tried yet"
+  deliver(tab)
+  expect tallies(tab) == "1 of 1 delivered | Not tried yet | Not tried yet"
+}
+
+test "a last haul that's cut short counts as it ended, and a link counts only if it's followed" {
+  set_time_limit(120s)
+  tab = open_river(7)
+  steer(tab, ["C1", "C2", "C3", "C4", "D5", "D6", "D7", "D8", "D9", "D10", "E11", "E12"])
+  for _ in 0..4 { haul(tab, 3) }
+  for key in ["2", "h"] { tab.press(key) }
+  expect tallies(tab) == "Not tried yet | Not tried yet | Not tried yet"
+  deal_river(tab, 9)
+  expect tallies(tab) == "Not tried yet | 1 of 1 delivered | Not tried yet"
+
+  tab.click(card("C1"))
+  tab.visit("/?river=7&bell=church")
+  tab.click("Keep hauling")
+  expect tallies(tab) == "Not tried yet | 1 of 1 delivered | Not tried yet"
+  tab.visit("/?river=7&bell=church")
+  tab.click("Give it up")
+  expect tallies(tab) == "Not tried yet | 1 of 2 delivered | Not tried yet"
+  tab.reload()
+  expect tallies(tab) == "Not tried yet | 1 of 2 delivered | Not tried yet"
+}
+
+test "both warnings say that giving up counts" {
+  tab = open_river(7)
+  tab.click(card("C1"))
+  if each(true, false) { tab.click("New crossing") } else { tab.visit("/?river=8") }
+  expect tab.has_text(css("dialog"), "After a hole or a haul, giving up counts as not delivered.")
+}
+
+test "of two tabs that both give up a crossing, only one is counted" {
+  first = open_river(7)
+  first.click(card("C1"))
+  second = open_river(7)
+  for tab in [first, second] { tab.visit("/?river=8&bell=chapel") }
+  for tab in [first, second] { tab.click("Give it up") }
+  for tab in [first, second] {
+    expect tallies(tab) == "Not tried yet | 0 of 1 delivered | Not tried yet"
+  }
+}
+
+test "a deal that's refused gives up neither tab's crossing" {
+  tab = open_river(7)
+  tab.click(card("C1"))
+  play_elsewhere(tab)
+  deal_river(tab, 8)
+  expect text_of(tab, ".crossing") == "Church bell, river 9"
+  expect tallies(tab) == "Not tried yet | Not tried yet | Not tried yet"
 }
 
 test "the shared link names the river and the bell" {

@@ -15,7 +15,7 @@ pub data Crossing { river: RiverNumber, bell: Bell, moves: List<Move> = [] }
 // What the player has in mind for the next haul. Unlike a move, it can be taken back.
 pub data Choices { horses: Team = 3, flags: List<Spot> = [] }
 
-// How a crossing ended.
+// How a crossing ended, or that it was given up.
 pub data Result { river: RiverNumber, bell: Bell, is_delivered: Bool }
 
 // Every tab shares this, and a tab may have missed what another saved. So it changes only by the
@@ -58,11 +58,31 @@ fn Crossing.play(self, edit game: Game, move: Move) -> Bool {
   true
 }
 
+// Whether the tally has gained this crossing as it stands, unless its river had been tried before.
+spec fn has_tallied(before: [Result], after: [Result], tried: Crossing) -> Bool {
+  is_delivered = tried.game().chart.fate == :delivered
+  if before.any(it => it.river == tried.river) { return after == before }
+  after == before + [Result { river: tried.river, bell: tried.bell, is_delivered }]
+}
+
 // Gives up `seen` for a new crossing. It's refused if another tab has moved on since.
 pub fn Logbook.start(edit self, seen: Crossing, river: RiverNumber, bell: Bell) -> Bool {
   // Nobody loses a crossing that they weren't looking at, or any of their tally.
   claim if old @crossing != seen { identical(self, old self) }
-  claim @results == old @results
+  claim @results.size >= old @results.size and @results[..old @results.size] == old @results
+
+  // Giving up counts once there's been a hole or a haul.
+  claim if result and not seen.moves.is_empty() {
+    has_tallied(old @results, @results, seen)
+  } else {
+    @results == old @results
+  }
+
+  // Nobody leaves a river that they've tried without a trace, or has it counted twice.
+  claim if result and not seen.moves.is_empty() {
+    @results.count(it => it.river == seen.river)
+      == max(1, old @results.count(it => it.river == seen.river))
+  }
 
   claim result == (old @crossing == seen)
   claim if result {
@@ -70,6 +90,7 @@ pub fn Logbook.start(edit self, seen: Crossing, river: RiverNumber, bell: Bell) 
   }
 
   if @crossing != seen { return false }
+  if not @crossing.moves.is_empty() { @note_result() }
   @crossing = Crossing { river, bell }
   @choices = Choices {}
   true
@@ -109,20 +130,28 @@ pub fn Logbook.record(edit self, seen: Crossing, move: Move) -> Bool {
   // No earlier result ever drops out of the tally.
   claim @results.size >= old @results.size and @results[..old @results.size] == old @results
 
+  // The move that ends a crossing tallies it, and no other move does.
+  claim if result and @crossing.game().chart.fate != :crossing {
+    has_tallied(old @results, @results, @crossing)
+  } else {
+    @results == old @results
+  }
+
   var game = seen.game()
   if @crossing != seen or not seen.play(edit game, move) { return false }
   @crossing.moves.push(move)
-  if game.chart.is_over() { @note_result(game.chart.fate == :delivered) }
+  if @crossing.game().chart.is_over() { @note_result() }
   true
 }
 
-// Only the first try at a river counts, since its cards have been seen after that.
-fn Logbook.note_result(edit self, is_delivered: Bool) {
+// Only the first try at a river counts, since some of its cards have been seen after that.
+fn Logbook.note_result(edit self) {
   if @results.any(earlier => earlier.river == @crossing.river) { return }
+  is_delivered = @crossing.game().chart.fate == :delivered
   @results.push(Result { river: @crossing.river, bell: @crossing.bell, is_delivered })
 }
 
-// How many of this bell's crossings succeeded, and how many were played to the end.
+// How many of this bell's crossings succeeded, and how many were finished or given up.
 pub fn Logbook.tally(self, bell: Bell) -> (Int, Int) {
   claim result.0 == @results.count(it => it.bell == bell and it.is_delivered)
   claim result.1 == @results.count(it => it.bell == bell)

@@ -41,6 +41,42 @@ test "only the first try at a river is counted, under its own bell" {
   expect book.tally(:great) == (0, 1) and book.tally(:chapel) == (0, 0)
 }
 
+type Deed =
+  | drill(Spot)
+  | haul(Team)
+  | flag(Spot)
+  | deal(is_revisit: Bool, bell: Bell, is_stale: Bool)
+
+// The tally is worked out beside the logbook, from each river's first crossing that had a move.
+test "each river that's tried and then finished or left is tallied once" (deeds: List<Deed>) {
+  var book = fresh(7), expected = List<Result>()
+  for deed in deeds {
+    var seen = copy book.crossing, is_left = false
+    match deed {
+      :drill(spot) => _ = book.record(seen, :drill(spot))
+      :haul(horses) => _ = book.record(seen, :haul(horses, straight(3)))
+      :flag(spot) => _ = book.choose(copy book, Choices { flags: [spot] })
+      :deal(is_revisit, bell, is_stale) => {
+        shown = if is_stale { Crossing { river: 1, bell } } else { seen }
+        is_left = book.start(shown, if is_revisit { 7 } else { seen.river + 1 }, bell)
+      }
+    }
+
+    tried = if is_left { seen } else { book.crossing }
+    known = tried.game().chart
+    is_due = known.is_over() or (is_left and (known.days_used > 0 or known.coins < 12))
+    if is_due and not expected.any(it => it.river == tried.river) {
+      expected.push(Result {
+        river: tried.river,
+        bell: tried.bell,
+        is_delivered: known.fate == :delivered,
+      })
+    }
+
+    expect book.results == expected
+  }
+}
+
 test "a save from the first version is read as the same crossing" {
   drilled = `{"drill":{"stretch":1,"lane":2}}`
   hauled = `{"haul":[3,{"lanes":[3,3,3,3,3,3,3,3,3,3,3,3]}]}`
