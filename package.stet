@@ -11,5 +11,6 @@ limits site
   only site/src/rules/logbook, site/src/dealer may use site/src/rules/game.Game.haul
   only site/src/dealer may use site/src/rules/logbook.Crossing.game, site/src/rules/logbook.Crossing.roll
   only site/src/dealer may use site/src/rules/logbook.Logbook.record
+  only site/src/dealer may use site/src/rules/logbook.is_winnable
 
 ui site/

@@ -2,11 +2,13 @@
 // a tally of the earlier ones. The game is always worked out again from its moves, so nothing
 // that's saved can break its rules.
 import json { Json }
+import ./chart { days_to_thaw }
 import ./deal { RiverNumber }
 import ./game { Game }
 import ./river { Spot }
 import ./route { Route }
-import ./team { Bell, Roll, Team }
+import ./team { Bell, Roll, Team, largest_team }
+import ./winning
 
 pub type Move = drill(Spot) | haul(Team, Route)
 
@@ -56,6 +58,25 @@ fn Crossing.play(self, edit game: Game, move: Move) -> Bool {
   }
 
   true
+}
+
+pub spec fn can_be_won(river: RiverNumber, bell: Bell) -> Bool {
+  any moves: List<Move> {
+    Crossing { river, bell, moves }.game().chart.fate == :delivered
+  }
+}
+
+// The search only proposes a plan, and the game itself says whether that delivers the bell.
+pub fn is_winnable(river: RiverNumber, bell: Bell) -> Bool {
+  claim if result { can_be_won(river, bell) }
+
+  days = List.filled_by(days_to_thaw, day => {
+    List.filled_by(largest_team, i => team.roll(river, day, i + 1))
+  })
+
+  plan = winning.find_plan(deal.deal(river), bell, days) else return false
+  moves = plan.teams.map(horses => Move.haul(horses, plan.route))
+  Crossing { river, bell, moves }.game().chart.fate == :delivered
 }
 
 // Whether the tally has gained this crossing as it stands, unless its river had been tried before.

@@ -226,3 +226,11 @@ test "the model agrees about crossings that end in each of the three ways" {
   fates = List.filled_by(60, i => play_beside_model(i + 1, :chapel))
   expect fates.has(:delivered) and fates.has(:sunk) and fates.has(:thawed)
 }
+
+test "of the first 200 rivers, only these can't be won" {
+  set_time_limit(120s)
+  lost =
+    Bell.all.map(bell => List.filled_by(200, i => i + 1).filter(it => not is_winnable(it, bell)))
+  expect lost
+    == [[], [94, 129], [3, 54, 86, 94, 95, 115, 128, 129, 140, 144, 149, 153, 172, 174, 183, 200]]
+}
