@@ -4,6 +4,7 @@ import widgets/toasts
 import widgets/tooltips
 import ./board { Board }
 import ./controls { Controls }
+import ./dealer { Chance, Lottery }
 import ./ending { Ending }
 import ./help { Help }
 import ./keys { Order }
@@ -14,7 +15,7 @@ import ./speaker { Speaker, WebAudio }
 import ./story
 import ./top_bar { TopBar }
 
-with Reader = Nobody {}, Speaker = WebAudio {}
+with Lottery = Chance {}, Reader = Nobody {}, Speaker = WebAudio {}
 
 type Popup = new_crossing | help
 

@@ -5,16 +5,29 @@ import storage
 import ./play
 import ./rules/chart { Chart }
 import ./rules/deal { RiverNumber }
-import ./rules/logbook { Choices, Logbook, Move }
+import ./rules/logbook { Choices, Logbook, Move, can_be_won, is_winnable }
 import ./rules/river { Spot }
 import ./rules/route { Route }
 import ./rules/team { Bell, Roll, Team }
 
-var first_river = any_river()
+// Rivers are drawn through a port, so that a test can choose which come up.
+pub port Lottery {
+  draw() -> RiverNumber
+}
+
+pub data Chance {}
+
+pub Chance is Lottery {
+  fn draw(self) -> RiverNumber { 1 + Random.below(999_999) }
+}
+
+const first_bell = Bell.church
+
+var first_river = any_river(first_bell)
 
 live saved = storage.slot(
   "logbook",
-  Logbook(@first_river, :church),
+  Logbook(@first_river, first_bell),
   on.outside_change: play.forget_the_moment(),
 )
 
@@ -24,10 +37,19 @@ live game = @crossing.game()
 pub live chart = @game.chart
 pub live revealed = @game.revealed()
 
-pub fn any_river() -> RiverNumber { 1 + Random.below(999_999) }
+fn any_river(bell: Bell) -> RiverNumber {
+  claim can_be_won(result, bell)
 
-// This and the changes below are refused if another tab got there first.
-pub fn start(number: RiverNumber, bell: Bell) -> Bool {
+  loop {
+    number = Lottery.draw()
+    if is_winnable(number, bell) { return number }
+  }
+}
+
+// Picks a river if none is asked for. This and the changes below are refused if another tab got
+// there first.
+pub fn start(asked: RiverNumber?, bell: Bell) -> Bool {
+  number = asked else any_river(bell)
   seen = @crossing
   @saved.change(it => it.start(seen, number, bell))
 }

@@ -1,7 +1,6 @@
 // What takes the place of the controls once the cards have been turned over.
 import fields
 import extra/data_table
-import ./dealer
 import ./new_crossing
 import ./play
 import ./rules/review { Margin }
@@ -17,7 +16,7 @@ pub view Ending(on.new_crossing) {
       <h2 id="verdict" tabindex="-1" autofocus>{story.headline(play.chart.fate)}</h2>
       <p>{story.epilogue(play.chart, play.margins)}</p>
       <div class="row">
-        <button class="primary" on.click={play.start(dealer.any_river(), play.crossing.bell)}>
+        <button class="primary" on.click={play.start(none, play.crossing.bell)}>
           "Cross another river"
         </button>
         <button on.click={on.new_crossing()}>"Change the bell"</button>

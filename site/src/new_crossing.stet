@@ -3,7 +3,6 @@ import browser
 import router
 import widgets/dialog
 import widgets/toasts
-import ./dealer
 import ./play
 import ./rules/deal { RiverNumber }
 import ./rules/team { Bell }
@@ -25,7 +24,7 @@ pub view NewCrossing(on.close) {
 
   fn start() {
     if @is_mistyped { return }
-    play.start(@river else dealer.any_river(), @bell)
+    play.start(@river, @bell)
     on.close()
   }
 

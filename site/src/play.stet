@@ -59,7 +59,8 @@ pub live forecasts = @showing?.forecasts else List.filled_by(
 
 pub live plan = @forecasts[@horses - 1]
 
-pub fn start(number: RiverNumber, bell: Bell) {
+// With no number, the dealer picks a river that this bell can be got over.
+pub fn start(number: RiverNumber?, bell: Bell) {
   if not dealer.start(number, bell) { return catch_up() }
   forget_the_moment()
   @tool = :drill
