@@ -109,7 +109,12 @@ task follow_link {
   if river == play.crossing.river and chosen == play.crossing.bell { return }
   question = "Give up your crossing for river {river}?"
   if play.is_underway
-      and not await dialog.confirm(question, detail: giving_up_counts, accept: "Give it up", decline: "Keep hauling") {
+      and not await dialog.confirm(
+        question,
+        detail: giving_up_counts,
+        accept: "Give it up",
+        decline: "Keep hauling",
+      ) {
     return
   }
 

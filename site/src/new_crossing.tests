@@ -1,5 +1,7 @@
 import test_tabs { BrowserTab, css, open_tab, role }
-import ./visits { card, deliver, haul, open_river, play_elsewhere, route_shown, steer, team, text_of }
+import ./visits {
+  card, deliver, haul, open_river, play_elsewhere, route_shown, steer, team, text_of,
+}
 
 with test_tabs
 

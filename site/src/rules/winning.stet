@@ -37,7 +37,9 @@ fn go_on(cards: River, bell: Bell, days: [List<Roll>], morning: Progress) -> Pla
     strain += strain_per_stop
     trails = unbroken(cards, trails, Burden { load, strain })
     if trails.is_empty() { continue }
-    if go_on(cards, bell, days[1..], Progress { teams, strain, trails }) is some(plan) { return plan }
+    if go_on(cards, bell, days[1..], Progress { teams, strain, trails }) is some(plan) {
+      return plan
+    }
   }
 
   none
