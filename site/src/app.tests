@@ -1,5 +1,5 @@
 // Most of these play river 7, whose cards and dice are written out in visits.tests.
-import test_tabs { BrowserTab, css, role, wait }
+import test_tabs { BoundingBox, BrowserTab, css, role, wait }
 import ./visits { card, color_on, haul, open_river, route_shown, steer, team, text_of }
 
 with test_tabs
@@ -130,11 +130,18 @@ test "on a phone, the sledge and the next cards stay clear of the controls" {
   expect third_ahead.y + third_ahead.height < tab.bounding_box(css(".dock")).y
 }
 
-// Whether all of a card is on the screen, and clear of whatever floats over the river.
-fn is_in_view(tab: BrowserTab, name: Str, height: Int) -> Bool {
-  place = tab.bounding_box(card(name))
+fn is_on_screen(place: BoundingBox, height: Int) -> Bool {
+  0.0 <= place.y <= F64(height) - place.height
+}
+
+// Whether all of a place is on the screen, and clear of whatever floats over the river.
+fn is_clear(tab: BrowserTab, place: BoundingBox, height: Int) -> Bool {
   covers = tab.bounding_boxes(css("header, .floating, .verdict"))
-  0.0 <= place.y <= F64(height) - place.height and not covers.any(it => it.overlaps(place))
+  is_on_screen(place, height) and not covers.any(it => it.overlaps(place))
+}
+
+fn is_in_view(tab: BrowserTab, name: Str, height: Int) -> Bool {
+  is_clear(tab, tab.bounding_box(card(name)), height)
 }
 
 test "on a phone that's held sideways, the sledge can be seen" {
@@ -143,6 +150,23 @@ test "on a phone that's held sideways, the sledge can be seen" {
   tab.resize(667, 375)
   haul(tab, 3)
   expect tab.name_of(card("C3")).contains("under the sledge") and is_in_view(tab, "C3", 375)
+}
+
+// The lookout marks how far down the picture the sledge is, on the bank too.
+fn are_sledge_and_haul_in_view(tab: BrowserTab, height: Int) -> Bool {
+  (cell, button) = (tab.bounding_box(card("A1")), tab.bounding_box(css("#haul")))
+  top = tab.bounding_box(css("#lookout")).y - cell.height / 2.0
+  is_clear(tab, BoundingBox { ..cell, y: top }, height) and is_on_screen(button, height)
+}
+
+test "on a larger phone that's held sideways, a haul can be watched from the Haul button" {
+  (width, height) = each((844, 390), (932, 430))
+  tab = open_river(7)
+  tab.set_reduced_motion(true)
+  tab.resize(width, height)
+  tab.click(css("#haul"))
+  always(() => are_sledge_and_haul_in_view(tab, height), () => wait(4s))
+  expect tab.name_of(card("C3")).contains("under the sledge") and is_in_view(tab, "C3", height)
 }
 
 test "on any shape of screen, the sledge and the next card are in view, and so is where it sinks" {
