@@ -169,6 +169,36 @@ test "on a larger phone that's held sideways, a haul can be watched from the Hau
   expect tab.name_of(card("C3")).contains("under the sledge") and is_in_view(tab, "C3", height)
 }
 
+// The sizes lie on both sides of each one at which the page's layout changes. Lane A is the
+// furthest from the controls, and the player has scrolled away to look at the last stretch.
+test "whatever the window's size, the sledge and Haul are in view together all through a haul" {
+  set_time_limit(120s)
+  width = each(540, 720, 721, 1000, 1001, 1920)
+  tab = open_river(7)
+  tab.set_reduced_motion(true)
+  steer(tab, ["A1", "A2", "A3"])
+  morning = tab.stored(:local, "logbook")
+  for height in [320, 500, 501, 600, 601, 700] {
+    tab.store(:local, "logbook", morning)
+    tab.resize(width, height)
+    tab.hover(card("F12"))
+    tab.click(css("#haul"))
+    always(() => are_sledge_and_haul_in_view(tab, height), () => wait(3500ms))
+    expect tab.name_of(card("A3")).contains("under the sledge")
+  }
+}
+
+test "the sledge stays in view when a phone is turned" {
+  tab = open_river(7)
+  tab.set_reduced_motion(true)
+  for _ in 0..2 { haul(tab, 3) }
+  for (width, height) in [(390, 844), (844, 390), (390, 844), (667, 375)] {
+    tab.resize(width, height)
+    wait(1s)
+    expect are_sledge_and_haul_in_view(tab, height)
+  }
+}
+
 test "on any shape of screen, the sledge and the next card are in view, and so is where it sinks" {
   set_time_limit(120s)
   (width, height) =
