@@ -65,13 +65,12 @@ h1,
   pointer-events: none;
 }
 
-@media (max-width: 720px) and (prefers-reduced-motion: no-preference) {
-  html {
-    scroll-behavior: smooth;
+/* These are the screens on which board.stet turns the river upright. */
+@media (max-width: 720px), (max-height: 500px), (max-width: 1000px) and (max-height: 600px) {
+  @media (prefers-reduced-motion: no-preference) {
+    html { scroll-behavior: smooth; }
   }
-}
 
-@media (max-width: 720px) {
   .game {
     max-width: 480px;
     padding: 8px 0 0;
@@ -101,13 +100,13 @@ h1,
 }
 
 /* On a phone that's held sideways, the controls would cover the river, so they go beside it. */
-@media (min-width: 540px) and (max-width: 720px) and (max-height: 500px) {
+@media (min-width: 540px) and (max-height: 500px), (720px < width <= 1000px) and (max-height: 600px) {
   .game {
     display: grid;
     grid-template-columns: minmax(0, 1fr) 330px;
     align-items: start;
     column-gap: 0;
-    max-width: none;
+    max-width: 820px;
   }
 
   .game > header {

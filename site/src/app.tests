@@ -176,6 +176,7 @@ test "whatever the window's size, the sledge and Haul are in view together all t
   width = each(540, 720, 721, 1000, 1001, 1920)
   tab = open_river(7)
   tab.set_reduced_motion(true)
+  tab.set_frame_rate(1)
   steer(tab, ["A1", "A2", "A3"])
   morning = tab.stored(:local, "logbook")
   for height in [320, 500, 501, 600, 601, 700] {
@@ -201,8 +202,16 @@ test "the sledge stays in view when a phone is turned" {
 
 test "on any shape of screen, the sledge and the next card are in view, and so is where it sinks" {
   set_time_limit(120s)
-  (width, height) =
-    each((320, 568), (390, 420), (568, 320), (640, 400), (720, 500), (720, 501), (1024, 768))
+  (width, height) = each(
+    (320, 568),
+    (390, 420),
+    (568, 320),
+    (640, 400),
+    (720, 500),
+    (720, 501),
+    (844, 390),
+    (1024, 768),
+  )
   tab = open_river(7)
   tab.set_reduced_motion(true)
   steer(tab, ["D1", "D2", "D3"])

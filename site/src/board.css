@@ -1,6 +1,11 @@
 .board {
   position: relative;
   width: 100%;
+
+  /* However short the window is, the river and the Haul button fit in it together. */
+  --down-to-haul: 180px;
+  max-width: calc((100dvh - var(--down-to-haul)) * 2.56);
+  margin-inline: auto;
 }
 
 canvas {
@@ -38,11 +43,21 @@ canvas {
   position: absolute;
   width: 1px;
   height: 1px;
-  --behind: clamp(80px, 100dvh - 400px, 150px);
-  scroll-margin: var(--behind) 0 min(520px, 100dvh - var(--behind));
+  scroll-margin: 40px 0;
 }
 
-@media (max-width: 720px) {
+@media (max-width: 1000px) {
+  .board { --down-to-haul: 305px; }
+}
+
+@media (max-width: 720px), (max-height: 500px), (max-width: 1000px) and (max-height: 600px) {
+  .board { max-width: none; }
+
+  #lookout {
+    --behind: clamp(80px, max(18vw, 100dvh - 400px), 150px);
+    scroll-margin: var(--behind) 0 min(520px, 100dvh - var(--behind));
+  }
+
   /* A card that gets the focus mustn't be behind the controls. */
   .ice-card { scroll-margin-bottom: 240px; }
 }

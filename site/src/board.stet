@@ -8,9 +8,14 @@ import ./play
 import ./rules/river { Spot }
 import ./words
 
-const narrow_screen = "(max-width: 720px)"
+// The style sheets have the same query.
+const small_screen =
+  "(max-width: 720px), (max-height: 500px), (max-width: 1000px) and (max-height: 600px)"
 
 var layout = fitting_layout()
+
+// This changes when a phone is turned. Its height also changes as the page is scrolled.
+var window_width = Window.size().0
 
 // Tab stops at this one card, and the arrow keys move on from it.
 var cursor = Spot { stretch: 0, lane: 2 }
@@ -27,20 +32,20 @@ live scene = Scene {
 }
 
 fn fitting_layout() -> Layout {
-  if Window.matches_media(narrow_screen) { :tall } else { :wide }
+  if Window.matches_media(small_screen) { :tall } else { :wide }
 }
 
 task follow_window {
   loop {
     await Window.wait_for(["resize"])
     @layout = fitting_layout()
+    @window_width = Window.size().0
   }
 }
 
-// On a phone, the page scrolls along with the sledge.
+// The page scrolls to the sledge as a haul begins, and then along with it.
 task follow_sledge {
-  run while @layout == :tall
-  restart on @scene.sledge_place()
+  restart on @scene.sledge_place(), play.hauls_begun, @window_width
 
   await next_draw()
   Window.scroll_into_view("lookout")

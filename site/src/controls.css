@@ -103,6 +103,7 @@ h2 b {
 #haul {
   width: 100%;
   min-height: 44px;
+  scroll-margin-bottom: 4px;
   font-size: 1.05rem;
   font-weight: 700;
 }
@@ -112,7 +113,7 @@ h2 b {
   .teams { grid-column: 1 / -1; }
 }
 
-@media (max-width: 720px) {
+@media (max-width: 720px), (max-height: 500px), (max-width: 1000px) and (max-height: 600px) {
   .controls { gap: 6px 8px; }
 
   section {

@@ -76,7 +76,7 @@ h2 {
   .ending { grid-template-columns: minmax(0, 1fr); }
 }
 
-@media (max-width: 720px) {
+@media (max-width: 720px), (max-height: 500px), (max-width: 1000px) and (max-height: 600px) {
   .ending { display: contents; }
 
   .verdict {

@@ -67,7 +67,7 @@ h1 {
   .buttons span { display: none; }
 }
 
-@media (max-width: 720px) {
+@media (max-width: 720px), (max-height: 500px), (max-width: 1000px) and (max-height: 600px) {
   /* The title scrolls away, and the day and the coins stay. */
   header {
     position: sticky;
