@@ -226,6 +226,14 @@ test "on any shape of screen, the sledge and the next card are in view, and so i
   expect not tab.overflows_horizontally(css("html, .data-table"))
 }
 
+test "on a small laptop and a sideways phone, a team's figures have room beside their labels" {
+  (width, height) = each((1366, 650), (667, 375))
+  tab = open_river(7)
+  tab.resize(width, height)
+  expect text_of(tab, "#team-5 span:nth-of-type(3) b") == ">99%"
+  expect not tab.overflows_horizontally(css(".team span"))
+}
+
 test "with reduced motion, a drilled card is face up at once" {
   tab = open_river(7)
   tab.set_reduced_motion(true)
