@@ -234,6 +234,29 @@ test "on a small laptop and a sideways phone, a team's figures have room beside 
   expect not tab.overflows_horizontally(css(".team span"))
 }
 
+test "at every size, each figure in the controls stands clear of its label, and nothing spills" {
+  set_time_limit(120s)
+  tab = open_river(7)
+  tab.click(card("F1"))
+  steer(tab, ["F1"])
+
+  // These are the widest that the figures get.
+  expect text_of(tab, "#team-5 b") == "16 | 100% | >99%"
+  for width in [320, 340, 360, 390, 540, 600, 667, 720, 721, 844, 1000, 1001, 1100, 1366, 1920] {
+    for height in [375, 650, 900] {
+      tab.resize(width, height)
+      figures = tab.bounding_boxes(css(".team b"))
+      for i, label in tab.bounding_boxes(css(".team small")) {
+        expect figures[i].x >= label.x + label.width + 3.0 or figures[i].y >= label.y + label.height
+      }
+
+      expect not tab.overflows_horizontally(
+        css(".dock :is(section, p, button, strong, span), header, header p, html")
+      )
+    }
+  }
+}
+
 test "with reduced motion, a drilled card is face up at once" {
   tab = open_river(7)
   tab.set_reduced_motion(true)

@@ -78,6 +78,11 @@ h2 b {
   font-size: 0.85rem;
 }
 
+.team small {
+  color: inherit;
+  font: inherit;
+}
+
 .team b {
   color: var(--foreground);
   font-variant-numeric: tabular-nums;

@@ -42,12 +42,12 @@ view TeamChoice(option: Forecast) {
     on.click={play.hitch(option.horses)}
   >
     <strong>{words.horses(option.horses)}</strong>
-    <span>"load " <b>"{team.load(play.chart.bell, option.horses)}"</b></span>
+    <span><small>"load "</small><b>"{team.load(play.chart.bell, option.horses)}"</b></span>
     <span data-tip="The ferryman’s guess at the chance that the ice breaks today">
-      "risk " <b class={risk_tone(option.risk)}>{words.percent(option.risk)}</b>
+      <small>"risk "</small><b class={risk_tone(option.risk)}>{words.percent(option.risk)}</b>
     </span>
     <span data-tip="The chance that a team of this size, kept every day, beats the thaw if the ice holds">
-      "in time "
+      <small>"in time "</small>
       <b class={risk_tone((1.0 - option.in_time) / 2.5)}>{words.percent(option.in_time)}</b>
     </span>
   </button>
