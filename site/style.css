@@ -103,7 +103,7 @@ h1,
 @media (min-width: 540px) and (max-height: 500px), (720px < width <= 1000px) and (max-height: 600px) {
   .game {
     display: grid;
-    grid-template-columns: minmax(0, 1fr) 330px;
+    grid-template-columns: minmax(0, 1fr) clamp(330px, 55vw, 390px);
     align-items: start;
     column-gap: 0;
     max-width: 820px;

@@ -1,6 +1,6 @@
 .controls {
   display: grid;
-  grid-template-columns: minmax(0, 2.3fr) minmax(0, 1fr) minmax(0, 1.1fr);
+  grid-template-columns: minmax(0, 2.7fr) minmax(0, 1fr) minmax(0, 1.15fr);
   gap: 10px;
 }
 
@@ -53,13 +53,15 @@ h2 b {
   grid-template-columns: repeat(5, minmax(0, 1fr));
   gap: 6px;
   width: 100%;
+  container-type: inline-size;
 }
 
 .team {
   display: grid;
   grid-template-columns: minmax(0, 1fr);
+  align-content: start;
   gap: 1px;
-  padding: 7px 10px;
+  padding: 7px clamp(4px, 5cqi - 21px, 10px);
   border: 2px solid var(--panel-edge);
   border-radius: 10px;
   white-space: nowrap;
@@ -71,9 +73,11 @@ h2 b {
   background: rgb(255 201 77 / 0.12);
 }
 
+/* A figure that has no room beside its label goes under it. */
 .team span {
   display: flex;
-  justify-content: space-between;
+  flex-wrap: wrap;
+  column-gap: 0.4em;
   color: var(--faint);
   font-size: 0.85rem;
 }
@@ -84,6 +88,7 @@ h2 b {
 }
 
 .team b {
+  margin-inline-start: auto;
   color: var(--foreground);
   font-variant-numeric: tabular-nums;
 }
@@ -113,7 +118,7 @@ h2 b {
   font-weight: 700;
 }
 
-@media (max-width: 1000px) {
+@media (max-width: 1000px), (max-height: 500px) {
   .controls { grid-template-columns: repeat(2, minmax(0, 1fr)); }
   .teams { grid-column: 1 / -1; }
 }
@@ -138,8 +143,8 @@ h2 b {
 
   .team {
     gap: 0;
-    padding: 3px;
-    font-size: 0.8rem;
+    padding: 3px 2px;
+    font-size: min(0.8rem, 3.9cqi);
     line-height: 1.3;
     text-align: center;
   }
