@@ -94,8 +94,7 @@ fn path_through(pen: Pen, corners: [(F64, F64)]) {
 pub fn write(pen: Pen, text: Str, x: F64, y: F64, size: F64, color: Str) {
   use_font(pen, size)
   pen.fill_style = color
-  pen.fill_text(text, x, y)
-  reader.note(pen, text, x, y)
+  reader.write(pen, text, x, y)
 }
 
 // Words on a pill, which can be read over anything.

@@ -10,6 +10,7 @@ import ./scene { Scene }
 import ./scenery
 
 pub fn paint(pen: Pen, scene: Scene, motion: Motion) {
+  reader.begin_frame()
   scenery.draw(pen, scene, motion)
   is_underway = not scene.chart.is_over()
   journey.draw_tracks(pen, scene)
@@ -24,6 +25,8 @@ pub fn paint(pen: Pen, scene: Scene, motion: Motion) {
   }
 
   journey.draw_last_margin(pen, scene)
-  scenery.draw_snowfall(pen, scene, motion.time)
-  reader.end_frame()
+
+  // A flake that drifts over a figure is no flaw.
+  if not reader.is_proofreading { scenery.draw_snowfall(pen, scene, motion.time) }
+  reader.end_frame(pen)
 }
