@@ -42,3 +42,17 @@ test "nothing is painted over the margin of the card that broke" {
   haul(tab, 3)
   expect_legible(["3 too heavy"])
 }
+
+test "on a phone, the sledge's tags leave the range behind it clear" {
+  tab = open_at(390, 800)
+  haul(tab, 3)
+  tab.click(team(2))
+  expect next_frame().count(it => it.text == "15+") == 2
+  expect_legible(["15+", "stuck 8%", "17+, strain 2"])
+}
+
+test "on a phone, the stops' tags are clear of drilled cards' numbers" {
+  tab = open_at(390, 800)
+  for name in ["B1", "B2", "B3"] { tab.click(card(name)) }
+  expect_legible(["16%", "46%", "33%", "23", "21", "20"])
+}
