@@ -1,6 +1,14 @@
 // Checks that each figure on the canvas can be read. River 7 is in visits.tests.
+import json
+import random
 import test_tabs { BrowserTab, wait }
-import ../visits { card, haul, open_river, steer, team }
+import ../advice/belief { Belief }
+import ../advice/suggestion
+import ../rules/chart { Fate }
+import ../rules/logbook { Choices, Logbook }
+import ../rules/river
+import ../rules/team { Bell, Team }
+import ../visits { card, haul, open_river, steer }
 import ./reader { Reader, Writing }
 
 data Proofreader {}
@@ -46,7 +54,7 @@ test "nothing is painted over the margin of the card that broke" {
 test "on a phone, the sledge's tags leave the range behind it clear" {
   tab = open_at(390, 800)
   haul(tab, 3)
-  tab.click(team(2))
+  tab.click(visits.team(2))
   expect next_frame().count(it => it.text == "15+") == 2
   expect_legible(["15+", "stuck 8%", "17+, strain 2"])
 }
@@ -55,4 +63,53 @@ test "on a phone, the stops' tags are clear of drilled cards' numbers" {
   tab = open_at(390, 800)
   for name in ["B1", "B2", "B3"] { tab.click(card(name)) }
   expect_legible(["16%", "46%", "33%", "23", "21", "20"])
+}
+
+// Each morning of a crossing, and then its end. The holes and flags are crowded round the sledge.
+// Every third crossing is made with small teams, so that some are caught by the thaw.
+fn positions(number: Int) -> List<Logbook> {
+  var book = Logbook(number, Bell.all[number / 3 % 3]), rng = random.new(number)
+  var found = List<Logbook>()
+  while not book.crossing.game().chart.is_over() {
+    morning = book.crossing.game().chart
+    var near = river.spots.filter(spot => {
+      morning.can_reach(spot) and -1 <= spot.stretch - morning.trail.size < 2
+    })
+
+    rng.shuffle(edit near)
+    for spot in near[..min(3, near.size)] { _ = book.record(copy book.crossing, :drill(spot)) }
+    flags = near[..1].filter(spot => spot.stretch >= morning.trail.size)
+    expect book.choose(copy book, Choices { horses: 1 + rng.below(5), flags })
+    found.push(book)
+
+    known = book.crossing.game().chart
+    horses = Team(if number % 3 == 0 { 1 + rng.below(2) } else { 3 + rng.below(2) })
+    route =
+      suggestion.suggest(known, Belief(known), horses, if number % 2 == 0 { flags } else { [] })
+    expect book.record(copy book.crossing, :haul(horses, route))
+  }
+
+  found + [book]
+}
+
+const crossings = 18
+
+test "the crossings that are proofread end in each of the three ways" {
+  fates = List.filled_by(crossings, i => positions(i + 1).last()?.crossing.game().chart.fate)
+  expect [Fate.delivered, Fate.sunk, Fate.thawed].all(fate => fates.has(fate))
+}
+
+test "on every day of many crossings, and at their ends, each figure can be read" {
+  set_time_limit(120s)
+  (width, height) = each((1280, 800), (390, 800))
+  tab = open_at(width, height)
+  var found = List<Text>()
+  for number in 1..=crossings {
+    for day, book in positions(number) {
+      tab.store(:local, "logbook", json.encode(book))
+      found.append(flaws(next_frame()).map(flaw => "river {number}, day {day + 1}: {flaw}"))
+    }
+  }
+
+  expect found == []
 }
