@@ -203,14 +203,14 @@ test "a horse is painted for each one in the team" {
 
     // The horses partly hide one another, so it takes two lines down the card to see them all.
     backs =
-      [30.0, 34.0].flat_map(x => List.filled_by(20, i => color_on(tab, "C3", x, F64(2 * i - 20))))
+      [22.0, 26.0].flat_map(x => List.filled_by(20, i => color_on(tab, "C3", x, F64(2 * i - 20))))
     expect coats.count(coat => backs.has(coat)) == horses
   }
 }
 
 // How many colors there are down the right of a card, clear of its words and its border.
 fn shades_on(tab: BrowserTab, name: Str) -> Int {
-  Set.of(List.filled_by(20, i => color_on(tab, name, 28.0, F64(2 * i - 20)))).size
+  Set.of(List.filled_by(20, i => color_on(tab, name, 30.0, F64(2 * i - 20)))).size
 }
 
 test "a card that creaked is cracked, and one that was quiet isn't" {

@@ -96,17 +96,19 @@ fn draw_face(pen: Pen, scene: Scene, spot: Spot, thickness: Int) {
     pen,
     "{thickness}",
     0.0,
-    if band is none { 1.0 } else { -6.0 },
-    height * 0.2 + 14.0,
+    if band is none { 1.0 } else { -height / 14.0 },
+    height * 0.3 + 7.0,
     number_color,
   )
   if scene.chart.holes.has(spot) {
-    draw_hole(pen, Point { x: 10.0 - width / 2.0, y: 10.0 - height / 2.0 })
+    inset = height / 7.0
+    draw_hole(pen, Point { x: inset - width / 2.0, y: inset - height / 2.0 })
   }
 
   if band is some((text, color)) {
-    ink.block(pen, -width / 2.0, height / 2.0 - 16.0, width, 16.0, color)
-    ink.write(pen, text, 0.0, height / 2.0 - 8.5, width * 0.08 + 4.6, ink.night)
+    ink.block(pen, -width / 2.0, height / 2.0 - 17.0, width, 17.0, color)
+    size = ink.size_to_fit(pen, text, width * 0.08 + 4.6, width - 11.0)
+    ink.write(pen, text, 0.0, height / 2.0 - 10.0, size, ink.night)
   }
 }
 

@@ -97,14 +97,26 @@ pub fn write(pen: Pen, text: Str, x: F64, y: F64, size: F64, color: Str) {
   reader.write(pen, text, x, y)
 }
 
+const tag_size = 11.5
+
 // Words on a pill, which can be read over anything.
 pub fn tag(pen: Pen, text: Str, center: Point, background: Str, color: Str = night) {
-  use_font(pen, 11.5)
-  width = pen.measure_text(text).width + 10.0
   at(pen, center, () => {
-    tile(pen, width, 17.0, background)
-    write(pen, text, 0.0, 0.5, 11.5, color)
+    tile(pen, tag_width(pen, text), 17.0, background)
+    write(pen, text, 0.0, 0.5, tag_size, color)
   })
+}
+
+pub fn tag_width(pen: Pen, text: Str) -> F64 { width_of(pen, text, tag_size) + 10.0 }
+
+// The size to write these words at, which is less than `size` if they wouldn't fit in the room.
+pub fn size_to_fit(pen: Pen, text: Str, size: F64, room: F64) -> F64 {
+  size * min(room / width_of(pen, text, size), 1.0)
+}
+
+fn width_of(pen: Pen, text: Str, size: F64) -> F64 {
+  use_font(pen, size)
+  pen.measure_text(text).width
 }
 
 fn use_font(pen: Pen, size: F64) {

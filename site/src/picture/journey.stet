@@ -5,7 +5,7 @@ import ../rules/ice { creak_margin }
 import ../words
 import ./cards
 import ./ink { Pen, at, scatter }
-import ./layout { Point }
+import ./layout { Layout, Point }
 import ./motion { Motion }
 import ./scene { Scene }
 import ./scenery
@@ -31,13 +31,17 @@ pub fn draw_damage(pen: Pen, scene: Scene) {
       ink.outline(pen, 3.0, trail_color(scene))
       pen.clip()
       has_creaked = scene.chart.clue(visit.spot).most <= visit.worst.total() + creak_margin
-      if has_creaked and scene.revealed is none { draw_cracks(pen, visit.spot.index()) }
+      if has_creaked and scene.revealed is none { draw_cracks(pen, layout, visit.spot.index()) }
     })
   }
 }
 
-// They run in from the edges, and leave the card's number clear.
-fn draw_cracks(pen: Pen, seed: Int) {
+// They run in from the edges. The pen holds the card's outline, and the middle is cut out of that to
+// leave its number clear.
+fn draw_cracks(pen: Pen, layout: Layout, seed: Int) {
+  (across, down) = (layout.card_width() * 0.22 + 13.0, layout.card_height() * 0.11 + 6.5)
+  pen.round_rect(-across, -down, 2.0 * across, 2.0 * down, 4.0)
+  pen.clip(:evenodd)
   for crack in 0..7 {
     corners = List.filled_by(4, bend => {
       angle = (F64(crack) + 0.55 * scatter(seed + bend, crack)) / 7.0 * tau
@@ -53,7 +57,7 @@ fn draw_cracks(pen: Pen, seed: Int) {
 pub fn draw_travelers(pen: Pen, scene: Scene, motion: Motion) {
   place = motion.sledge else return
   at(pen, place, () => {
-    size = if scene.layout == :wide { 1.0 } else { 0.8 }
+    size = if scene.layout == :wide { 0.92 } else { 0.76 }
 
     // On the right of a tall picture, the team faces left to stay inside it.
     is_mirrored = scene.layout == :tall and place.x > 260.0
@@ -61,6 +65,8 @@ pub fn draw_travelers(pen: Pen, scene: Scene, motion: Motion) {
     if scene.chart.fate == :sunk and motion.since_end > 0.0 {
       draw_sinking(pen, scene, motion.since_end)
     } else {
+      // The horses' heads would otherwise reach the next card's number.
+      pen.translate(-6.0, 0)
       is_unloaded = scene.chart.fate == :delivered and motion.since_end > 0.0
       sledge.draw_sledge(pen, if is_unloaded { none } else { scene.chart.bell })
       sledge.draw_team(pen, scene.horses(), motion.stride, true)
@@ -76,17 +82,30 @@ pub fn draw_travelers(pen: Pen, scene: Scene, motion: Motion) {
 // chosen team might be too heavy to hitch there.
 pub fn draw_underfoot(pen: Pen, scene: Scene) {
   here = scene.chart.underfoot() else return
-  (layout, clue) = (scene.layout, scene.chart.clue(here.spot))
+  (text, place) = underfoot_tag(pen, scene) else return
+  clue = scene.chart.clue(here.spot)
   color = match clue.verdict(scene.chart.burden(here.spot, scene.horses())) {
     :holds => ink.snow
     :unsure => ink.wary
     :breaks => ink.danger
   }
 
+  ink.tag(pen, text, place, color)
+}
+
+// That tag's words and its middle. It's longer than a card, so it keeps back from the next stretch,
+// whose cards have bands and tags of their own.
+pub fn underfoot_tag(pen: Pen, scene: Scene) -> (Text, Point)? {
+  here = try scene.chart.underfoot()
+  text = "{words.clue_label(scene.chart.clue(here.spot))}, strain {here.strain}"
+  (layout, half) = (scene.layout, ink.tag_width(pen, text) / 2.0)
   center = layout.center(here.spot)
-  x = center.x.clamp(64.0, layout.width - 64.0)
-  y = center.y + (if layout == :wide { 40.0 } else { -35.0 })
-  ink.tag(pen, "{words.clue_label(clue)}, strain {here.strain}", Point { x, y }, color)
+  place = match layout {
+    :wide => center + Point { x: min(layout.cell_width / 2.0 - half, 0.0), y: 40.0 }
+    :tall => Point { x: center.x.clamp(64.0, layout.width - 64.0), y: center.y - 33.0 }
+  }
+
+  (text, place)
 }
 
 // The card that the sledge ended on is hidden, so its margin goes on a tag too.
@@ -155,7 +174,7 @@ fn draw_ringing(pen: Pen, scene: Scene, from: Point, seconds: F64) {
     for ring in 0..3 {
       age = (ringing * 0.55 - F64(ring) / 3.0) % 1.0
       if age <= 0.0 { continue }
-      ink.disc(pen, 0.0, 14.0, 22.0 + age * 90.0, "transparent")
+      ink.disc(pen, 0.0, 14.0, 22.0 + age * 56.0, "transparent")
       ink.outline(pen, 3.0, "rgb(255 190 50 / {(0.9 * (1.0 - age)).to_fixed(2)})")
     }
 

@@ -1,8 +1,9 @@
 // A copy of a small part of the canvas, by which the reader tells what has been painted there.
 import browser
 
-// The pixels are in rows, with four bytes to each.
-pub type Patch { left: Int, top: Int, width: Int, height: Int, pixels: List<u8> = [] }
+// The pixels are in rows, with four bytes to each. Words that are tilted don't reach the corners of
+// their box, and `lean` is how many pixels short of an edge that may leave them.
+pub type Patch { left: Int, top: Int, width: Int, height: Int, lean: Int, pixels: List<u8> = [] }
 
 // A patch reaches this many pixels beyond its words.
 const clearance = 1
@@ -26,7 +27,8 @@ pub fn Patch.under(pen: CanvasRenderingContext2D, text: Str, x: F64, y: F64) -> 
 
   (left, width) = span(across)
   (top, height) = span(down)
-  Patch { left, top, width, height }.again(pen)
+  lean = (to.b.abs() * extent.width).ceil().to_int_clamped(0, width)
+  Patch { left, top, width, height, lean }.again(pen)
 }
 
 // The first pixel and the number of pixels that it takes to hold these places.
@@ -44,7 +46,7 @@ pub fn Patch.again(self, pen: CanvasRenderingContext2D) -> Patch {
 pub fn Patch.differs_from(self, earlier: Patch) -> Bool { not @changes(earlier).is_empty() }
 
 pub fn Patch.is_marked_to_its_edges(self, earlier: Patch) -> Bool {
-  (marks, border) = (@changes(earlier), clearance + blur)
+  (marks, border) = (@changes(earlier), clearance + blur + @lean)
   marks.any(((column, _)) => column < border)
     and marks.any(((column, _)) => column >= @width - border)
     and marks.any(((_, row)) => row < border)
@@ -55,7 +57,9 @@ pub fn Patch.is_marked_to_its_edges(self, earlier: Patch) -> Bool {
 fn Patch.changes(self, earlier: Patch) -> List<(Int, Int)> {
   var found = List<(Int, Int)>()
   for i, byte in @pixels {
-    if (Int(byte) - earlier.pixels[i]).abs() > faint { found.push((i / 4 % @width, i / 4 / @width)) }
+    if (Int(byte) - earlier.pixels[i]).abs() > faint {
+      found.push((i / 4 % @width, i / 4 / @width))
+    }
   }
 
   found

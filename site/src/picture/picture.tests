@@ -104,7 +104,10 @@ test "on every day of many crossings, and at their ends, each figure can be read
   (width, height) = each((1280, 800), (390, 800))
   tab = open_at(width, height)
   var found = List<Text>()
-  for number in 1..=crossings {
+
+  // Stet keeps a record of every pixel that a run reads, so each run has just six crossings.
+  first = 1 + 6 * each(0..crossings / 6)
+  for number in first..first + 6 {
     for day, book in positions(number) {
       tab.store(:local, "logbook", json.encode(book))
       found.append(flaws(next_frame()).map(flaw => "river {number}, day {day + 1}: {flaw}"))

@@ -3,6 +3,7 @@ import browser
 import ../rules/river { Spot, Stretch, stretch_count }
 import ../words
 import ./ink { Pen, at }
+import ./journey
 import ./layout { Point }
 import ./scene { Scene }
 
@@ -32,7 +33,7 @@ pub fn draw_marks(pen: Pen, scene: Scene) {
     at(pen, layout.center(spot), () => {
       ink.tile(pen, layout.card_width(), layout.card_height(), "transparent")
       ink.outline(pen, 3.0, ink.gold)
-      if scene.flags.has(spot) { draw_flag(pen, layout.card_width() / 2.0 - 12.0, -6.0) }
+      if scene.flags.has(spot) { draw_flag(pen, layout.card_width() / 4.0 + 6.5, -6.0) }
     })
   }
 }
@@ -42,34 +43,38 @@ fn draw_flag(pen: Pen, x: F64, foot: F64) {
   ink.line(pen, [(x, foot), (x, foot - 26.0)], 2.0, ink.snow)
 }
 
-// Each place where the day may end is tagged with its chance.
+// Each place where the day may end is tagged with its chance. The tag lies along the card's top
+// edge, between its number and the band of the card above.
 pub fn draw_stops(pen: Pen, scene: Scene) {
-  is_wide = scene.layout == :wide
+  lift = Point { y: scene.layout.card_height() / 2.0 + 1.0 }
   for steps, chance in scene.plan.stops {
     if chance < 0.005 { continue }
     odds = words.percent(chance)
     if steps == 0 {
-      lift = if is_wide or scene.chart.trail.is_empty() { 46.0 } else { 54.0 }
-      ink.tag(
-        pen,
-        "stuck {odds}",
-        inside(scene, scene.sledge_place() - Point { y: lift }),
-        ink.gold,
-      )
-    } else if is_wide {
-      ink.tag(pen, "stop {odds}", place_ahead(scene, steps) - Point { y: 37.0 }, ink.gold)
+      text = "stuck {odds}"
+      ink.tag(pen, text, stuck_place(pen, scene, ink.tag_width(pen, text)), ink.gold)
     } else {
-      ink.tag(pen, odds, place_ahead(scene, steps) + Point { x: -30.0, y: -17.0 }, ink.gold)
+      text = if scene.layout == :wide { "stop {odds}" } else { odds }
+      ink.tag(pen, text, place_ahead(scene, steps) - lift, ink.gold)
     }
   }
+}
+
+// It's above the sledge, but no higher than the first lane's tags, which are clear of the grid's
+// names. In a tall picture the tag of the card underfoot is there too, so the two go side by side.
+fn stuck_place(pen: Pen, scene: Scene, width: F64) -> Point {
+  (layout, sledge) = (scene.layout, scene.sledge_place())
+  if layout == :wide {
+    return Point { x: sledge.x, y: max(sledge.y - 46.0, layout.top + 2.5) }
+  }
+
+  (text, beside) = journey.underfoot_tag(pen, scene) else return sledge - Point { y: 46.0 }
+  apart = Point { x: (ink.tag_width(pen, text) + width) / 2.0 + 2.0 }
+  if sledge.x > layout.width / 2.0 { beside - apart } else { beside + apart }
 }
 
 fn place_ahead(scene: Scene, steps: Int) -> Point {
   stretch = scene.chart.trail.size + steps - 1
   lane = scene.plan.route.lanes[min(stretch, stretch_count - 1)]
   scene.layout.point(F64(stretch), F64(lane))
-}
-
-fn inside(scene: Scene, point: Point) -> Point {
-  Point { x: min(point.x, scene.layout.width - 44.0), y: point.y }
 }
