@@ -36,8 +36,8 @@ pub fn draw_damage(pen: Pen, scene: Scene) {
   }
 }
 
-// They run in from the edges. The pen holds the card's outline, and the middle is cut out of that to
-// leave its number clear.
+// They run in from the edges. The pen holds the card's outline, and the middle is cut out of that
+// to leave its number clear.
 fn draw_cracks(pen: Pen, layout: Layout, seed: Int) {
   (across, down) = (layout.card_width() * 0.22 + 13.0, layout.card_height() * 0.11 + 6.5)
   pen.round_rect(-across, -down, 2.0 * across, 2.0 * down, 4.0)

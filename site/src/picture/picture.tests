@@ -65,6 +65,16 @@ test "on a phone, the stops' tags are clear of drilled cards' numbers" {
   expect_legible(["16%", "46%", "33%", "23", "21", "20"])
 }
 
+// The reader can't see what lies over the canvas, so the ring has to be part of the picture.
+test "the ring round the card that's pointed at or tabbed to goes under its tag" {
+  tab = open_at(1280, 800)
+  if each(true, false) { tab.hover(card("C2")) } else { tab.press_in(card("C1"), "right") }
+
+  expect_legible(["stop 46%"])
+  expect ["C2", "C1"].map(name => visits.color_on(tab, name, -39.0, 15.0) == "#ffffff")
+    == [true, false]
+}
+
 // Each morning of a crossing, and then its end. The holes and flags are crowded round the sledge.
 // Every third crossing is made with small teams, so that some are caught by the thaw.
 fn positions(number: Int) -> List<Logbook> {
