@@ -28,9 +28,10 @@ canvas {
   touch-action: manipulation;
 }
 
+/* The ring is painted on the canvas, under the tags. This one shows only with forced colors. */
 .ice-card:hover,
 .ice-card:focus-visible {
-  outline: 2px solid white;
+  outline: 2px solid transparent;
   outline-offset: -2px;
 }
 

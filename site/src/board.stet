@@ -66,8 +66,14 @@ fn animate(canvas: HTMLCanvasElement) {
     last_frame = now
     scale = fit(canvas, @layout)
     pen.set_transform(scale, 0, 0, scale, 0, 0)
-    picture.paint(pen, @scene, motion)
+    picture.paint(pen, @scene, motion, pointed_at())
   }
+}
+
+// The cards that have the pointer or the keyboard's focus.
+fn pointed_at() -> List<Spot> {
+  ids = Window.find(".ice-card:is(:hover, :focus-visible)", "id").map(found => found.0)
+  river.spots.filter(spot => ids.has("card-{spot.index()}"))
 }
 
 // Gives the canvas a pixel for each of the screen's, and returns how many go to a unit of the

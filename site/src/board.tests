@@ -183,6 +183,7 @@ test "the rope runs along the route, and a flag stands only on a flagged card" {
   steer(tab, ["E4", "E5", "E6"])
   tab.click("Steer")
   tab.click(card("E5"))
+  tab.hover("Steer")
   wait(2s)
 
   // The rope shows in the gap between two cards.

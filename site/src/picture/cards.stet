@@ -37,6 +37,13 @@ pub fn draw(pen: Pen, scene: Scene, motion: Motion) {
   }
 }
 
+pub fn draw_ring(pen: Pen, scene: Scene, spot: Spot) {
+  at(pen, scene.layout.center(spot), () => {
+    ink.tile(pen, scene.layout.cell_width - 2.0, scene.layout.cell_height - 2.0, "transparent")
+    ink.outline(pen, 2.5, "white")
+  })
+}
+
 // In the thaw, the cards come loose and bob on the water.
 fn drift(pen: Pen, index: Int, motion: Motion) {
   looseness = min(motion.since_end / 3.0, 1.0)

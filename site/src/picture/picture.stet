@@ -1,5 +1,6 @@
 // Paints one frame.
 import browser
+import ../rules/river { Spot }
 import ./cards
 import ./ink { Pen }
 import ./journey
@@ -9,7 +10,7 @@ import ./reader
 import ./scene { Scene }
 import ./scenery
 
-pub fn paint(pen: Pen, scene: Scene, motion: Motion) {
+pub fn paint(pen: Pen, scene: Scene, motion: Motion, pointed_at: [Spot]) {
   reader.begin_frame()
   scenery.draw(pen, scene, motion)
   is_underway = not scene.chart.is_over()
@@ -18,6 +19,7 @@ pub fn paint(pen: Pen, scene: Scene, motion: Motion) {
   cards.draw(pen, scene, motion)
   journey.draw_damage(pen, scene)
   if is_underway and motion.is_dealt() { plan.draw_marks(pen, scene) }
+  for spot in pointed_at { cards.draw_ring(pen, scene, spot) }
   journey.draw_travelers(pen, scene, motion)
   if is_underway and motion.is_dealt() and not scene.is_hauling {
     plan.draw_stops(pen, scene)
