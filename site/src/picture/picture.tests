@@ -44,11 +44,14 @@ fn expect_legible(figures: [Str]) {
   expect flaws(frame) == []
 }
 
-test "nothing is painted over the margin of the card that broke" {
-  tab = open_at(1280, 800)
+test "the card that broke shows its thickness and its margin" {
+  tab = open_at(each(1280, 390), 800)
   steer(tab, ["E1"])
   haul(tab, 3)
-  expect_legible(["3 too heavy"])
+  expect_legible(["9", "3 too heavy"])
+
+  // The other nines are C12 and the name of the ninth stretch.
+  expect next_frame().count(it => it.text == "9") == 3
 }
 
 test "on a phone, the sledge's tags leave the range behind it clear" {
