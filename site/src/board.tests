@@ -132,10 +132,20 @@ test "every roll that reaches the far bank is counted in the tag there" {
   expect odds == ["D11: stuck 8%", "E12: stop 50%", "E13: stop 42%"]
 }
 
+const river_7: List<Text> = [
+  "22 18 17 19 19 15 11 12 15 13 10 10",
+  "23 21 20 20 20 17 15 15 16 14 8 6",
+  "19 18 19 20 21 19 18 18 18 15 11 9",
+  "12 13 16 19 22 21 18 18 19 17 14 14",
+  "9 13 16 18 20 18 16 17 19 17 15 16",
+  "11 18 21 19 16 14 14 17 19 16 13 15",
+]
+
 // The numbers on the cards, a lane at a time.
 fn faces(all: [Figure]) -> List<Text> {
   numbers = all.filter(it => it.text.to_int() is not none and not it.is_grid_name())
-  List.filled_by(6, lane => numbers.filter(it => it.lane == lane).map(it => it.text).join(" "))
+  in_order = numbers.sorted_by(it => it.stretch)
+  List.filled_by(6, lane => in_order.filter(it => it.lane == lane).map(it => it.text).join(" "))
 }
 
 fn bands(all: [Figure]) -> Text {
@@ -147,17 +157,23 @@ test "at the end, each card is painted with its thickness, and each crossed one 
   tab = open_on(each(false, true))
   deliver(tab)
   painted = figures(tab)
-  expect faces(painted) == [
-    "22 18 17 19 19 15 11 12 15 13 10 10",
-    "23 21 20 20 20 17 15 15 16 14 8 6",
-    "19 18 19 20 21 19 18 18 18 15 11 9",
-    "12 13 16 19 22 21 18 18 19 17 14 14",
-    "9 13 16 18 20 18 16 17 19 17 15 16",
-    "11 18 21 19 16 14 14 17 19 16 13 15",
-  ]
+  expect faces(painted) == river_7
 
   expect bands(painted).replace(" to spare", "")
     == "C1: 7, C2: 6, C3: 5, C4: 8, D5: 10, D6: 7, D7: 6, D8: 4, D9: 7, D10: 5, E11: 1, E12: 6"
+}
+
+test "however a crossing ends, every card is painted with its own thickness" {
+  set_time_limit(120s)
+  tab = open_on(each(false, true))
+  tab.set_reduced_motion(true)
+  steer(tab, ["C1", "D2", "D3", "C4", "C5", "C6"])
+
+  // The ice breaks as a team is hitched, or on the way, or else the thaw comes.
+  endings: List<List<Int>> = [[3, 5], [5], [1, 1, 1, 1, 1, 1]]
+  for horses in endings[each(0..endings.size)] { haul(tab, horses) }
+  expect tab.count(css(".verdict")) == 1
+  expect faces(figures(tab)) == river_7
 }
 
 test "the card that broke is tagged with how much too heavy the load was" {
