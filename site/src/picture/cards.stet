@@ -19,6 +19,10 @@ const back_colors: List<Color> = [
 
 pub fn face_color(thickness: Int) -> Text { ink.along(face_colors, share(F64(thickness))).css() }
 
+fn number_color(thickness: Int) -> Str {
+  if thickness < 15 { ink.snow } else { ink.night }
+}
+
 fn share(thickness: F64) -> F64 { (thickness - 6.0) / 17.0 }
 
 pub fn draw(pen: Pen, scene: Scene, motion: Motion) {
@@ -97,7 +101,6 @@ fn draw_face(pen: Pen, scene: Scene, spot: Spot, thickness: Int) {
   ink.outline(pen, 1.0, "rgb(255 255 255 / 0.6)")
   if scene.is_under_sledge(spot) { return }
   pen.clip()
-  number_color = if thickness < 15 { ink.snow } else { ink.night }
   band = caption(scene, spot)
   ink.write(
     pen,
@@ -105,7 +108,7 @@ fn draw_face(pen: Pen, scene: Scene, spot: Spot, thickness: Int) {
     0.0,
     if band is none { 1.0 } else { -height / 14.0 },
     height * 0.3 + 7.0,
-    number_color,
+    number_color(thickness),
   )
   if scene.chart.holes.has(spot) {
     inset = height / 7.0
@@ -117,6 +120,15 @@ fn draw_face(pen: Pen, scene: Scene, spot: Spot, thickness: Int) {
     size = ink.size_to_fit(pen, text, width * 0.08 + 4.6, width - 11.0)
     ink.write(pen, text, 0.0, height / 2.0 - 10.0, size, ink.night)
   }
+}
+
+// A card's number on a scrap of its face, which can be read over anything.
+pub fn draw_number_tag(pen: Pen, thickness: Int, center: Point) {
+  at(pen, center, () => {
+    ink.tile(pen, 36.0, 24.0, face_color(thickness))
+    ink.outline(pen, 1.5, ink.snow)
+    ink.write(pen, "{thickness}", 0.0, 1.0, 19.0, number_color(thickness))
+  })
 }
 
 // The words and the color of the band along the foot of a card.

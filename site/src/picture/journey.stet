@@ -108,11 +108,13 @@ pub fn underfoot_tag(pen: Pen, scene: Scene) -> (Text, Point)? {
   (text, place)
 }
 
-// The card that the sledge ended on is hidden, so its margin goes on a tag too.
+// The card that the sledge ended on is hidden, so its thickness and its margin go on tags.
 pub fn draw_last_margin(pen: Pen, scene: Scene) {
   here = scene.chart.underfoot() else return
   margin = scene.margins.last() else return
-  place = scene.layout.center(here.spot) + Point { y: scene.layout.card_height() / 2.0 - 2.0 }
+  (center, half) = (scene.layout.center(here.spot), scene.layout.card_height() / 2.0)
+  cards.draw_number_tag(pen, margin.thickness, center + Point { x: 8.0, y: 6.0 - half })
+  place = center + Point { y: half - 2.0 }
   ink.tag(
     pen,
     words.spare(margin.spare),
