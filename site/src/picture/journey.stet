@@ -114,13 +114,10 @@ pub fn draw_last_margin(pen: Pen, scene: Scene) {
   margin = scene.margins.last() else return
   (center, half) = (scene.layout.center(here.spot), scene.layout.card_height() / 2.0)
   cards.draw_number_tag(pen, margin.thickness, center + Point { x: 8.0, y: 6.0 - half })
-  place = center + Point { y: half - 2.0 }
-  ink.tag(
-    pen,
-    words.spare(margin.spare),
-    place,
-    cards.closeness_color(words.closeness(margin.spare)),
-  )
+  text = words.spare(margin.spare)
+  x = min(center.x, scene.layout.width - ink.tag_width(pen, text) / 2.0)
+  color = cards.closeness_color(words.closeness(margin.spare))
+  ink.tag(pen, text, Point { x, y: center.y + half - 2.0 }, color)
 }
 
 // The traces are cut in time, so the horses always get away.

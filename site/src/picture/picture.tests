@@ -129,3 +129,26 @@ test "on every day of many crossings, and at their ends, each figure can be read
 
   expect found == []
 }
+
+// With reduced motion the picture is always of the same instant, so this one lets it run.
+test "the ringing bell, the ripples and the drifting cards never reach a figure" {
+  set_time_limit(120s)
+  tab = open_at(each(1280, 390), 800)
+  tab.set_reduced_motion(false)
+  ends = List.filled_by(crossings, i => positions(i + 1).last() else panic("it has an end"))
+  for fate in [Fate.delivered, Fate.sunk, Fate.thawed] {
+    book = ends.first_where(it => it.crossing.game().chart.fate == fate) else panic("none ends so")
+    tab.store(:local, "logbook", json.encode(book))
+    wait(5s)
+    for _ in 0..4 { expect_legible([]) }
+  }
+}
+
+test "a long margin in the last lane isn't cut off by the edge of a phone" {
+  // Five horses weigh 17 with the great bell, and river 167 is 4 thick at F1.
+  tab = open_at(390, 800)
+  tab.visit("/?river=167&bell=great")
+  steer(tab, ["F1"])
+  haul(tab, 5)
+  expect_legible(["13 too heavy"])
+}
