@@ -12,10 +12,10 @@ import ./words
 const small_screen =
   "(max-width: 720px), (max-height: 500px), (max-width: 1000px) and (max-height: 600px)"
 
-var layout = fitting_layout()
+const landscape = "(orientation: landscape)"
 
-// This changes when a phone is turned. Its height also changes as the page is scrolled.
-var window_width = Window.size().0
+var layout = fitting_layout()
+var is_sideways = Window.matches_media(landscape)
 
 // Tab stops at this one card, and the arrow keys move on from it.
 var cursor = Spot { stretch: 0, lane: 2 }
@@ -39,13 +39,13 @@ task follow_window {
   loop {
     await Window.wait_for(["resize"])
     @layout = fitting_layout()
-    @window_width = Window.size().0
+    @is_sideways = Window.matches_media(landscape)
   }
 }
 
-// The page scrolls to the sledge as a haul begins, and then along with it.
+// The page scrolls to the sledge as a haul begins or a phone is turned, and goes along with it.
 task follow_sledge {
-  restart on @scene.sledge_place(), play.hauls_begun, @window_width
+  restart on @scene.sledge_place(), play.hauls_begun, @is_sideways
 
   await next_draw()
   Window.scroll_into_view("lookout")
