@@ -52,8 +52,9 @@ given the village's chart, which holds clues and no cards.
 
 The route is proved to start from the sledge, and to pass your flags if any route can. It's then
 proved to avoid cards that are known to break as the team passes, if any such route can, and to be the
-cheapest for its tolls. That the flags you plant can always be joined, and that a toll reflects a
-card's risk, are only tested.
+cheapest for its tolls. Each team's forecast is proved to have the route that's suggested for that
+team. That the flags you plant can always be joined, that a toll reflects a card's risk, and that
+the page shows each team its own route and odds, are only tested.
 
 **The ending is true to the cards.** It's proved that each haul records the worst moment of every card
 that the sledge is on, whether as the team is hitched, as it passes or as it stops, and leaves the
@@ -64,13 +65,21 @@ those margins.
 **A river that the page picks can always be won.** That covers a first visit, "Cross another river"
 and a blank river number. With the chosen bell and that river's dice, some choice of teams and route
 delivers the bell within the six days. A typed or linked number is dealt whether it can be won or not.
-The ferryman learns nothing from this.
+The ferryman learns nothing from this, since the compiler lets only dealer.stet ask.
+
+This is checked on every pick: a search proposes the hauls, and the real game plays them. It's proved
+that the dealer picks no river for a bell without that. That the search misses no way over is only
+tested, on 200 rivers, and so is that each of the three ways to start deals the river that was picked.
 
 **Giving up counts as not delivered.** Leaving an unfinished crossing that has a hole or a haul in it,
 by "New crossing" or by a link, adds a try under that crossing's bell. Flags and a team alone add
 nothing, and nor does a refused or canceled deal. Only a river's first try counts, so a later win
 there isn't tallied. A last haul that's still being shown counts once, as it really ended. Both
 warnings about giving up say that it counts, in the same words however that haul ends.
+
+It's proved that finishing a crossing, or leaving one that has a move in it, adds just its result
+unless that river has one already, and that nothing else changes the results. Each bell's tally is
+proved to count its own results and no others. The warnings, and the tally's words, are only tested.
 
 **The logbook loses nothing unseen.** It's proved that a tab can't move in, or deal over, a crossing
 other than the one that it says it saw, that otherwise every lawful move is recorded, and that no
@@ -89,8 +98,12 @@ The proofs stop at the values that the page is given. None says what it draws.
 
 - What the page shows. Tests read back its text, and the words and figures that are painted on the
   canvas, with the card that each lies on. They get those as they're handed to the pen
-  (picture/reader.stet), and read the canvas's colors only at chosen points. So a figure that was
-  covered up could go unnoticed, as could a fault in the scenery.
+  (picture/reader.stet). A fault in the scenery could go unnoticed.
+- That each figure on the canvas can be read. On every day of 18 crossings, wide and upright, the
+  pixels round each one are compared as it's painted and when the frame is done. That's in one font,
+  with the sledge at rest. Falling snow, a moving team and a tip may pass over a figure.
+- That the sledge and Haul are in sight together, and that the controls' figures stand clear, at some
+  dozens of window sizes. Those tests have reduced motion, so none sees the page scroll smoothly.
 - Which sounds are asked for, and that muting asks for silence. No test hears what the browser then
   plays, and nobody has listened to it.
 - Neighboring cards are alike. Every river has a way over that is at least 14 thick, which is checked
@@ -100,7 +113,7 @@ The proofs stop at the values that the page is given. None says what it draws.
   and the chapel bell, and a little low for the great bell.
 - That a saved crossing replays its moves in order with the right dice. Whole crossings are played
   beside a plain model of the rules.
-- Saving, links, the tally, two tabs at once, the keyboard and the phone's layout.
+- Saving, links, two tabs at once and the keyboard.
 
 ## Where the brief was silent
 
@@ -111,6 +124,8 @@ The proofs stop at the values that the page is given. None says what it draws.
 - A river's number fixes its dice as well as its cards, so reloading can't roll again.
 - The team and the flags are saved with the crossing, and every tab shares them. A tab that has missed
   another's moves catches up at its next move, choice or deal, which it doesn't carry out.
+- The river turns upright in a narrow or a short window, and in a short one the controls go beside it.
+  The page scrolls to the sledge when Haul is pressed, and follows it.
 
 ## The code
 
@@ -121,7 +136,7 @@ It's in site/src, with each file's tests beside it.
 | rules/ | The deal, the ice, the chart, the game and the saved logbook. Start with game.stet |
 | advice/ | The ferryman: his guess at each card, his route and his odds |
 | picture/ | Painting the canvas |
-| dealer.stet | The saved crossing, and the page's only way to make a move in it |
+| dealer.stet | The saved crossing, and the page's only way to pick a river or make a move |
 | play.stet | The page's state, and what the player can do |
 | The rest | The views, their words and the sounds |
 
