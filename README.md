@@ -5,7 +5,8 @@ whose thickness is dealt as 72 face-down cards. Each day you do three things:
 
 1. **Hitch a team** of one to five horses. Each adds a die, and 2 to the load.
 2. **Test the ice.** Pick a card to drill it, for one of your 12 coins, or two if it's far ahead. The
-   golden route is the ferryman's suggestion. Switch to Steer to bend it with flags.
+   golden route is the ferryman's suggestion. Switch to Steer to bend it with flags, or to Planks
+   to ease thin ice.
 3. **Haul.** Every 4 pips pull the sledge one card, and it can't stop short. Where it stops, it adds 2
    strain to the ice.
 
@@ -19,6 +20,25 @@ It's written in Stet, whose pages are experimental. It has been tried only in Ch
     stet test           # the page's tests need Chromium
     stet prove
     stet release        # writes the site to site/dist, to be served at the top of a site
+
+## Planks
+
+Planks are the third tool, with the key P. Picking a card planks it, for 2 coins from the same purse.
+It has to be the card under the sledge, or one that the sledge can get to within 3 stretches, and it
+may be face down. Planks take no time, make no sound, reveal nothing, and stay to the end.
+
+- **On a planked card the load is 3 less,** as the team is hitched, as it passes and as it stops.
+  Thickness and strain are untouched. Breaking, creaking and the ranges all go by the lighter load.
+- **A refusal costs nothing,** and gives the first reason that applies: the sledge can't get there,
+  it's too far ahead, it has planks already, or you can't pay. Nothing can be laid during a haul or
+  after the ending.
+- **The ferryman counts the planks that are down,** in his route, the risks, the tips, "holds",
+  "don't stop", "breaks" and "to leave". He never lays any or counts on more, and his route may leave
+  them. The team buttons, "to pass" and "to stop" keep the full load.
+- **While the tool is chosen,** the cards that can take planks stand out, and their tips also give
+  their chances with planks.
+- **The ending marks the planked cards,** and uses the load that each really bore at its worst moment.
+  So planks that are laid under the sledge don't improve the night before.
 
 ## The rules that it keeps
 
@@ -64,17 +84,17 @@ those margins.
 
 **A river that the page picks can always be won.** That covers a first visit, "Cross another river"
 and a blank river number. With the chosen bell and that river's dice, some choice of teams and route
-delivers the bell within the six days. A typed or linked number is dealt whether it can be won or not.
-The ferryman learns nothing from this, since the compiler lets only dealer.stet ask.
+delivers the bell within the six days, without planks. A typed or linked number is dealt whether it
+can be won or not. The ferryman learns nothing from this, since the compiler lets only dealer.stet ask.
 
 This is checked on every pick: a search proposes the hauls, and the real game plays them. It's proved
 that the dealer picks no river for a bell without that. That the search misses no way over is only
 tested, on 200 rivers, and so is that each of the three ways to start deals the river that was picked.
 
-**Giving up counts as not delivered.** Leaving an unfinished crossing that has a hole or a haul in it,
-by "New crossing" or by a link, adds a try under that crossing's bell. Flags and a team alone add
-nothing, and nor does a refused or canceled deal. Only a river's first try counts, so a later win
-there isn't tallied. A last haul that's still being shown counts once, as it really ended. Both
+**Giving up counts as not delivered.** Leaving an unfinished crossing that has a hole, planks or a
+haul in it, by "New crossing" or by a link, adds a try under that crossing's bell. Flags and a team
+alone add nothing, and nor does a refused or canceled deal. Only a river's first try counts, so a later
+win there isn't tallied. A last haul that's still being shown counts once, as it really ended. Both
 warnings about giving up say that it counts, in the same words however that haul ends.
 
 It's proved that finishing a crossing, or leaving one that has a move in it, adds just its result
