@@ -11,6 +11,10 @@ pub const purse = 12
 // A hole costs one coin within this many stretches of the sledge, and two beyond that.
 pub const cheap_reach = 3
 
+// Planks can be laid up to this many stretches ahead of the sledge.
+pub const plank_reach = 3
+pub const plank_price = 2
+
 pub type Fate = crossing | delivered | sunk | thawed
 
 // A card that the sledge has been on. `worst` is the most that it had to bear, and `sound` is the
@@ -29,6 +33,7 @@ pub data Chart {
   coins: Int = purse,
   clues: List<Clue> = List.filled(card_count, Clue {}),
   holes: List<Spot> = [],
+  planks: List<Spot> = [],
   // This has a visit for each stretch that the sledge has reached, in order.
   trail: List<Visit> = [],
   fate: Fate = :crossing,
@@ -93,17 +98,19 @@ pub spec fn Chart.has_crossed(self, spot: Spot) -> Bool {
   spot.stretch < @trail.size and @trail[spot.stretch].spot == spot
 }
 
+// The load that a team puts on a card, which is 3 less on planks.
+pub spec fn Chart.load_on(self, spot: Spot, horses: Team) -> Int {
+  team.load(@bell, horses) - (if @planks.has(spot) { 3 } else { 0 })
+}
+
 // What a card would have to bear, if this team were on it now.
 pub fn Chart.burden(self, spot: Spot, horses: Team) -> Burden {
-  claim result.load == team.load(@bell, horses)
+  claim result.load == @load_on(spot, horses)
   claim result.strain == (if @has_crossed(spot) { @trail[spot.stretch].strain } else { 0 })
 
-  load = team.load(@bell, horses)
-  if @trail.get(spot.stretch) is some(visit) and visit.spot == spot {
-    return Burden { load, strain: visit.strain }
-  }
-
-  Burden { load }
+  var bare = Burden { load: team.load(@bell, horses) }
+  if @trail.get(spot.stretch) is some(visit) and visit.spot == spot { bare.strain = visit.strain }
+  if @planks.has(spot) { bare.planked() } else { bare }
 }
 
 // Notes the sound that the card under the sledge has made.
@@ -123,7 +130,7 @@ pub fn Chart.drill_price(self, spot: Spot) -> Int {
   if spot.stretch < @trail.size + cheap_reach { 1 } else { 2 }
 }
 
-pub type Refusal = over | out_of_reach | already_known | too_poor
+pub type Refusal = over | out_of_reach | already_known | too_poor | too_far | already_planked | too_poor_for_planks
 
 // Why a hole can't be drilled here, or none if it can.
 pub fn Chart.drill_refusal(self, spot: Spot) -> Refusal? {
@@ -139,4 +146,24 @@ pub fn Chart.drill_refusal(self, spot: Spot) -> Refusal? {
   if not @can_reach(spot) { return :out_of_reach }
   if @clue(spot).is_exact() { return :already_known }
   if @coins < @drill_price(spot) { :too_poor } else { none }
+}
+
+// Why planks can't be laid here, or none if they can.
+pub fn Chart.plank_refusal(self, spot: Spot) -> Refusal? {
+  spec is_in_reach = @fate == :crossing and @can_reach(spot)
+  spec is_near = is_in_reach and spot.stretch - (@trail.size - 1) <= 3
+  claim (result is none) == (is_near and not @planks.has(spot) and @coins >= 2)
+
+  // The reason is the first that applies.
+  claim (result == :over) == (@fate != :crossing)
+  claim (result == :out_of_reach) == (@fate == :crossing and not is_in_reach)
+  claim (result == :too_far) == (is_in_reach and not is_near)
+  claim (result == :already_planked) == (is_near and @planks.has(spot))
+  claim (result == :too_poor_for_planks) == (is_near and not @planks.has(spot) and @coins < 2)
+
+  if @is_over() { return :over }
+  if not @can_reach(spot) { return :out_of_reach }
+  if spot.stretch >= @trail.size + plank_reach { return :too_far }
+  if @planks.has(spot) { return :already_planked }
+  if @coins < plank_price { :too_poor_for_planks } else { none }
 }

@@ -1,5 +1,5 @@
 // A game joins the hidden river to the village's chart of it. Only this file can see both.
-import ./chart { Chart, Refusal, Visit, days_to_thaw }
+import ./chart { Chart, Refusal, Visit, days_to_thaw, plank_price }
 import ./ice { Burden, Clue, strain_per_stop }
 import ./river { River, Spot, Thickness, card_count, stretch_count, thickest, thinnest }
 import ./route { Route }
@@ -23,12 +23,12 @@ pub type Game { river: River, pub readonly chart: Chart }
   }
   // The ending never says that the card under the sledge had more to spare than it has now.
   claim if @chart.underfoot() is some(here) {
-    here.worst.load + here.worst.strain >= team.load(@chart.bell, @chart.horses) + here.strain
+    here.worst.load + here.worst.strain >= @chart.load_on(here.spot, @chart.horses) + here.strain
   }
 
 spec fn is_overloaded(river: River, chart: Chart) -> Bool {
   here = chart.underfoot() else return false
-  team.load(chart.bell, chart.horses) > river.thickness(here.spot) - here.strain
+  chart.load_on(here.spot, chart.horses) > river.thickness(here.spot) - here.strain
 }
 
 pub fn Game.new(take river: River, bell: Bell) -> Game {
@@ -78,18 +78,69 @@ pub fn Game.drill(edit self, spot: Spot) {
   @chart.holes.push(spot)
 }
 
+pub fn Game.plank(edit self, spot: Spot) {
+  claim @river == old @river
+  claim fails == (old @chart.plank_refusal(spot) is not none)
+  claim if fails { identical(self, old self) }
+
+  // That's all that changes, so planks take no time, strain nothing and give no clue.
+  claim if succeeds {
+    @chart
+      == Chart { ..old @chart, coins: old @chart.coins - 2, planks: old @chart.planks + [spot] }
+  }
+
+  // For every team, they take 3 off the load on their own card, and nothing off any other.
+  claim if succeeds {
+    every other: Spot {
+      every horses: Team {
+        relief = if other == spot { 3 } else { 0 }
+        @chart.burden(other, horses).load == (old @chart).burden(other, horses).load - relief
+      }
+    }
+  }
+
+  // Nobody pays twice for one card, or for a card that the sledge has left behind.
+  claim if @chart.coins < old @chart.coins {
+    not (old @chart).planks.has(spot) and @chart.can_reach(spot)
+  }
+
+  if @chart.plank_refusal(spot) is some(refusal) { fail refusal }
+  @chart.coins -= plank_price
+  @chart.planks.push(spot)
+}
+
+spec fn gives_way(river: River, chart: Chart, horses: Team, spot: Spot, strain: Int) -> Bool {
+  chart.load_on(spot, horses) > river.thickness(spot) - strain
+}
+
 // Whether a day's haul asks too much of any card: the one where the team is hitched, one that it
 // passes over, or the one that it strains by stopping.
 spec fn is_too_much(river: River, chart: Chart, roll: Roll, route: Route) -> Bool {
-  load = team.load(chart.bell, roll.horses())
+  horses = roll.horses()
   from = chart.trail.size
   to = from + roll.distance()
   strain_so_far = if from == 0 { 0 } else { chart.trail[from - 1].strain }
   strain_at_stop = strain_per_stop + (if to == from { strain_so_far } else { 0 })
 
-  (from > 0 and load > river.thickness(route.spot(from - 1)) - strain_so_far)
-    or (any next in from..min(to, stretch_count) { load > river.thickness(route.spot(next)) })
-    or (0 < to <= stretch_count and load > river.thickness(route.spot(to - 1)) - strain_at_stop)
+  (from > 0 and gives_way(river, chart, horses, route.spot(from - 1), strain_so_far))
+    or (any next in from..min(to, stretch_count) {
+      gives_way(river, chart, horses, route.spot(next), 0)
+    })
+    or (0 < to <= stretch_count
+      and gives_way(river, chart, horses, route.spot(to - 1), strain_at_stop))
+}
+
+// Planks never sink a haul that would have held without them.
+pub proof fn planks_do_no_harm(
+  river: River,
+  chart: Chart,
+  planked: Chart,
+  roll: Roll,
+  route: Route,
+) {
+  require planked.bell == chart.bell and planked.trail == chart.trail
+  require every spot in chart.planks { planked.planks.has(spot) }
+  claim if is_too_much(river, planked, roll, route) { is_too_much(river, chart, roll, route) }
 }
 
 spec fn has_ample_ice(river: River, chart: Chart, horses: Team, route: Route) -> Bool {
@@ -108,7 +159,7 @@ spec fn spends_the_night(river: River, chart: Chart, roll: Roll, spot: Spot) -> 
 // Whether a visit has its card's strain and latest sound, and the worst moment of today and before.
 spec fn is_up_to_date(visit: Visit, river: River, morning: Chart, roll: Roll) -> Bool {
   before = morning.trail.get(visit.spot.stretch) else Visit { spot: visit.spot }
-  load = team.load(morning.bell, roll.horses())
+  load = morning.load_on(visit.spot, roll.horses())
   added = if spends_the_night(river, morning, roll, visit.spot) { strain_per_stop } else { 0 }
   strain = before.strain + added
   is_new_worst = load + strain > before.worst.load + before.worst.strain
@@ -193,6 +244,7 @@ pub fn Game.haul(edit self, roll: Roll, route: Route) -> List<Chart> {
   claim @chart.bell == old @chart.bell
   claim @chart.coins == old @chart.coins
   claim @chart.holes == old @chart.holes
+  claim @chart.planks == old @chart.planks
 
   // Nothing is learned about a card that the sledge hasn't been on today.
   claim every spot: Spot {
@@ -276,6 +328,6 @@ fn Game.stop(edit self) {
 // The card under the sledge takes the load, and the village learns only what sound it makes.
 fn weigh(edit chart: Chart, river: River) {
   here = chart.underfoot() else return
-  burden = Burden { load: team.load(chart.bell, chart.horses), strain: here.strain }
+  burden = chart.burden(here.spot, chart.horses)
   chart.hear(burden, ice.bear(river.thickness(here.spot), burden))
 }

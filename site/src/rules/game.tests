@@ -86,4 +86,74 @@ test "nothing more can be done once it's over" {
   var game = after_hauls(river_of(4), [[4]])
   expect game.haul(Roll { dice: [4] }, lane_a) fails Refusal.over
   expect game.drill(at("A2")) fails Refusal.over
+  expect game.plank(at("A2")) fails Refusal.over
+}
+
+test "planks cost 2 coins, and change nothing else on the chart" {
+  var game = Game(river_of(20, [("B3", 7)]), :church)
+  game.plank(at("B3"))
+  expect game.chart == Chart { bell: :church, coins: 10, planks: [at("B3")] }
+  game.drill(at("B3"))
+  expect game.chart.clue(at("B3")) == Clue.exactly(7) and game.chart.coins == 9
+}
+
+// Three horses, who weigh 12, haul along lane A with planks on A2.
+fn over_planks(take river: River, dice: [team.Die]) -> Chart {
+  var game = Game(river, :church)
+  game.plank(at("A2"))
+  _ = game.haul(Roll { dice }, lane_a)
+  game.chart
+}
+
+test "planks take 3 off the load as the sledge passes and stops, on their own card alone" {
+  expect over_planks(river_of(20, [("A2", 9)]), [4, 4, 4]).fate == :crossing
+  expect over_planks(river_of(20, [("A2", 8)]), [4, 4, 4]).fate == :sunk
+  expect over_planks(river_of(20, [("A2", 11)]), [4, 4, 3]).fate == :crossing
+  expect over_planks(river_of(20, [("A2", 10)]), [4, 4, 3]).fate == :sunk
+  expect over_planks(river_of(20, [(each("A1", "A3"), 11)]), [6, 6, 6]).fate == :sunk
+}
+
+test "a planked card creaks, and gives its range, by the lighter load" {
+  expect over_planks(river_of(20, [("A2", 11)]), [4, 4, 4]).clue(at("A2"))
+    == Clue { least: 9, most: 11 }
+  expect over_planks(river_of(20, [("A2", 12)]), [4, 4, 4]).clue(at("A2")) == Clue { least: 12 }
+}
+
+test "planks under the sledge let a heavier team be hitched there, and leave its strain" {
+  for (thickness, fate) in [(11, chart.Fate.crossing), (10, chart.Fate.sunk)] {
+    var game = after_hauls(river_of(20, [("A1", Thickness(thickness))]), [[4]])
+    game.plank(at("A1"))
+    _ = game.haul(Roll { dice: [4, 4, 4] }, lane_a)
+    expect game.chart.fate == fate and game.chart.trail[0].worst == Burden { load: 9, strain: 2 }
+  }
+}
+
+test "the lightest load on planks is less than the thinnest ice" {
+  var game = Game(river_of(4), :chapel)
+  game.plank(at("A1"))
+  _ = game.haul(Roll { dice: [4] }, lane_a)
+  expect game.chart.fate == :sunk and game.chart.trail[0].worst == Burden { load: 3, strain: 2 }
+  expect game.chart.clue(at("A1")) == Clue.exactly(4)
+}
+
+test "planks are refused for the first reason that applies" {
+  var game = Game(river_of(20), :church)
+  for name in ["A1", "F3", "A3"] { game.plank(at(name)) }
+  expect game.plank(at("A4")) fails Refusal.too_far
+  _ = game.haul(Roll { dice: [4, 4] }, lane_a)
+  for name in ["A2", "D5"] { game.plank(at(name)) }
+  game.drill(at("A3"))
+
+  // The sledge is on A2, and a coin is left. A1 and F3 have planks, and F6 is too far as well.
+  for name in ["A1", "F3", "F6"] { expect game.plank(at(name)) fails Refusal.out_of_reach }
+  expect game.plank(at("A6")) fails Refusal.too_far
+  expect game.plank(at("A2")) fails Refusal.already_planked
+  expect game.plank(at("A4")) fails Refusal.too_poor_for_planks
+  expect game.chart.coins == 1 and game.chart.planks.size == 5
+}
+
+test "the last 2 coins buy planks" {
+  var game = Game(river_of(20), :church)
+  for name in ["A1", "B1", "C1", "D1", "E1", "F1"] { game.plank(at(name)) }
+  expect game.chart.coins == 0
 }

@@ -7,6 +7,9 @@ pub const strain_per_stop = 2
 // Ice that holds with this much to spare, or less, creaks.
 pub const creak_margin = 2
 
+// Planks spread the weight, which takes this much off the load on their card.
+pub const plank_relief = 3
+
 pub type Weight = Int where 0 <= it <= 100
 
 // What a card is asked to bear: a load, on top of the strain that it has already taken.
@@ -16,6 +19,8 @@ pub data Burden { load: Weight, strain: Weight = 0 }
 pub fn Burden.total(self) -> Int { @load + @strain }
 
 pub fn Burden.stopped(self) -> Burden { Burden { ..self, strain: @strain + strain_per_stop } }
+
+pub fn Burden.planked(self) -> Burden { Burden { ..self, load: @load - plank_relief } }
 
 pub type Sound = quiet | creak | crack
 

@@ -17,6 +17,7 @@ spec fn is_rolling(chart: Chart, morning: Chart, roll: Roll, route: Route, steps
     and chart.bell == morning.bell
     and chart.coins == morning.coins
     and chart.holes == morning.holes
+    and chart.planks == morning.planks
 }
 
 // Each card that the sledge has been on today has borne the team, but has no new strain yet.

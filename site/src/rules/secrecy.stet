@@ -15,6 +15,17 @@ pub fn drilling_hides_the_rest(edit real: Game, edit twin: Game, spot: Spot) -> 
   not could_be(real.chart, twin.river) or real.chart == twin.chart
 }
 
+// Planks give no clue, so here the two look the same whatever their cards, and are refused alike.
+pub fn planking_hides_everything(edit real: Game, edit twin: Game, spot: Spot) -> Bool {
+  require real.chart == twin.chart
+  claim result
+
+  var real_refusal: Refusal? = none, twin_refusal: Refusal? = none
+  _ = real.plank(spot) catch why { real_refusal = why }
+  _ = twin.plank(spot) catch why { twin_refusal = why }
+  real.chart == twin.chart and real_refusal == twin_refusal
+}
+
 pub fn hauling_hides_the_rest(edit real: Game, edit twin: Game, roll: Roll, route: Route) -> Bool {
   require real.chart == twin.chart
   claim result
