@@ -10,7 +10,7 @@ import ./route { Route }
 import ./team { Bell, Roll, Team, largest_team }
 import ./winning
 
-pub type Move = drill(Spot) | haul(Team, Route)
+pub type Move = drill(Spot) | haul(Team, Route) | plank(Spot)
 
 pub data Crossing { river: RiverNumber, bell: Bell, moves: List<Move> = [] }
 
@@ -55,14 +55,17 @@ fn Crossing.play(self, edit game: Game, move: Move) -> Bool {
   match move {
     :drill(spot) => game.drill(spot) catch _ { return false }
     :haul(horses, route) => _ = game.haul(@roll(game, horses), route) catch _ { return false }
+    :plank(spot) => game.plank(spot) catch _ { return false }
   }
 
   true
 }
 
+// Whether the bell can be delivered without planks.
 pub spec fn can_be_won(river: RiverNumber, bell: Bell) -> Bool {
   any moves: List<Move> {
-    Crossing { river, bell, moves }.game().chart.fate == :delivered
+    moves.all(move => move is not :plank(_))
+      and Crossing { river, bell, moves }.game().chart.fate == :delivered
   }
 }
 
@@ -92,7 +95,7 @@ pub fn Logbook.start(edit self, seen: Crossing, river: RiverNumber, bell: Bell) 
   claim if old @crossing != seen { identical(self, old self) }
   claim @results.size >= old @results.size and @results[..old @results.size] == old @results
 
-  // Giving up counts once there's been a hole or a haul.
+  // Giving up counts once there's been a hole, planks or a haul.
   claim if result and not seen.moves.is_empty() {
     has_tallied(old @results, @results, seen)
   } else {
@@ -131,6 +134,7 @@ spec fn is_allowed(move: Move, game: Game) -> Bool {
   match move {
     :drill(spot) => game.chart.drill_refusal(spot) is none
     :haul(_, route) => game.chart.fate == :crossing and game.chart.can_follow(route)
+    :plank(spot) => game.chart.plank_refusal(spot) is none
   }
 }
 

@@ -1,7 +1,7 @@
 import random
 import ./chart { Fate }
 import ./review
-import ./samples { at, straight }
+import ./samples { at, by_way_of, straight }
 
 fn fresh(river: RiverNumber, bell: Bell = :church) -> Logbook { Logbook(river, bell) }
 
@@ -17,6 +17,15 @@ test "a crossing that's saved and read back is the same game" {
   expect read_back.crossing.game() == book.crossing.game()
   expect read_back.crossing.game().chart.coins == 11
     and read_back.crossing.game().chart.days_used == 1
+}
+
+test "planks are saved as a move, and read back" {
+  var book = fresh(7)
+  expect book.record(copy book.crossing, :plank(at("C2")))
+  expect not book.record(copy book.crossing, :plank(at("C2")))
+  saved = json.encode(book)
+  expect saved.contains(`"moves":[{"plank":{"stretch":1,"lane":2}}]`)
+  expect json.decode<Logbook>(saved).crossing.game().chart.planks == [at("C2")]
 }
 
 test "of two tabs that move from the same position, only the first is heard" {
@@ -43,6 +52,7 @@ test "only the first try at a river is counted, under its own bell" {
 
 type Deed =
   | drill(Spot)
+  | plank(Spot)
   | haul(Team)
   | flag(Spot)
   | deal(is_revisit: Bool, bell: Bell, is_stale: Bool)
@@ -54,6 +64,7 @@ test "each river that's tried and then finished or left is tallied once" (deeds:
     var seen = copy book.crossing, is_left = false
     match deed {
       :drill(spot) => _ = book.record(seen, :drill(spot))
+      :plank(spot) => _ = book.record(seen, :plank(spot))
       :haul(horses) => _ = book.record(seen, :haul(horses, straight(3)))
       :flag(spot) => _ = book.choose(copy book, Choices { flags: [spot] })
       :deal(is_revisit, bell, is_stale) => {
@@ -105,13 +116,15 @@ data Model {
   coins: Int = 12,
   fate: Fate = :crossing,
   holes: List<Int> = [],
+  planks: List<Int> = [],
   // Each has a card's position, and its load and strain together.
   weighings: List<(Int, Int)> = [],
 }
 
-fn Model.weigh(edit self, load: Int) {
+fn Model.weigh(edit self, full_load: Int) {
   if @stretch < 0 or @fate != :crossing { return }
   card = @stretch * 6 + @lane
+  load = if @planks.has(card) { full_load - 3 } else { full_load }
   @weighings.push((card, load + @strain))
   if load > @cards[card] - @strain { @fate = :sunk }
 }
@@ -148,6 +161,15 @@ fn Model.drill(edit self, stretch: Int, lane: Int) -> Bool {
   true
 }
 
+fn Model.plank(edit self, stretch: Int, lane: Int) -> Bool {
+  (card, ahead) = (stretch * 6 + lane, stretch - @stretch)
+  is_in_reach = @stretch < 0 or (lane - @lane).abs() <= ahead
+  if not is_in_reach or ahead > 3 or @planks.has(card) or @coins < 2 { return false }
+  @coins -= 2
+  @planks.push(card)
+  true
+}
+
 // The thicknesses that would have broken, creaked and kept quiet just when this card did.
 fn Model.possible(self, card: Int) -> List<Int> {
   real = @cards[card]
@@ -175,6 +197,7 @@ fn Model.any_route(self, edit rng: random.Rng) -> Route {
 fn Model.expect_same_as(self, game: Game) {
   known = game.chart
   expect (known.fate, known.days_used, known.coins) == (@fate, @days, @coins)
+  expect known.planks.map(spot => spot.index()) == @planks
   for card, clue in known.clues {
     possible = @possible(card)
     expect possible.first() == clue.least and possible.last() == clue.most
@@ -193,7 +216,7 @@ fn Model.expect_same_as(self, game: Game) {
 }
 
 // Plays a river at random to its end, through the logbook and the model alike.
-fn play_beside_model(number: RiverNumber, bell: Bell) -> Fate {
+fn play_beside_model(number: RiverNumber, bell: Bell, uses_planks: Bool) -> Fate {
   var book = fresh(number, bell), rng = random.new(number)
   var model = Model { cards: deal.deal(number).cards.map(card => Int(card)) }
   while model.fate == :crossing {
@@ -203,6 +226,17 @@ fn play_beside_model(number: RiverNumber, bell: Bell) -> Fate {
     } else {
       (horses, route) = (Team(1 + rng.below(5)), model.any_route(edit rng))
       dice = team.roll(number, model.days, horses).dice
+
+      // Planks are tried anywhere, and then on the route, from behind the sledge to too far ahead.
+      if uses_planks {
+        near = List.filled_by(2, _ => route.spot((model.stretch - 1 + rng.below(6)).clamp(0, 11)))
+        for tried in [spot] + near {
+          expect book.record(copy book.crossing, :plank(tried))
+            == model.plank(tried.stretch, tried.lane)
+          model.expect_same_as(book.crossing.game())
+        }
+      }
+
       expect book.record(copy book.crossing, :haul(horses, route))
       model.haul(
         [4, 6, 7][Int(bell)],
@@ -219,11 +253,12 @@ fn play_beside_model(number: RiverNumber, bell: Bell) -> Fate {
 }
 
 test "any crossing goes as a plain model of the rules says" (number: RiverNumber, bell: Bell) {
-  _ = play_beside_model(number, bell)
+  for uses_planks in [false, true] { _ = play_beside_model(number, bell, uses_planks) }
 }
 
 test "the model agrees about crossings that end in each of the three ways" {
-  fates = List.filled_by(60, i => play_beside_model(i + 1, :chapel))
+  uses_planks = each(false, true)
+  fates = List.filled_by(60, i => play_beside_model(i + 1, :chapel, uses_planks))
   expect fates.has(:delivered) and fates.has(:sunk) and fates.has(:thawed)
 }
 
@@ -233,4 +268,14 @@ test "of the first 200 rivers, only these can't be won" {
     Bell.all.map(bell => List.filled_by(200, i => i + 1).filter(it => not is_winnable(it, bell)))
   expect lost
     == [[], [94, 129], [3, 54, 86, 94, 95, 115, 128, 129, 140, 144, 149, 153, 172, 174, 183, 200]]
+}
+
+test "river 94 doesn't count as winnable, though planks on D6 make a way over" {
+  over = by_way_of("AAABCDEFEDDC")
+  first_day: List<Move> = [:haul(5, over)]
+  later: List<Move> = [:haul(5, over)] + List.filled(4, Move.haul(3, over))
+  bare = Crossing { river: 94, bell: :church, moves: first_day + later }
+  planked = Crossing { ..bare, moves: first_day + [Move.plank(at("D6"))] + later }
+  expect bare.game().chart.fate == :sunk and planked.game().chart.fate == :delivered
+  expect not is_winnable(94, :church)
 }
