@@ -96,7 +96,8 @@ pub fn refusal(why: Refusal, chart: Chart, spot: Spot) -> Text {
     :already_known => "You already know that {spot.name()} is {chart.clue(spot).least} thick."
     :too_poor =>
       "A hole at {spot.name()} costs {coins(chart.drill_price(spot))}, and you have {chart.coins}."
-    :too_far => "{spot.name()} is too far ahead. Planks can be laid within {stretches(plank_reach)}."
+    :too_far =>
+      "{spot.name()} is too far ahead. Planks can be laid within {stretches(plank_reach)}."
     :already_planked => "{spot.name()} has planks already."
     :too_poor_for_planks => "Planks cost {coins(plank_price)}, and you have {chart.coins}."
   }

@@ -32,3 +32,14 @@ test "what's said of the card under the sledge counts its strain" {
   expect odds(known, guesses, at("A1"), 2) == "A1 holds 2 horses: 100% passing, 0% stopping."
   expect odds(known, guesses, at("A1"), 3) == "A1 holds 3 horses: 0% passing, 0% stopping."
 }
+
+test "what's said of a card counts its planks" {
+  var game = Game(river_of(20, [("A1", 9)]), :church)
+  game.plank(at("A1"))
+  expect card(game.chart, Belief(game.chart), at("A1"), 3) == "face down"
+  game.drill(at("A1"))
+  (known, guesses) = (game.chart, Belief(game.chart))
+  expect [2, 3, 4].map(horses => card(known, guesses, at("A1"), Team(horses)))
+    == ["9 thick, holds", "9 thick, don’t stop", "9 thick, breaks"]
+  expect odds(known, guesses, at("A1"), 3) == "A1 holds 3 horses: 100% passing, 0% stopping."
+}

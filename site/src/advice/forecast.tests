@@ -32,6 +32,19 @@ test "the strained card under the sledge counts too" {
   expect risks[1].is_near(3.0 / 36.0, 1e-9) and risks[2].is_near(1.0, 1e-9)
 }
 
+test "the risk counts planks under the sledge, and planks ahead" {
+  var game = Game(river_of(20, [("A1", 11), ("A3", 8)]), :church)
+  _ = game.haul(Roll { dice: [4] }, straight(0))
+  for name in ["A1", "A2", "A3", "A4"] { game.drill(at(name)) }
+  expect risk_today(game.chart, Belief(game.chart), 2, straight(0)).is_near(1.0, 1e-9)
+
+  // Two horses weigh 7 on planks. Of their 36 rolls, 14 stop on A3 and 1 passes it.
+  game.plank(at("A1"))
+  expect risk_today(game.chart, Belief(game.chart), 2, straight(0)).is_near(15.0 / 36.0, 1e-9)
+  game.plank(at("A3"))
+  expect risk_today(game.chart, Belief(game.chart), 2, straight(0)).is_near(14.0 / 36.0, 1e-9)
+}
+
 test "the chance of being in time counts only the days and the steps that are left" {
   var game = Game(river_of(20), :church)
   for _ in 0..4 { _ = game.haul(Roll { dice: [4, 4, 4] }, straight(0)) }
@@ -56,17 +69,23 @@ test "once every card is known, each team's odds are what its own dice do on its
   number: deal.RiverNumber,
   bell: Bell,
   flag: Spot,
+  planks: List<Spot>,
 ) {
   set_time_limit(120s)
   cards = deal.deal(number)
-  known = Chart { bell, clues: cards.cards.map(card => ice.Clue.exactly(card)) }
+  var morning = Game(cards, bell)
+  for spot in planks {
+    if morning.chart.plank_refusal(spot) is none { morning.plank(spot) }
+  }
+
+  known = Chart { ..morning.chart, clues: cards.cards.map(card => ice.Clue.exactly(card)) }
   belief = Belief(known)
   for horses in 1..=5 {
     plan = forecast(known, belief, horses, [flag])
     var sinkings = 0.0, stops = List.filled(plan.stops.size, 0.0)
     for (roll, count) in rolls_by_total(horses) {
       share = F64(count) / F64(6.pow(horses))
-      var game = Game(cards, bell)
+      var game = copy morning
       _ = game.haul(roll, plan.route)
       if game.chart.fate == :sunk { sinkings += share }
       stops[roll.distance()] += share

@@ -1,6 +1,5 @@
 // The ferryman's route. Everything here works from a chart, and a chart has no hidden cards in it.
 import ../rules/chart { Chart }
-import ../rules/ice { Burden }
 import ../rules/river { Spot, stretch_count }
 import ../rules/route { Route }
 import ../rules/team { Team }
@@ -23,11 +22,11 @@ spec fn passes_flags(route: Route, chart: Chart, flags: [Spot]) -> Bool {
   every flag in flags { flag.stretch < chart.trail.size or route.passes(flag) }
 }
 
-// Whether every card ahead might bear the team, for all that's known.
+// Whether every card ahead might bear the team with the planks that are down, for all that's known.
 spec fn avoids_sure_breaks(route: Route, chart: Chart, horses: Team) -> Bool {
   every stretch in chart.trail.size..stretch_count {
-    chart.clue(route.spot(stretch)).verdict(Burden { load: team.load(chart.bell, horses) })
-      != :breaks
+    spot = route.spot(stretch)
+    chart.clue(spot).verdict(chart.burden(spot, horses)) != :breaks
   }
 }
 

@@ -22,11 +22,12 @@ test "a new flag pulls up those that it can't be joined to" {
   expect toggle_flag(flags, at("F12")) == [at("A1"), at("D6")]
 }
 
-type Step = drill(Spot) | flag(Spot) | haul(Team)
+type Step = drill(Spot) | plank(Spot) | flag(Spot) | haul(Team)
 
 fn Step.play(self, edit game: Game, edit flags: List<Spot>) {
   match self {
     :drill(spot) => if game.chart.drill_refusal(spot) is none { game.drill(spot) }
+    :plank(spot) => if game.chart.plank_refusal(spot) is none { game.plank(spot) }
     :flag(spot) => if game.chart.can_reach(spot) { flags = toggle_flag(flags, spot) }
     :haul(horses) => if not game.chart.is_over() {
       _ = game.haul(
@@ -86,4 +87,14 @@ test "it never leads over a card that's known to break, if there's a way round" 
   for stretch in 0..stretch_count {
     expect chart.clue(suggested.spot(stretch)).most >= 7 + 2 * horses
   }
+}
+
+test "the route takes planks that open a way, and leaves those that don't help" {
+  var game = Game(river_of(20, [("D1", 8), ("E1", 9), ("F1", 11)]), :church)
+  for name in ["D1", "E1", "F1"] { game.drill(at(name)) }
+
+  // Each of the three would break under a load of 12. Planks are enough for F1, and not for D1.
+  for name in ["D1", "F1"] { game.plank(at(name)) }
+  expect route_for(game.chart, 3, [at("E2")]).passes(at("F1"))
+  expect not route_for(game.chart, 3).passes(at("D1"))
 }
