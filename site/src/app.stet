@@ -27,6 +27,7 @@ fn obey(order: Order) {
     :hitch(horses) => play.hitch(horses)
     :drill => play.pick_up(:drill)
     :steer => play.pick_up(:flag)
+    :planks => play.pick_up(:plank)
     :haul => play.haul()
     :mute => speaker.toggle()
     :new_crossing => @popup = :new_crossing

@@ -126,12 +126,14 @@ view Card(spot: Spot) {
     none => words.card(play.chart, play.belief, spot, play.horses)
   }
 
+  planked = if play.chart.planks.has(spot) { ", planked" } else { "" }
+
   <button
     id="card-{spot.index()}"
     class="plain ice-card"
     aria-disabled={play.chart.is_over()}
     class.on-route={is_on_route(spot)}
-    aria-label="{spot.name()}: {face}{part_played(spot)}"
+    aria-label="{spot.name()}: {face}{planked}{part_played(spot)}"
     data-tip={tip(spot)}
     style.left="{center.x / @layout.width * 100.0}%"
     style.top="{center.y / @layout.height * 100.0}%"
@@ -172,7 +174,7 @@ fn tip(spot: Spot) -> Text? {
   chart = play.chart
   if play.haul.running or chart.is_over() or not chart.can_reach(spot) { return none }
   odds = words.odds(chart, play.belief, spot, play.horses) + stop_odds(spot)
-  if play.tool == :flag or chart.drill_refusal(spot) is not none { return odds }
+  if play.tool != :drill or chart.drill_refusal(spot) is not none { return odds }
   "{odds} Drill for {words.coins(chart.drill_price(spot))}."
 }
 

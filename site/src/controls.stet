@@ -3,8 +3,8 @@ import icons { Icon }
 import ./advice/forecast { Forecast }
 import ./dice
 import ./play
-import ./rules/chart { cheap_reach }
-import ./rules/ice { strain_per_stop }
+import ./rules/chart { cheap_reach, plank_price, plank_reach }
+import ./rules/ice { plank_relief, strain_per_stop }
 import ./rules/team { pips_per_stretch }
 import ./words
 
@@ -25,7 +25,8 @@ view Teams() {
       "Ice needed: " <strong>"{load}"</strong> " to pass, "
       <strong>"{load + strain_per_stop}"</strong> " to stop"
       if not play.haul.running and play.chart.underfoot() is some(here) {
-        ", " <strong>"{load + here.strain}"</strong> " to leave {here.spot.name()}"
+        leaving = play.chart.burden(here.spot, play.horses)
+        ", " <strong>"{leaving.total()}"</strong> " to leave {here.spot.name()}"
       }
     </p>
     <div class="choices">
@@ -67,6 +68,9 @@ view Tools() {
       <button aria-pressed={play.tool == :flag} on.click={play.pick_up(:flag)}>
         <Icon name={icons.flag_triangle_right}/>"Steer"
       </button>
+      <button aria-pressed={play.tool == :plank} on.click={play.pick_up(:plank)}>
+        <Icon name={icons.rows_3}/>"Planks"
+      </button>
     </div>
     <p class="hint">
       match play.tool {
@@ -77,6 +81,7 @@ view Tools() {
             <button class="link" on.click={play.clear_flags()}>"Clear flags"</button>
           }
         }
+        :plank => "Pick a card up to {plank_reach} stretches ahead. Planks cost {plank_price} coins, and take {plank_relief} off its load."
       }
     </p>
   </section>

@@ -60,6 +60,7 @@ pub fn choose(choices: Choices) -> Bool {
 }
 
 pub fn drill(spot: Spot) -> Bool { record(:drill(spot)) }
+pub fn plank(spot: Spot) -> Bool { record(:plank(spot)) }
 
 // Gives the dice and the day's moments, but only once the haul can't be taken back.
 pub fn haul(horses: Team, route: Route) -> (Roll, List<Chart>)? {

@@ -1,7 +1,7 @@
 import widgets/shortcuts { Command }
 import ./rules/team { Team }
 
-pub type Order = hitch(Team) | drill | steer | haul | mute | new_crossing | help
+pub type Order = hitch(Team) | drill | steer | planks | haul | mute | new_crossing | help
 
 pub const commands: List<Command<Order>> = [
   Command { id: :hitch(1), label: "One horse", keys: "1" },
@@ -11,6 +11,7 @@ pub const commands: List<Command<Order>> = [
   Command { id: :hitch(5), label: "Five horses", keys: "5" },
   Command { id: :drill, label: "Drill", keys: "d" },
   Command { id: :steer, label: "Steer", keys: "s" },
+  Command { id: :planks, label: "Planks", keys: "p" },
   Command { id: :haul, label: "Haul", keys: "h" },
   Command { id: :mute, label: "Sound on or off", keys: "m" },
   Command { id: :new_crossing, label: "New crossing", keys: "n" },

@@ -5,6 +5,7 @@ import ./advice/suggestion
 import ./dealer
 import ./rules/chart { Chart }
 import ./rules/deal { RiverNumber }
+import ./rules/ice { plank_relief }
 import ./rules/logbook { Choices, Logbook }
 import ./rules/review
 import ./rules/river { Spot }
@@ -18,7 +19,7 @@ const tumble_time = 800ms
 const moment_time = 450ms
 
 // What choosing a card does.
-pub type Tool = drill | flag
+pub type Tool = drill | flag | plank
 
 pub var tool = Tool.drill
 
@@ -79,6 +80,7 @@ pub fn choose(spot: Spot) {
   match @tool {
     :drill => drill(spot)
     :flag => flag(spot)
+    :plank => plank(spot)
   }
 }
 
@@ -109,6 +111,16 @@ fn drill(spot: Spot) {
   } else if dealer.drill(spot) {
     speaker.sound(:drill)
     @news = "The drill shows that {spot.name()} is {@chart.clue(spot).least} thick."
+  } else {
+    catch_up()
+  }
+}
+
+fn plank(spot: Spot) {
+  if @chart.plank_refusal(spot) is some(why) {
+    @news = words.refusal(why, @chart, spot)
+  } else if dealer.plank(spot) {
+    @news = "You lay planks on {spot.name()}, which take {plank_relief} off its load."
   } else {
     catch_up()
   }

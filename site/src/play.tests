@@ -141,6 +141,7 @@ fn position(tab: BrowserTab) -> List<Text> {
 const deeds: List<List<Text>> = [
   [team(5)],
   [card("B2")],
+  ["Planks", card("B2")],
   ["Steer", card("A1")],
   ["Steer", card("F12")],
   ["Steer", "Clear flags"],

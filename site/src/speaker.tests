@@ -1,5 +1,5 @@
 import test_tabs { BrowserTab }
-import ./visits { card, haul, open_river, steer }
+import ./visits { card, haul, open_river, plank, steer }
 
 data Silence {}
 
@@ -43,4 +43,13 @@ test "however the page is muted, it falls silent and stays so until that's undon
   tab.click("Mute")
   tab.click(card("C9"))
   expect Speaker.play.calls.size == 4
+}
+
+test "laying planks makes no sound, even on a card that has creaked" {
+  tab = open_river(7)
+  steer(tab, ["D1", "D2", "D3"])
+  haul(tab, 3)
+  heard = Speaker.play.calls.size
+  plank(tab, ["D3", "D4"])
+  expect visits.text_of(tab, ".purse") == "8 coins" and Speaker.play.calls.size == heard
 }

@@ -56,6 +56,13 @@ pub fn steer(tab: BrowserTab, names: [Str]) {
   tab.click("Drill")
 }
 
+// Picks these cards with Planks, and goes back to drilling.
+pub fn plank(tab: BrowserTab, names: [Str]) {
+  tab.click("Planks")
+  for name in names { tab.click(card(name)) }
+  tab.click("Drill")
+}
+
 // Crosses river 7 in five days, by way of C1 to C4 and then D5 to D10, E11 and E12.
 pub fn deliver(tab: BrowserTab) {
   steer(tab, ["C1", "C2", "C3", "C4", "D5", "D6", "D7", "D8", "D9", "D10", "E11", "E12"])

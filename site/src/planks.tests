@@ -1,0 +1,120 @@
+// Laying planks on the page. River 7's cards and dice are written out in visits.tests.
+import test_tabs { BrowserTab, css, wait }
+import ./rules/river
+import ./visits { card, haul, open_river, plank, steer, team, text_of }
+
+with test_tabs
+
+fn names(tab: BrowserTab) -> List<Text> { river.spots.map(spot => tab.name_of(card(spot.name()))) }
+
+fn planked(tab: BrowserTab) -> List<Text> {
+  names(tab).filter(it => it.contains("planked")).map(it => it.cut(':').0)
+}
+
+test "planks reveal nothing as they're laid, and the ranges go by the lighter load" {
+  tab = open_river(7)
+  steer(tab, ["E1", "E2", "E3"])
+  plank(tab, ["E1"])
+  expect text_of(tab, ".news") == "You lay planks on E1, which take 3 off its load."
+  expect text_of(tab, ".gauges p") == "Day 1 of 6 | 10 coins"
+  expect tab.name_of(card("E1")) == "E1: face down, planked, flagged"
+  expect names(tab).all(it => it.contains("face down"))
+
+  haul(tab, 3)
+  expect text_of(tab, ".news").ends_with(
+    "The ice creaks at E1, E2, E3. The sledge spends the night on E3, whose strain is now 2."
+  )
+  expect ["E1", "E2", "E3"].map(name => tab.name_of(card(name))) == [
+    "E1: 9–11 thick, planked",
+    "E2: 12–14 thick",
+    "E3: 15–16 thick, under the sledge with strain 2",
+  ]
+}
+
+fn risk_for_three(tab: BrowserTab) -> Text { text_of(tab, "#team-3 span:nth-of-type(2) b") }
+
+test "a card's word and the risk count planks, and the teams' loads don't" {
+  tab = open_river(7)
+  steer(tab, ["E1", "E2", "E3", "E4"])
+  for name in ["E1", "E2", "E3", "E4"] { tab.click(card(name)) }
+  expect tab.name_of(card("E1")) == "E1: 9 thick, breaks, flagged"
+  expect (text_of(tab, ".purse"), risk_for_three(tab)) == ("7 coins", ">99%")
+
+  plank(tab, ["E1"])
+  for (horses, word) in [(2, "holds"), (4, "breaks"), (3, "don’t stop")] {
+    tab.click(team(horses))
+    expect tab.name_of(card("E1")) == "E1: 9 thick, {word}, planked, flagged"
+  }
+
+  // Of three horses' 216 rolls, 34 stop on E1 and 100 on E2.
+  expect risk_for_three(tab) == "62%"
+  plank(tab, ["E2"])
+  expect (text_of(tab, ".purse"), risk_for_three(tab)) == ("3 coins", "16%")
+  expect text_of(tab, ".team span:nth-of-type(1) b") == "8 | 10 | 12 | 14 | 16"
+  expect text_of(tab, ".needs") == "Ice needed: 12 to pass, 14 to stop"
+}
+
+test "a planked card is drilled at the usual price, and shows its true thickness" {
+  tab = open_river(7)
+  plank(tab, ["F1"])
+  tab.click(card("F1"))
+  expect tab.name_of(card("F1")).starts_with("F1: 11 thick, holds, planked")
+  expect text_of(tab, ".purse") == "9 coins"
+}
+
+// What the page says when planks are tried on this card.
+fn answer(tab: BrowserTab, name: Str) -> Text {
+  plank(tab, [name])
+  text_of(tab, ".news")
+}
+
+test "planks are refused out of reach, too far ahead or twice, for nothing" {
+  tab = open_river(7)
+  expect answer(tab, "C4") == "C4 is too far ahead. Planks can be laid within 3 stretches."
+  haul(tab, 3)
+  expect tab.name_of(card("C3")).contains("under the sledge")
+  for name in ["C2", "A4"] {
+    expect answer(tab, name).starts_with("The sledge can’t get to {name}.")
+  }
+
+  expect answer(tab, "C7").starts_with("C7 is too far ahead.")
+  expect answer(tab, "C6").starts_with("You lay planks on C6")
+  expect answer(tab, "C6") == "C6 has planks already."
+  expect text_of(tab, ".purse") == "10 coins" and planked(tab) == ["C6"]
+}
+
+test "planks are refused for want of coins, and the last coin is kept" {
+  tab = open_river(7)
+  plank(tab, ["A1", "B1", "C1", "D1", "E1"])
+  tab.click(card("A1"))
+  expect answer(tab, "F1") == "Planks cost 2 coins, and you have 1."
+  expect text_of(tab, ".purse") == "1 coin" and planked(tab) == ["A1", "B1", "C1", "D1", "E1"]
+}
+
+test "nothing is laid during a haul, or after the ending" {
+  tab = open_river(7)
+  steer(tab, ["D1", "D2", "D3"])
+  for key in ["p", "h"] { tab.press(key) }
+  tab.click(card("D3"))
+  wait(6s)
+  haul(tab, 5)
+  expect tab.is_visible("The river takes the bell")
+  tab.click(card("D4"))
+  expect text_of(tab, ".purse") == "12 coins" and planked(tab) == []
+}
+
+test "planks can be laid with the keyboard alone" {
+  tab = open_river(7)
+  tab.focus(card("C1"))
+  for key in ["p", "right", "enter"] { tab.press(key) }
+  expect text_of(tab, ".tools [aria-pressed=true]") == "Planks" and planked(tab) == ["C2"]
+}
+
+test "of two tabs that plank one card, only the first pays" {
+  tabs = [open_river(7), open_river(7)]
+  for tab in tabs { tab.click("Planks") }
+  for tab in tabs { tab.click(card("C1")) }
+  for tab in tabs {
+    expect text_of(tab, ".purse") == "10 coins" and planked(tab) == ["C1"]
+  }
+}
