@@ -8,7 +8,7 @@ import ./rules/deal { RiverNumber }
 import ./rules/team { Bell }
 
 // It's said whatever the crossing holds, so it can't give away a haul that's still being shown.
-const giving_up_counts = "After a hole or a haul, giving up counts as not delivered."
+const giving_up_counts = "After a hole, planks or a haul, giving up counts as not delivered."
 
 table difficulty(bell: Bell) -> Str {
   :chapel => "Forgiving"

@@ -1,6 +1,6 @@
 import test_tabs { BrowserTab, css, open_tab, role }
 import ./visits {
-  card, deliver, haul, open_river, play_elsewhere, route_shown, steer, team, text_of,
+  card, deliver, haul, open_river, plank, play_elsewhere, route_shown, steer, team, text_of,
 }
 
 with test_tabs
@@ -108,6 +108,29 @@ test "giving up after a hole or a haul counts under that bell, and a later win t
   expect tallies(tab) == "Not tried yet | 0 of 1 delivered | Not tried yet"
 }
 
+test "planks outlast a reload and are shared, and giving them up counts" {
+  set_time_limit(120s)
+  tab = open_river(7)
+  plank(tab, ["C1"])
+  tab.reload()
+  for showing in [tab, open_river(7)] {
+    expect showing.name_of(card("C1")) == "C1: face down, planked, on the route"
+    expect text_of(showing, ".purse") == "10 coins"
+  }
+
+  deal_river(tab, 9)
+  expect tab.count(css(".ice-card[aria-label*=planked]")) == 0
+    and text_of(tab, ".purse") == "12 coins"
+  expect tallies(tab) == "Not tried yet | 0 of 1 delivered | Not tried yet"
+}
+
+test "giving up after planks were only refused counts for nothing" {
+  tab = open_river(7)
+  plank(tab, ["C4"])
+  deal_river(tab, 9)
+  expect tallies(tab) == "Not tried yet | Not tried yet | Not tried yet"
+}
+
 test "giving up a flag and a team counts for nothing" {
   set_time_limit(120s)
   tab = open_river(7)
@@ -142,9 +165,12 @@ test "a last haul that's cut short counts as it ended, and a link counts only if
 
 test "both warnings say that giving up counts" {
   tab = open_river(7)
-  tab.click(card("C1"))
+  if each(true, false) { tab.click(card("C1")) } else { plank(tab, ["C1"]) }
   if each(true, false) { tab.click("New crossing") } else { tab.visit("/?river=8") }
-  expect tab.has_text(css("dialog"), "After a hole or a haul, giving up counts as not delivered.")
+  expect tab.has_text(
+    css("dialog"),
+    "After a hole, planks or a haul, giving up counts as not delivered.",
+  )
 }
 
 test "of two tabs that both give up a crossing, only one is counted" {
