@@ -173,9 +173,14 @@ fn part_played(spot: Spot) -> Text {
 fn tip(spot: Spot) -> Text? {
   chart = play.chart
   if play.haul.running or chart.is_over() or not chart.can_reach(spot) { return none }
-  odds = words.odds(chart, play.belief, spot, play.horses) + stop_odds(spot)
+  odds = words.odds(chart, play.belief, spot, play.horses) + plank_odds(spot) + stop_odds(spot)
   if play.tool != :drill or chart.drill_refusal(spot) is not none { return odds }
   "{odds} Drill for {words.coins(chart.drill_price(spot))}."
+}
+
+fn plank_odds(spot: Spot) -> Text {
+  if not play.plank_sites.has(spot) { return "" }
+  " {words.odds_with_planks(play.chart, play.belief, spot, play.horses)}"
 }
 
 fn stop_odds(spot: Spot) -> Text {

@@ -118,3 +118,48 @@ test "of two tabs that plank one card, only the first pays" {
     expect text_of(tab, ".purse") == "10 coins" and planked(tab) == ["C1"]
   }
 }
+
+fn tip(tab: BrowserTab, name: Str) -> Text { tab.attribute(card(name), "data-tip") else "" }
+
+test "a tip gives a card's chances with planks, and the route takes them once they're laid" {
+  tab = open_river(7)
+  steer(tab, ["F2"])
+  for name in ["E1", "F1"] { tab.click(card(name)) }
+  expect not tip(tab, "F1").contains("planks")
+  tab.click("Planks")
+  expect tip(tab, "F1")
+    == "F1 holds 3 horses: 0% passing, 0% stopping. With planks, for 2 coins: 100% passing, 100% stopping."
+  expect tip(tab, "E1").contains(" With planks, for 2 coins: 100% passing, 0% stopping.")
+  expect visits.route_shown(tab).starts_with("EF")
+
+  tab.click(card("F1"))
+  expect visits.route_shown(tab).starts_with("FF")
+  expect tip(tab, "F1")
+    == "F1 holds 3 horses: 100% passing, 100% stopping. The dice stop you here 16% of the time."
+}
+
+fn offered(tab: BrowserTab) -> Text {
+  river.spots.map(spot => spot.name()).filter(name => tip(tab, name).contains("planks")).join(" ")
+}
+
+test "only cards that can take planks have those chances, and they're the ones that planks give" {
+  set_time_limit(120s)
+  tab = open_river(7)
+  steer(tab, ["A1", "A2", "A3"])
+  haul(tab, 3)
+  tab.click(team(5))
+  tab.click("Planks")
+  expect offered(tab) == "A3 A4 B4 A5 B5 C5 A6 B6 C6 D6"
+  expect not tip(tab, "A7").contains("Drill")
+
+  // The first is strained by the sledge, and the rest are face down.
+  for name in ["A3", "A4", "B5", "D6"] {
+    offer = tip(tab, name).cut_text("2 coins: ").1 else panic("planks are offered")
+    tab.click(card(name))
+    expect tip(tab, name).cut('.').0 == "{name} holds 5 horses: {offer.cut('.').0}"
+  }
+
+  expect offered(tab) == "B4 A5 C5 A6 B6 C6"
+  for name in ["B4", "A5"] { tab.click(card(name)) }
+  expect text_of(tab, ".purse") == "0 coins" and offered(tab) == ""
+}

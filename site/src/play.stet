@@ -53,6 +53,11 @@ pub live belief = Belief(@chart)
 pub live flags_ahead =
   @choices.flags.filter(flag => flag.stretch >= @chart.trail.size and @chart.can_reach(flag))
 
+// The cards that a pick would plank right now, which is none unless that's the chosen tool.
+pub live plank_sites = river.spots.filter(spot => {
+  @tool == :plank and @showing is none and @chart.plank_refusal(spot) is none
+})
+
 pub live forecasts = @showing?.forecasts else List.filled_by(
   team.largest_team,
   i => forecast.forecast(@chart, @belief, i + 1, @flags_ahead),

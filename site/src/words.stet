@@ -2,7 +2,7 @@
 import ./advice/belief { Belief }
 import ./advice/normal { Normal }
 import ./rules/chart { Chart, Refusal, plank_price, plank_reach }
-import ./rules/ice { Clue }
+import ./rules/ice { Burden, Clue }
 import ./rules/river { Spot }
 import ./rules/team { Team }
 
@@ -71,10 +71,19 @@ pub fn card(chart: Chart, belief: Belief, spot: Spot, team: Team) -> Text {
 }
 
 pub fn odds(chart: Chart, belief: Belief, spot: Spot, team: Team) -> Text {
-  burden = chart.burden(spot, team)
+  "{spot.name()} holds {horses(team)}: {chances(belief, spot, chart.burden(spot, team))}."
+}
+
+// What the odds would be, for a card that has no planks yet.
+pub fn odds_with_planks(chart: Chart, belief: Belief, spot: Spot, team: Team) -> Text {
+  eased = chart.burden(spot, team).planked()
+  "With planks, for {coins(plank_price)}: {chances(belief, spot, eased)}."
+}
+
+fn chances(belief: Belief, spot: Spot, burden: Burden) -> Text {
   passing = percent(belief.chance_to_hold(spot, burden))
   stopping = percent(belief.chance_to_hold(spot, burden.stopped()))
-  "{spot.name()} holds {horses(team)}: {passing} passing, {stopping} stopping."
+  "{passing} passing, {stopping} stopping"
 }
 
 pub type Closeness = easy | close | broken
