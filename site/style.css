@@ -10,6 +10,7 @@
   --panel-edge: #2b4468;
   --faint: #a3b9d4;
   --gold: #ffc94d;
+  --timber: #d2a56d;
   --safe: #57d69b;
   --wary: #ffab4a;
   --peril: #ff8a82;

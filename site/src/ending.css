@@ -39,6 +39,15 @@ h2 {
   padding-block: 4px;
 }
 
+.planked {
+  padding: 1px 5px;
+  border-radius: 3px;
+  background: var(--timber);
+  color: var(--night);
+  font-size: 0.75rem;
+  font-weight: 700;
+}
+
 .gauge {
   display: flex;
   align-items: center;
@@ -93,6 +102,7 @@ h2 {
   .verdict .row { --gap: 4px; }
   .verdict button { flex: auto; padding-inline: 6px; font-size: 0.8rem; }
   .bar { display: none; }
+  .planked { display: block; width: fit-content; padding: 0 2px; font-size: 0.6rem; }
   .margins { padding-inline: 0; }
   .margins :global(.data-table) { margin-inline: 0; padding-inline: 2px; }
   .margins :global(:is(td, th)) { padding-inline: 4px; font-size: 0.8rem; }

@@ -7,7 +7,16 @@ import ./rules/review { Margin }
 import ./story
 import ./words
 
-pub data Row { stretch: Int, card: Text, thickness: Int, load: Int, strain: Int, spare: Int }
+pub data Row {
+  stretch: Int,
+  card: Text,
+  is_planked: Bool,
+  thickness: Int,
+  load: Int,
+  strain: Int,
+  spare: Int,
+}
+
 pub Row is fields.Fields
 
 pub view Ending(on.new_crossing) {
@@ -34,6 +43,7 @@ view Margins() {
   live rows = play.margins.map(margin => Row {
     stretch: margin.spot.stretch + 1,
     card: margin.spot.name(),
+    is_planked: margin.is_planked,
     thickness: margin.thickness,
     load: margin.worst.load,
     strain: margin.worst.strain,
@@ -53,7 +63,10 @@ view Margins() {
     <data_table.Table table={@table} label="Each stretch at its worst moment" cards={false}>
       view cell(row, field) {
         match field {
-          "stretch" => "{row.card}"
+          "stretch" => {
+            "{row.card}"
+            if row.is_planked { " " <small class="planked">"planked"</small> }
+          }
           "spare" => <Gauge row={row}/>
           else => "{@table.cell_text(row, field)}"
         }

@@ -1,5 +1,5 @@
 import test_tabs { BrowserTab, css, wait }
-import ./visits { card, color_on, deliver, haul, open_river, steer, text_of }
+import ./visits { card, color_on, deliver, haul, open_river, plank, steer, text_of }
 
 with test_tabs
 
@@ -73,4 +73,43 @@ test "a card's row is from the morning when a heavier team was hitched on it" {
   // One horse stops on C1, which is 19 thick. Four leave it, and break D2, which is 13.
   expect column(tab, 3) == "14, 14" and column(tab, 4) == "2, 0"
   expect column(tab, 5) == "3 to spare, 1 too heavy"
+}
+
+fn row(tab: BrowserTab, number: Int) -> Text {
+  text_of(tab, ".margins tbody tr:nth-child({number}) td")
+}
+
+test "a sinking on planks is told with the load that the card bore" {
+  tab = open_river(7)
+  steer(tab, ["E1"])
+  plank(tab, ["E1"])
+  haul(tab, 4)
+  expect text_of(tab, ".verdict > p").starts_with("E1 was 9 thick, and the load was 11.")
+  expect row(tab, 1) == "E1 planked | 9 | 11 | 0 | 2 too heavy"
+  expect tab.name_of(card("E1")) == "E1: 9 thick, planked, 2 too heavy"
+}
+
+test "planks under the sledge ease the next morning, and not the night before" {
+  set_time_limit(120s)
+  tab = open_river(7)
+  steer(tab, ["C1", "C2", "C3", "C4", "D5", "D6", "D7", "D8", "D9", "D10", "E11", "E12"])
+  haul(tab, 3)
+  plank(tab, ["C3"])
+  expect tab.name_of(card("C3")) == "C3: 17+ thick, planked, under the sledge with strain 2"
+  expect text_of(tab, ".needs") == "Ice needed: 12 to pass, 14 to stop, 11 to leave C3"
+  for _ in 0..2 { haul(tab, 3) }
+  expect text_of(tab, ".needs") == "Ice needed: 12 to pass, 14 to stop, 14 to leave D8"
+  plank(tab, ["E11"])
+  haul(tab, 3)
+  expect tab.name_of(card("E11")) == "E11: 14+ thick, planked, under the sledge with strain 2"
+  haul(tab, 2)
+
+  expect text_of(tab, ".verdict > p").starts_with("You’re across on day 5, with 8 coins left")
+  expect row(tab, 3) == "C3 planked | 19 | 12 | 2 | 5 to spare"
+  expect row(tab, 11) == "E11 planked | 15 | 9 | 2 | 4 to spare"
+  expect tab.count(css(".margins .planked")) == 2
+
+  // The marks leave room for the margins on the narrowest phone.
+  tab.resize(320, 568)
+  expect not tab.overflows_horizontally(css("html, .data-table"))
 }

@@ -4,7 +4,7 @@ import ./ice { Burden }
 import ./river { River, Spot, Thickness }
 
 // `spare` is how much more the card could have borne at its worst moment. It's below 0 if it broke.
-pub data Margin { spot: Spot, thickness: Thickness, worst: Burden, spare: Int }
+pub data Margin { spot: Spot, thickness: Thickness, worst: Burden, spare: Int, is_planked: Bool }
 
 pub fn margins(chart: Chart, cards: River) -> List<Margin> {
   claim result.size == chart.trail.size
@@ -13,6 +13,7 @@ pub fn margins(chart: Chart, cards: River) -> List<Margin> {
       and margin.worst == chart.trail[i].worst
       and margin.thickness == cards.thickness(margin.spot)
       and margin.spare == margin.thickness - margin.worst.strain - margin.worst.load
+      and margin.is_planked == chart.planks.has(margin.spot)
   }
 
   chart.trail.map(visit => {
@@ -22,6 +23,7 @@ pub fn margins(chart: Chart, cards: River) -> List<Margin> {
       thickness,
       worst: visit.worst,
       spare: thickness - visit.worst.total(),
+      is_planked: chart.planks.has(visit.spot),
     }
   })
 }

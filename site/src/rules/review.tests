@@ -25,3 +25,17 @@ test "hitching a heavier team on a strained card can be its worst moment, though
   expect found[0].worst == Burden { load: 16, strain: 2 }
   expect found.map(margin => margin.spare) == [1, 4, 2]
 }
+
+test "planks that are laid under the sledge don't improve the night before" {
+  cards = river_of(20)
+  var game = Game(cards, :church)
+
+  // Three horses stop on A3. Four then weigh 11 on its planks, and stop on those on A6.
+  _ = game.haul(Roll { dice: [4, 4, 4] }, straight(0))
+  for name in ["A3", "A6", "B4"] { game.plank(at(name)) }
+  _ = game.haul(Roll { dice: [3, 3, 3, 3] }, straight(0))
+  found = margins(game.chart, cards)
+  expect found.map(margin => margin.worst.load) == [12, 12, 12, 14, 14, 11]
+  expect found.map(margin => margin.spare) == [8, 8, 6, 6, 6, 7]
+  expect found.filter(margin => margin.is_planked).map(margin => margin.spot.name()) == ["A3", "A6"]
+}
