@@ -2,7 +2,7 @@
 import test_tabs { BrowserTab, css, wait }
 import ./picture/reader { Nobody, Reader }
 import ./rules/river
-import ./visits { card, color_on, deliver, haul, open_river, steer, team }
+import ./visits { card, color_on, deliver, haul, open_river, plank, steer, team }
 
 with test_tabs, Reader = Nobody {}
 
@@ -250,4 +250,45 @@ test "cards that are out of reach are dimmed, and only a drilled card has a hole
   steer(tab, ["C1"])
   haul(tab, 3)
   expect color_on(tab, "B1", 28.0, -20.0) == "#7a8696"
+}
+
+// The top plank is this color, between its edge and its grain.
+fn has_timber(tab: BrowserTab, name: Str) -> Bool { color_on(tab, name, 17.0, -29.5) == "#d2a56d" }
+
+test "planks are painted on their own cards, face up or down" {
+  set_time_limit(120s)
+  tab = open_river(7)
+  tab.set_reduced_motion(true)
+  steer(tab, ["C1", "C2", "C3"])
+  tab.click(card("E1"))
+  plank(tab, ["E1", "E2", "A3"])
+  wait(1s)
+  expect river.spots.map(spot => spot.name()).filter(name => has_timber(tab, name))
+    == ["E1", "E2", "A3"]
+
+  expect facts(tab).filter(it => not it.contains("%")) == ["E1: 9", "E1: don’t stop"]
+}
+
+test "planks under the sledge leave its tag as it was, and stay in the picture at the end" {
+  set_time_limit(120s)
+  tab = open_river(7)
+  tab.set_reduced_motion(true)
+  steer(tab, ["C1", "C2", "C3", "C4", "C5", "C6"])
+  haul(tab, 3)
+  plank(tab, ["C3"])
+  expect facts(tab).last() == "D3: 17+, strain 2" and has_timber(tab, "C3")
+  for horses in [3, 3, 3] { haul(tab, horses) }
+  expect tab.count(css(".verdict")) == 1 and faces(figures(tab)) == river_7
+  expect has_timber(tab, "C3") and not has_timber(tab, "C4")
+}
+
+test "where the sledge went through planks, they lie beside the open water" {
+  tab = open_river(7)
+  tab.set_reduced_motion(true)
+  steer(tab, ["E1"])
+  is_planked = each(true, false)
+  if is_planked { plank(tab, ["E1"]) }
+  haul(tab, 4)
+  beside = List.filled_by(10, i => color_on(tab, "E1", F64(i - 29), 2.0))
+  expect tab.is_visible("The river takes the bell") and beside.has("#d2a56d") == is_planked
 }

@@ -40,6 +40,8 @@ h2 {
 }
 
 .planked {
+  float: inline-start;
+  margin-inline-end: 6px;
   padding: 1px 5px;
   border-radius: 3px;
   background: var(--timber);
@@ -102,7 +104,7 @@ h2 {
   .verdict .row { --gap: 4px; }
   .verdict button { flex: auto; padding-inline: 6px; font-size: 0.8rem; }
   .bar { display: none; }
-  .planked { display: block; width: fit-content; padding: 0 2px; font-size: 0.6rem; }
+  .planked { float: none; display: block; width: fit-content; margin-inline: auto 0; padding: 0 2px; font-size: 0.6rem; }
   .margins { padding-inline: 0; }
   .margins :global(.data-table) { margin-inline: 0; padding-inline: 2px; }
   .margins :global(:is(td, th)) { padding-inline: 4px; font-size: 0.8rem; }

@@ -7,6 +7,7 @@ import ./ink { Color, Pen, at, rgb }
 import ./layout { Point }
 import ./motion { Motion }
 import ./scene { Scene }
+import ./timber
 
 // From the thinnest ice to the thickest. A card's back is tinted by the ferryman's guess at it.
 const face_colors: List<Color> = [
@@ -28,7 +29,10 @@ fn share(thickness: F64) -> F64 { (thickness - 6.0) / 17.0 }
 pub fn draw(pen: Pen, scene: Scene, motion: Motion) {
   for i, spot in river.spots {
     at(pen, scene.layout.center(spot), () => {
-      if scene.chart.fate == :thawed and not scene.has_visited(spot) { drift(pen, i, motion) }
+      if scene.chart.fate == :thawed and not scene.has_visited(spot) {
+        drift(pen, i, motion, scene.chart.planks.has(spot))
+      }
+
       flip = motion.flips[i]
       pen.global_alpha = dealt_share(spot, motion) * scene.brightness(spot)
       pen.scale((flip * pi).cos().abs(), 1.0 + 0.12 * (flip * pi).sin())
@@ -48,12 +52,12 @@ pub fn draw_ring(pen: Pen, scene: Scene, spot: Spot) {
   })
 }
 
-// In the thaw, the cards come loose and bob on the water.
-fn drift(pen: Pen, index: Int, motion: Motion) {
+// In the thaw, the cards come loose and bob on the water. One that has planks stays level.
+fn drift(pen: Pen, index: Int, motion: Motion, is_planked: Bool) {
   looseness = min(motion.since_end / 3.0, 1.0)
   sway = motion.time * 1.1 + ink.scatter(index) * 9.0
   pen.translate(2.5 * looseness * sway.cos(), 3.0 * looseness * sway.sin())
-  pen.rotate(0.13 * looseness * (sway * 0.6).sin())
+  if not is_planked { pen.rotate(0.13 * looseness * (sway * 0.6).sin()) }
   pen.scale(1.0 - 0.2 * looseness, 1.0 - 0.2 * looseness)
 }
 
@@ -70,14 +74,28 @@ fn draw_back(pen: Pen, scene: Scene, spot: Spot) {
   ink.tile(pen, width - 9.0, height - 9.0, "transparent")
   ink.outline(pen, 1.0, "rgb(200 230 255 / 0.14)")
 
-  if scene.is_under_sledge(spot) { return }
+  if scene.is_under_sledge(spot) { return draw_any_planks(pen, scene, spot) }
   clue = scene.chart.clue(spot)
   if not clue.is_blank() {
-    ink.write(pen, words.clue_label(clue), 0.0, 0.0, width * 0.14 + 6.0, ink.snow)
+    draw_figure(pen, scene, spot, words.clue_label(clue), 0.0, width * 0.14 + 6.0, ink.snow)
   } else if words.guess_at(guess) is some(thickness) {
-    ink.write(pen, "{thickness}?", 0.0, 0.0, 17.0, "rgb(235 246 255 / 0.8)")
+    draw_figure(pen, scene, spot, "{thickness}?", 0.0, 17.0, "rgb(235 246 255 / 0.8)")
+  } else if scene.chart.planks.has(spot) {
+    timber.draw_planks(pen, scene.layout, spot)
   } else {
     draw_snowflake(pen, height * 0.21)
+  }
+}
+
+fn draw_any_planks(pen: Pen, scene: Scene, spot: Spot) {
+  if scene.chart.planks.has(spot) { timber.draw_planks(pen, scene.layout, spot) }
+}
+
+// Planks are cut away round the figure. They're painted after it, so the reader can check that.
+fn draw_figure(pen: Pen, scene: Scene, spot: Spot, text: Str, y: F64, size: F64, color: Str) {
+  ink.write(pen, text, 0.0, y, size, color)
+  if scene.chart.planks.has(spot) {
+    ink.around_words(pen, text, y, size, () => timber.draw_planks(pen, scene.layout, spot))
   }
 }
 
@@ -99,13 +117,14 @@ fn draw_face(pen: Pen, scene: Scene, spot: Spot, thickness: Int) {
   (width, height) = (scene.layout.card_width(), scene.layout.card_height())
   ink.tile(pen, width, height, face_color(thickness))
   ink.outline(pen, 1.0, "rgb(255 255 255 / 0.6)")
-  if scene.is_under_sledge(spot) { return }
+  if scene.is_under_sledge(spot) { return draw_any_planks(pen, scene, spot) }
   pen.clip()
   band = caption(scene, spot)
-  ink.write(
+  draw_figure(
     pen,
+    scene,
+    spot,
     "{thickness}",
-    0.0,
     if band is none { 1.0 } else { -height / 14.0 },
     height * 0.3 + 7.0,
     number_color(thickness),

@@ -97,6 +97,22 @@ pub fn write(pen: Pen, text: Str, x: F64, y: F64, size: F64, color: Str) {
   reader.write(pen, text, x, y)
 }
 
+// Draws without touching these words, whose middle is `y` below the origin.
+pub fn around_words(pen: Pen, text: Str, y: F64, size: F64, draw: fn()) {
+  use_font(pen, size)
+  extent = pen.measure_text(text)
+  (left, right) = (extent.actual_bounding_box_left + 3.0, extent.actual_bounding_box_right + 3.0)
+  (above, below) =
+    (extent.actual_bounding_box_ascent + 3.0, extent.actual_bounding_box_descent + 3.0)
+  pen.save()
+  pen.begin_path()
+  pen.rect(-100, -100, 200, 200)
+  pen.round_rect(-left, y - above, left + right, above + below, 3.0)
+  pen.clip(:evenodd)
+  draw()
+  pen.restore()
+}
+
 const tag_size = 11.5
 
 // Words on a pill, which can be read over anything.

@@ -10,6 +10,7 @@ import ./motion { Motion }
 import ./scene { Scene }
 import ./scenery
 import ./sledge
+import ./timber
 import ./village
 
 // The runners' tracks go under the cards, as the route does.
@@ -123,6 +124,10 @@ pub fn draw_last_margin(pen: Pen, scene: Scene) {
 // The traces are cut in time, so the horses always get away.
 fn draw_sinking(pen: Pen, scene: Scene, seconds: F64) {
   draw_open_water(pen, seconds)
+  if scene.chart.underfoot() is some(here) and scene.chart.planks.has(here.spot) {
+    timber.draw_wreckage(pen)
+  }
+
   depth = min(seconds * seconds * 9.0, 22.0)
   pen.save()
   pen.begin_path()

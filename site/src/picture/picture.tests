@@ -8,7 +8,7 @@ import ../rules/chart { Fate }
 import ../rules/logbook { Choices, Logbook }
 import ../rules/river
 import ../rules/team { Bell, Team }
-import ../visits { card, haul, open_river, steer }
+import ../visits { card, haul, open_river, plank, steer }
 import ./reader { Reader, Writing }
 
 data Proofreader {}
@@ -68,6 +68,23 @@ test "on a phone, the stops' tags are clear of drilled cards' numbers" {
   expect_legible(["16%", "46%", "33%", "23", "21", "20"])
 }
 
+test "planks leave a guess, a thickness and the longest range clear" {
+  set_time_limit(120s)
+  tab = open_at(each(1280, 390, 320), 800)
+  steer(tab, ["E1", "E2", "E3"])
+  tab.click(card("F1"))
+  plank(tab, ["E1", "F1"])
+  expect_legible(["11", "holds", "12?"])
+
+  // Five horses weigh 11 on planks with the chapel bell, and D1 creaks under them.
+  tab.visit("/?river=7&bell=chapel")
+  tab.click("Give it up")
+  steer(tab, ["D1", "D2", "D3"])
+  plank(tab, ["D1", "D2", "D3"])
+  haul(tab, 5)
+  expect_legible(["11–13"])
+}
+
 // The reader can't see what lies over the canvas, so the ring has to be part of the picture.
 test "the ring round the card that's pointed at or tabbed to goes under its tag" {
   tab = open_at(1280, 800)
@@ -90,6 +107,7 @@ fn positions(number: Int) -> List<Logbook> {
     })
 
     rng.shuffle(edit near)
+    if planked_rivers.has(number) { lay_planks(edit book, near[0]) }
     for spot in near[..min(3, near.size)] { _ = book.record(copy book.crossing, :drill(spot)) }
     flags = near[..1].filter(spot => spot.stretch >= morning.trail.size)
     expect book.choose(copy book, Choices { horses: 1 + rng.below(5), flags })
@@ -105,10 +123,26 @@ fn positions(number: Int) -> List<Logbook> {
   found + [book]
 }
 
-const crossings = 18
+// One lot goes on a card that's about to be drilled, and one on the ferryman's next card.
+fn lay_planks(edit book: Logbook, drilled: river.Spot) {
+  known = book.crossing.game().chart
+  route = suggestion.suggest(known, Belief(known), 3, [])
+  for spot in [drilled, route.spot(min(known.trail.size, river.stretch_count - 1))] {
+    _ = book.record(copy book.crossing, :plank(spot))
+  }
+}
+
+const planked_rivers: List<Int> = [21, 22, 30, 33, 34, 35]
+const rivers = List.filled_by(18, i => i + 1) + planked_rivers
+
+// The last position of each of the crossings that have planks, or of each of the rest.
+fn endings(has_planks: Bool) -> List<Logbook> {
+  all = rivers.map(number => positions(number).last() else panic("it has an end"))
+  all.filter(book => book.crossing.game().chart.planks.is_empty() != has_planks)
+}
 
 test "the crossings that are proofread end in each of the three ways" {
-  fates = List.filled_by(crossings, i => positions(i + 1).last()?.crossing.game().chart.fate)
+  fates = endings(each(false, true)).map(book => book.crossing.game().chart.fate)
   expect [Fate.delivered, Fate.sunk, Fate.thawed].all(fate => fates.has(fate))
 }
 
@@ -119,8 +153,8 @@ test "on every day of many crossings, and at their ends, each figure can be read
   var found = List<Text>()
 
   // Stet keeps a record of every pixel that a run reads, so each run has just six crossings.
-  first = 1 + 6 * each(0..crossings / 6)
-  for number in first..first + 6 {
+  first = 6 * each(0..rivers.size / 6)
+  for number in rivers[first..first + 6] {
     for day, book in positions(number) {
       tab.store(:local, "logbook", json.encode(book))
       found.append(flaws(next_frame()).map(flaw => "river {number}, day {day + 1}: {flaw}"))
@@ -135,7 +169,7 @@ test "the ringing bell, the ripples and the drifting cards never reach a figure"
   set_time_limit(120s)
   tab = open_at(each(1280, 390), 800)
   tab.set_reduced_motion(false)
-  ends = List.filled_by(crossings, i => positions(i + 1).last() else panic("it has an end"))
+  ends = endings(each(false, true))
   for fate in [Fate.delivered, Fate.sunk, Fate.thawed] {
     book = ends.first_where(it => it.crossing.game().chart.fate == fate) else panic("none ends so")
     tab.store(:local, "logbook", json.encode(book))

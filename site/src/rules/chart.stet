@@ -130,7 +130,14 @@ pub fn Chart.drill_price(self, spot: Spot) -> Int {
   if spot.stretch < @trail.size + cheap_reach { 1 } else { 2 }
 }
 
-pub type Refusal = over | out_of_reach | already_known | too_poor | too_far | already_planked | too_poor_for_planks
+pub type Refusal =
+  | over
+  | out_of_reach
+  | already_known
+  | too_poor
+  | too_far
+  | already_planked
+  | too_poor_for_planks
 
 // Why a hole can't be drilled here, or none if it can.
 pub fn Chart.drill_refusal(self, spot: Spot) -> Refusal? {
