@@ -251,9 +251,30 @@ test "at every size, each figure in the controls stands clear of its label, and 
       }
 
       expect not tab.overflows_horizontally(
-        css(".dock :is(section, p, button, strong, span), header, header p, html")
+        css(".dock :is(section, p, button, strong, span, .segmented), header, header p, html")
       )
     }
+  }
+}
+
+test "at every size, all three tools fit, and are in view with the sledge and Haul" {
+  set_time_limit(120s)
+  tab = open_river(7)
+  tab.set_reduced_motion(true)
+  tab.set_frame_rate(1)
+  steer(tab, ["A1", "A2", "A3"])
+  tab.click("Planks")
+  morning = tab.stored(:local, "logbook")
+  width = each(320, 390, 540, 721, 1001, 1280)
+  for height in [420, 501, 601, 800] {
+    tab.store(:local, "logbook", morning)
+    tab.resize(width, height)
+    tab.click(css("#haul"))
+    wait(4s)
+    expect are_sledge_and_haul_in_view(tab, height)
+    expect not tab.overflows_horizontally(css(".segmented, .segmented button, .tools, html"))
+    tools = tab.bounding_boxes(css(".segmented button"))
+    expect tools.size == 3 and tools.all(it => is_on_screen(it, height) and it.width >= 32.0)
   }
 }
 

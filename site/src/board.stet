@@ -26,6 +26,7 @@ live scene = Scene {
   belief: play.belief,
   plan: play.plan,
   flags: play.flags_ahead,
+  plank_sites: play.plank_sites,
   is_hauling: play.haul.running,
   revealed: play.revealed,
   margins: play.margins,

@@ -292,3 +292,30 @@ test "where the sledge went through planks, they lie beside the open water" {
   beside = List.filled_by(10, i => color_on(tab, "E1", F64(i - 29), 2.0))
   expect tab.is_visible("The river takes the bell") and beside.has("#d2a56d") == is_planked
 }
+
+// The cards that have a scrap of timber in their lower right corner.
+fn framed(tab: BrowserTab) -> Text {
+  wait(1s)
+  names = river.spots[..42].map(spot => spot.name())
+  names.filter(name => color_on(tab, name, 32.5, 30.5) == "#d2a56d").join(" ")
+}
+
+test "while Planks is chosen, the cards that can take them are framed, and those beyond are dimmed" {
+  set_time_limit(120s)
+  tab = open_river(7)
+  tab.set_reduced_motion(true)
+  steer(tab, ["F1", "F2", "F3"])
+  plank(tab, ["F1"])
+  haul(tab, 2)
+  tab.click(card("B6"))
+  wait(1s)
+  (near, far) = (color_on(tab, "C4", 28.0, -15.0), color_on(tab, "B6", 28.0, -15.0))
+  expect framed(tab) == ""
+
+  // The sledge is on F1, which has planks already.
+  tab.click("Planks")
+  expect framed(tab) == "E2 F2 D3 E3 F3 C4 D4 E4 F4"
+  expect color_on(tab, "C4", 28.0, -15.0) == near and color_on(tab, "B6", 28.0, -15.0) != far
+  tab.click(css("#haul"))
+  expect framed(tab) == ""
+}

@@ -100,10 +100,17 @@ h2 b {
 .segmented {
   display: flex;
   background: var(--night);
+  container-type: inline-size;
 }
 
 .segmented button {
-  flex: 1;
+  flex: auto;
+  padding-inline: 2px;
+}
+
+/* Where the three tools have no room for their icons, their names are enough. */
+@container (width < 215px) {
+  .segmented :global(svg) { display: none; }
 }
 
 .segmented [aria-pressed="true"] {

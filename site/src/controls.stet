@@ -81,7 +81,7 @@ view Tools() {
             <button class="link" on.click={play.clear_flags()}>"Clear flags"</button>
           }
         }
-        :plank => "Pick a card up to {plank_reach} stretches ahead. Planks cost {plank_price} coins, and take {plank_relief} off its load."
+        :plank => "Pick a card within {plank_reach} stretches. Planks take {plank_relief} off its load, for {plank_price} coins."
       }
     </p>
   </section>

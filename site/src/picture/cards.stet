@@ -34,8 +34,15 @@ pub fn draw(pen: Pen, scene: Scene, motion: Motion) {
       }
 
       flip = motion.flips[i]
-      pen.global_alpha = dealt_share(spot, motion) * scene.brightness(spot)
+      pen.global_alpha = dealt_share(spot, motion)
       pen.scale((flip * pi).cos().abs(), 1.0 + 0.12 * (flip * pi).sin())
+
+      // The rope would otherwise show through the dimmed card, behind its number.
+      if scene.is_too_far_for_planks(spot) {
+        ink.tile(pen, scene.layout.card_width(), scene.layout.card_height(), ink.night)
+      }
+
+      pen.global_alpha = pen.global_alpha * scene.brightness(spot)
       if flip > 0.5 and scene.face(spot) is some(thickness) {
         draw_face(pen, scene, spot, thickness)
       } else {

@@ -76,6 +76,11 @@ test "planks leave a guess, a thickness and the longest range clear" {
   plank(tab, ["E1", "F1"])
   expect_legible(["11", "holds", "12?"])
 
+  // The corners that offer planks keep clear of the longest band.
+  tab.click(card("D1"))
+  tab.click("Planks")
+  expect_legible(["12", "don’t stop"])
+
   // Five horses weigh 11 on planks with the chapel bell, and D1 creaks under them.
   tab.visit("/?river=7&bell=chapel")
   tab.click("Give it up")
@@ -155,6 +160,7 @@ test "on every day of many crossings, and at their ends, each figure can be read
   // Stet keeps a record of every pixel that a run reads, so each run has just six crossings.
   first = 6 * each(0..rivers.size / 6)
   for number in rivers[first..first + 6] {
+    if planked_rivers.has(number) { tab.press("p") }
     for day, book in positions(number) {
       tab.store(:local, "logbook", json.encode(book))
       found.append(flaws(next_frame()).map(flaw => "river {number}, day {day + 1}: {flaw}"))

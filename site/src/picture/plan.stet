@@ -1,4 +1,4 @@
-// The route ahead, the player's flags, and where today's dice may leave the sledge.
+// The route ahead, the player's flags, where planks could go, and where today's dice may stop.
 import browser
 import ../rules/river { Spot, Stretch, stretch_count }
 import ../words
@@ -6,6 +6,7 @@ import ./ink { Pen, at }
 import ./journey
 import ./layout { Point }
 import ./scene { Scene }
+import ./timber
 
 // The cards of the route that the sledge has yet to reach.
 fn ahead(scene: Scene) -> List<Spot> {
@@ -29,6 +30,11 @@ pub fn draw_rope(pen: Pen, scene: Scene) {
 
 pub fn draw_marks(pen: Pen, scene: Scene) {
   layout = scene.layout
+  for spot in scene.plank_sites {
+    has_band = words.footing(scene.chart, spot, scene.horses()) is not none
+    at(pen, layout.center(spot), () => timber.draw_corners(pen, layout, has_band))
+  }
+
   for spot in ahead(scene) {
     at(pen, layout.center(spot), () => {
       ink.tile(pen, layout.card_width(), layout.card_height(), "transparent")

@@ -14,6 +14,7 @@ pub data Scene {
   belief: Belief,
   plan: Forecast,
   flags: List<Spot>,
+  plank_sites: List<Spot>,
   is_hauling: Bool,
   revealed: River?,
   margins: List<Margin>,
@@ -34,7 +35,13 @@ pub fn Scene.sledge_place(self) -> Point {
 pub fn Scene.brightness(self, spot: Spot) -> F64 {
   if @has_visited(spot) { return 1.0 }
   if @revealed is not none { return 0.88 }
+  if @is_too_far_for_planks(spot) { return 0.6 }
   if @chart.can_reach(spot) { 1.0 } else { 0.45 }
+}
+
+// It's true of no card unless a nearer one could be planked right now.
+pub fn Scene.is_too_far_for_planks(self, spot: Spot) -> Bool {
+  not @plank_sites.is_empty() and @chart.plank_refusal(spot) == :too_far
 }
 
 pub fn Scene.is_under_sledge(self, spot: Spot) -> Bool { @chart.underfoot()?.spot == spot }

@@ -22,6 +22,22 @@ pub fn draw_planks(pen: Pen, layout: Layout, spot: Spot) {
   }
 }
 
+// A card that can take planks is framed by a scrap of timber in each corner, apart from those that
+// a band's words reach into.
+pub fn draw_corners(pen: Pen, layout: Layout, has_band: Bool) {
+  (x, y) = (layout.card_width() / 2.0, layout.card_height() / 2.0)
+  ink.tile(pen, layout.card_width(), layout.card_height(), "transparent")
+  ink.outline(pen, 2.0, shades[0])
+  pen.clip()
+  for across in [-1.0, 1.0] {
+    for down in [-1.0, 1.0] {
+      if has_band and down > 0.0 { continue }
+      corner = [(x, y), (x - 11.0, y), (x, y - 11.0)]
+      ink.polygon(pen, corner.map(it => (it.0 * across, it.1 * down)), shades[0])
+    }
+  }
+}
+
 // What's left of them lies at the sides of the open water, where the sledge went through.
 pub fn draw_wreckage(pen: Pen) {
   for i, (x, tilt) in [(-27.0, 1.25), (29.0, 1.9)] {
