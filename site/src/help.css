@@ -27,6 +27,10 @@ ol {
   margin: 0;
 }
 
+.planks {
+  margin: 12px 0 0;
+}
+
 .legend {
   display: grid;
   grid-template-columns: 4.2rem 1fr;
@@ -45,5 +49,6 @@ dt {
 
 dd { margin: 0; }
 .drilled { background: #cfe9f5; color: var(--night); }
+.timber { background: var(--timber); color: var(--night); }
 .odds { background: var(--gold); color: var(--night); }
 .word { background: var(--panel-edge); }

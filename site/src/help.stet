@@ -1,9 +1,9 @@
 import widgets/dialog
 import widgets/shortcuts
 import ./keys
-import ./rules/chart { cheap_reach, days_to_thaw, purse }
+import ./rules/chart { cheap_reach, days_to_thaw, plank_price, plank_reach, purse }
 import ./rules/deal { ford_thickness }
-import ./rules/ice { creak_margin, strain_per_stop }
+import ./rules/ice { creak_margin, plank_relief, strain_per_stop }
 import ./rules/team { horse_weight, pips_per_stretch }
 
 pub view Help(on.close) {
@@ -30,6 +30,12 @@ pub view Help(on.close) {
         "Where it stops, it adds {strain_per_stop} strain to the ice, and again each day that it’s stuck there."
       </li>
     </ol>
+    <p class="planks">
+      <strong>"Planks "</strong>
+      "take {plank_relief} off the load on one card for the rest of the crossing, and cost {plank_price} coins from the same purse. "
+      "Lay them under the sledge, or up to {plank_reach} cards ahead, even face down. They take no time and reveal nothing. "
+      "The ferryman counts those that are down, but his route may leave them."
+    </p>
     <Legend/>
     <details>
       <summary>"Keys"</summary>
@@ -50,6 +56,8 @@ view Legend() {
     <dd>"Crossed in silence, so it’s at least that."</dd>
     <dt>"12–14"</dt>
     <dd>"It creaked, which ice does with {creak_margin} or less to spare."</dd>
+    <dt class="timber">"planks"</dt>
+    <dd>"The load there is {plank_relief} less. Its thickness and strain are the same."</dd>
     <dt class="odds">"33%"</dt>
     <dd>"The chance that today’s dice stop you there."</dd>
     <dt class="word">"risk"</dt>

@@ -163,3 +163,13 @@ test "only cards that can take planks have those chances, and they're the ones t
   for name in ["B4", "A5"] { tab.click(card(name)) }
   expect text_of(tab, ".purse") == "0 coins" and offered(tab) == ""
 }
+
+test "How to play explains planks" {
+  tab = open_river(7)
+  tab.press("?")
+  expect tab.has_text(
+    css("dialog"),
+    "Planks take 3 off the load on one card for the rest of the crossing, and cost 2 coins",
+  )
+  expect tab.has_text(css("dialog"), "under the sledge, or up to 3 cards ahead")
+}
