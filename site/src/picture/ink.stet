@@ -101,9 +101,11 @@ pub fn write(pen: Pen, text: Str, x: F64, y: F64, size: F64, color: Str) {
 pub fn around_words(pen: Pen, text: Str, y: F64, size: F64, draw: fn()) {
   use_font(pen, size)
   extent = pen.measure_text(text)
-  (left, right) = (extent.actual_bounding_box_left + 3.0, extent.actual_bounding_box_right + 3.0)
-  (above, below) =
-    (extent.actual_bounding_box_ascent + 3.0, extent.actual_bounding_box_descent + 3.0)
+
+  // However small the picture is, a couple of the canvas's pixels stay clear.
+  room = max(3.0, 2.5 / pen.get_transform().d)
+  (left, right) = (extent.actual_bounding_box_left + room, extent.actual_bounding_box_right + room)
+  (above, below) = (extent.actual_bounding_box_ascent + room, extent.actual_bounding_box_descent + room)
   pen.save()
   pen.begin_path()
   pen.rect(-100, -100, 200, 200)

@@ -184,6 +184,14 @@ test "the ringing bell, the ripples and the drifting cards never reach a figure"
   }
 }
 
+test "planks that drift in the thaw leave their numbers clear, on the smallest picture" {
+  tab = open_at(568, 320)
+  for book in endings(true).filter(it => it.crossing.game().chart.fate == :thawed) {
+    tab.store(:local, "logbook", json.encode(book))
+    expect_legible([])
+  }
+}
+
 test "a long margin in the last lane isn't cut off by the edge of a phone" {
   // Five horses weigh 17 with the great bell, and river 167 is 4 thick at F1.
   tab = open_at(390, 800)
