@@ -49,7 +49,7 @@ stop's strain adds to what was there, that each horse adds a die and 2 to the lo
 that doesn't sink goes a card for every 4 pips, or to the far bank. The bells' weights, the 2 strain
 of a stop, the six days and the 12 coins are only tested.
 
-**Cards never change after the deal.** Both of a game's moves are proved to leave its cards alone,
+**Cards never change after the deal.** A game's three moves are proved to leave its cards alone,
 and a saved crossing is proved to have the cards that its river's number deals, whatever its moves.
 That a later version deals the same cards and dice is only tested, on 300 rivers.
 
@@ -58,6 +58,17 @@ other card's clue, and that the purse is never overdrawn. So are a hole's price,
 that's in doubt and in reach may be drilled. Crossing a card tells you a range, because ice creaks
 when it has 2 or less to spare. It's proved that no range ever leaves out the true thickness, and
 that a card marked "holds", "don't stop" or "breaks" would do just that.
+
+**Planks take exactly 3 off the load on their own card, for 2 coins paid once.** It's proved that
+laying them changes only the purse and the list of planks, so they take no time, strain nothing and
+give no clue. So is that they ease no other card, that no hole or haul takes them up, and that they
+never sink a haul that would have held without them. All that's proved of breaking, ranges, a card's
+word, the route and the ending goes by the lighter load.
+
+It's proved just when planks are refused, for which reason, and that a refusal changes nothing. Two
+games that look the same are proved to get the same answer and still look the same, whatever their
+cards. That planks leave the dice alone, that none are laid while a haul is shown, and that the risks
+and the tips count them, are only tested.
 
 **The suggested route uses only what drilling and crossing have revealed.** The code in advice/ is
 given the village's chart, which holds clues and no cards.
@@ -80,7 +91,7 @@ the page shows each team its own route and odds, are only tested.
 that the sledge is on, whether as the team is hitched, as it passes or as it stops, and leaves the
 earlier cards' records alone. Each margin is proved to be the card's thickness less that load and
 strain, and to be below 0 only for a card that broke. The closest call is proved to be the least of
-those margins.
+those margins, and a margin is proved to be marked as planked just when its card is.
 
 **A river that the page picks can always be won.** That covers a first visit, "Cross another river"
 and a blank river number. With the chosen bell and that river's dice, some choice of teams and route
@@ -111,6 +122,8 @@ result drops out of the tally. That the page says what it really showed is only 
   average after a third die of 6 than after a 1. The ferryman doesn't use this. They stay as they are,
   since parting them would change the dice in every save and link.
 - A stop whose chance is under 0.5% has no tag, though the card's tip and the risk count it.
+- A version from before planks can't read a logbook whose crossing has any. So reload any tab that's
+  still running one before you lay some.
 
 ## What's only tested
 
@@ -119,11 +132,13 @@ The proofs stop at the values that the page is given. None says what it draws.
 - What the page shows. Tests read back its text, and the words and figures that are painted on the
   canvas, with the card that each lies on. They get those as they're handed to the pen
   (picture/reader.stet). A fault in the scenery could go unnoticed.
-- That each figure on the canvas can be read. On every day of 18 crossings, wide and upright, the
-  pixels round each one are compared as it's painted and when the frame is done. That's in one font,
-  with the sledge at rest. Falling snow, a moving team and a tip may pass over a figure.
-- That the sledge and Haul are in sight together, and that the controls' figures stand clear, at some
-  dozens of window sizes. Those tests have reduced motion, so none sees the page scroll smoothly.
+- That each figure on the canvas can be read. On every day of 24 crossings, six of them with planks,
+  the pixels round each one are compared as it's painted and when the frame is done. That's wide and
+  upright, in one font, with the sledge at rest. Falling snow, a moving team and a tip may pass over a
+  figure.
+- That the sledge and Haul are in sight together, that the three tools fit, and that the controls'
+  figures stand clear, at some dozens of window sizes. Those tests have reduced motion, so none sees
+  the page scroll smoothly.
 - Which sounds are asked for, and that muting asks for silence. No test hears what the browser then
   plays, and nobody has listened to it.
 - Neighboring cards are alike. Every river has a way over that is at least 14 thick, which is checked
@@ -132,7 +147,7 @@ The proofs stop at the values that the page is given. None says what it draws.
   checked against hundreds of played crossings with the church bell. It runs a little high for that
   and the chapel bell, and a little low for the great bell.
 - That a saved crossing replays its moves in order with the right dice. Whole crossings are played
-  beside a plain model of the rules.
+  beside a plain model of the rules, with planks and without.
 - Saving, links, two tabs at once and the keyboard.
 
 ## Where the brief was silent
@@ -144,6 +159,9 @@ The proofs stop at the values that the page is given. None says what it draws.
 - A river's number fixes its dice as well as its cards, so reloading can't roll again.
 - The team and the flags are saved with the crossing, and every tab shares them. A tab that has missed
   another's moves catches up at its next move, choice or deal, which it doesn't carry out.
+- A card stands out for planks only if picking it would plank it, so none does with under 2 coins.
+  The ending's table has a row for each card that the sledge was on, and other planks are only in the
+  picture.
 - The river turns upright in a narrow or a short window, and in a short one the controls go beside it.
   The page scrolls to the sledge when Haul is pressed, and follows it.
 
@@ -162,4 +180,4 @@ It's in site/src, with each file's tests beside it.
 
 The page uses Stet's look, icons, dialogs, toasts, tooltips, shortcuts and data table. It leaves out
 extra/zoomable, since the river turns upright on a phone and needs no zooming, and widgets/tabs,
-since Drill and Steer change what a click does and have no panels.
+since the three tools change what a click does and have no panels.
