@@ -105,7 +105,8 @@ pub fn around_words(pen: Pen, text: Str, y: F64, size: F64, draw: fn()) {
   // However small the picture is, a couple of the canvas's pixels stay clear.
   room = max(3.0, 2.5 / pen.get_transform().d)
   (left, right) = (extent.actual_bounding_box_left + room, extent.actual_bounding_box_right + room)
-  (above, below) = (extent.actual_bounding_box_ascent + room, extent.actual_bounding_box_descent + room)
+  (above, below) =
+    (extent.actual_bounding_box_ascent + room, extent.actual_bounding_box_descent + room)
   pen.save()
   pen.begin_path()
   pen.rect(-100, -100, 200, 200)
