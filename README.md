@@ -25,18 +25,26 @@ It's written in Stet, whose pages are experimental. It has been tried only in Ch
 
 Planks are the third tool, with the key P. Picking a card planks it, for 2 coins from the same purse.
 It has to be the card under the sledge, or one that the sledge can get to within 3 stretches, and it
-may be face down. Planks take no time, make no sound, reveal nothing, and stay to the end.
+may be face down. Picking it again takes them up. Neither takes any time, makes a sound or reveals
+anything.
 
 - **On a planked card the load is 3 less,** as the team is hitched, as it passes and as it stops.
   Thickness and strain are untouched. Breaking, creaking and the ranges all go by the lighter load.
 - **A refusal costs nothing,** and gives the first reason that applies: the sledge can't get there,
-  it's too far ahead, it has planks already, or you can't pay. Nothing can be laid during a haul or
-  after the ending.
+  it's too far ahead, or you can't pay. Nothing can be laid or taken up during a haul or after the
+  ending.
+- **Taking planks up gives their 2 coins back,** on any day and with an empty purse. The card bears the
+  full load again, and can be planked again at the usual price. Planks that the sledge has left behind,
+  or can't get to, are gone for good. Drill and Steer leave planks alone.
+- **Planks that are holding the sledge up can't be taken up,** since the ice would break at once. That
+  goes by the team that hauled it there, whichever is chosen next. It's so just when the card creaked
+  under its planks, so the refusal tells you nothing new. Other planks under the sledge do come up, and
+  the full load then counts toward that card's worst moment.
 - **The ferryman counts the planks that are down,** in his route, the risks, the tips, "holds",
   "don't stop", "breaks" and "to leave". He never lays any or counts on more, and his route may leave
   them. The team buttons, "to pass" and "to stop" keep the full load.
 - **While the tool is chosen,** the cards that can take planks stand out, and their tips also give
-  their chances with planks.
+  their chances with planks. A card's tip also says so if a pick would take its planks up.
 - **The ending marks the planked cards,** and uses the load that each really bore at its worst moment.
   So planks that are laid under the sledge don't improve the night before.
 
@@ -103,10 +111,11 @@ that the dealer picks no river for a bell without that. That the search misses n
 tested, on 200 rivers, and so is that each of the three ways to start deals the river that was picked.
 
 **Giving up counts as not delivered.** Leaving an unfinished crossing that has a hole, planks or a
-haul in it, by "New crossing" or by a link, adds a try under that crossing's bell. Flags and a team
-alone add nothing, and nor does a refused or canceled deal. Only a river's first try counts, so a later
-win there isn't tallied. A last haul that's still being shown counts once, as it really ended. Both
-warnings about giving up say that it counts, in the same words however that haul ends.
+haul in it, by "New crossing" or by a link, adds a try under that crossing's bell, even if the planks
+have all been taken up. Flags and a team alone add nothing, and nor does a refused or canceled deal.
+Only a river's first try counts, so a later win there isn't tallied. A last haul that's still being
+shown counts once, as it really ended. Both warnings about giving up say that it counts, in the same
+words however that haul ends.
 
 It's proved that finishing a crossing, or leaving one that has a move in it, adds just its result
 unless that river has one already, and that nothing else changes the results. Each bell's tally is
