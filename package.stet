@@ -8,7 +8,7 @@ limits site
   only site/src/rules/deal, site/src/rules/team may use random
   only site/src/rules/logbook may use site/src/rules/deal.deal, site/src/rules/team.roll
   only site/src/rules/logbook may use site/src/rules/game.Game.new, site/src/rules/game.Game.drill
-  only site/src/rules/logbook may use site/src/rules/game.Game.plank
+  only site/src/rules/logbook may use site/src/rules/game.Game.plank, site/src/rules/game.Game.take_up
   only site/src/rules/logbook, site/src/dealer may use site/src/rules/game.Game.haul
   only site/src/dealer may use site/src/rules/logbook.Crossing.game, site/src/rules/logbook.Crossing.roll
   only site/src/dealer may use site/src/rules/logbook.Logbook.record

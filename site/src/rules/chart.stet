@@ -26,6 +26,10 @@ pub data Visit {
   sound: Sound = :quiet,
 }
 
+pub fn Visit.bear(edit self, burden: Burden) {
+  if burden.total() > @worst.total() { @worst = burden }
+}
+
 pub data Chart {
   bell: Bell,
   horses: Team = 1,
@@ -118,7 +122,7 @@ pub fn Chart.hear(edit self, burden: Burden, sound: Sound) {
   require not @trail.is_empty()
 
   edit here = @trail[@trail.size - 1]
-  if burden.total() > here.worst.total() { here.worst = burden }
+  here.bear(burden)
   here.sound = sound
   @clues[here.spot.index()] = @clues[here.spot.index()].after(burden, sound)
   if sound == :crack { @fate = :sunk }
@@ -138,6 +142,8 @@ pub type Refusal =
   | too_far
   | already_planked
   | too_poor_for_planks
+  | not_planked
+  | holding_the_sledge
 
 // Why a hole can't be drilled here, or none if it can.
 pub fn Chart.drill_refusal(self, spot: Spot) -> Refusal? {
@@ -173,4 +179,31 @@ pub fn Chart.plank_refusal(self, spot: Spot) -> Refusal? {
   if spot.stretch >= @trail.size + plank_reach { return :too_far }
   if @planks.has(spot) { return :already_planked }
   if @coins < plank_price { :too_poor_for_planks } else { none }
+}
+
+// Why planks can't be taken up from here, or none if they can.
+pub fn Chart.take_up_refusal(self, spot: Spot) -> Refusal? {
+  spec is_in_reach = @fate == :crossing and @can_reach(spot)
+  spec is_at_hand = is_in_reach and @planks.has(spot)
+  spec is_needed = @underfoot() is some(visit)
+    and visit.spot == spot
+    and team.load(@bell, @horses) > @clue(spot).least - visit.strain
+
+  claim (result is none) == (is_at_hand and not is_needed)
+
+  // The reason is the first that applies.
+  claim (result == :over) == (@fate != :crossing)
+  claim (result == :out_of_reach) == (@fate == :crossing and not is_in_reach)
+  claim (result == :not_planked) == (is_in_reach and not is_at_hand)
+  claim (result == :holding_the_sledge) == (is_at_hand and is_needed)
+
+  if @is_over() { return :over }
+  if not @can_reach(spot) { return :out_of_reach }
+  if not @planks.has(spot) { return :not_planked }
+  if @underfoot() is some(here) and here.spot == spot {
+    bare = Burden { load: team.load(@bell, @horses), strain: here.strain }
+    if @clue(spot).verdict(bare) != :holds { return :holding_the_sledge }
+  }
+
+  none
 }

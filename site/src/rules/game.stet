@@ -109,6 +109,58 @@ pub fn Game.plank(edit self, spot: Spot) {
   @chart.planks.push(spot)
 }
 
+pub fn Game.take_up(edit self, spot: Spot) {
+  claim @river == old @river
+  claim fails == (old @chart.take_up_refusal(spot) is not none)
+  claim if fails { identical(self, old self) }
+
+  // That's all that changes, so it takes no time, sinks nothing and gives no clue.
+  claim if succeeds {
+    @chart == Chart {
+      ..old @chart,
+      coins: old @chart.coins + 2,
+      planks: @chart.planks,
+      trail: @chart.trail,
+    }
+  }
+
+  claim if succeeds {
+    @chart.planks == (old @chart.planks).filter(other => other != spot)
+  }
+
+  // For every team, the card bears the full load again, and no other card's load changes.
+  claim if succeeds {
+    every other: Spot {
+      every horses: Team {
+        added = if other == spot { 3 } else { 0 }
+        @chart.burden(other, horses).load == (old @chart).burden(other, horses).load + added
+      }
+    }
+  }
+
+  // The sledge's record is as it was, unless the full load is the worst that its card has borne.
+  claim @chart.trail.size == old @chart.trail.size
+  claim if succeeds {
+    every stretch, before in old @chart.trail {
+      bare = Burden { load: team.load(@chart.bell, @chart.horses), strain: before.strain }
+      is_new_worst = before.spot == spot and bare.total() > before.worst.total()
+      @chart.trail[stretch] == (if is_new_worst { Visit { ..before, worst: bare } } else { before })
+    }
+  }
+
+  // Nobody is paid for planks that weren't there, that stay down, or that were left behind.
+  claim if @chart.coins != old @chart.coins {
+    (old @chart).planks.has(spot) and not @chart.planks.has(spot) and @chart.can_reach(spot)
+  }
+
+  if @chart.take_up_refusal(spot) is some(refusal) { fail refusal }
+  @chart.coins += plank_price
+  @chart.planks.retain(other => other != spot)
+
+  burden = @chart.burden(spot, @chart.horses)
+  if edit @chart.trail.last() is some(here) and here.spot == spot { here.bear(burden) }
+}
+
 spec fn gives_way(river: River, chart: Chart, horses: Team, spot: Spot, strain: Int) -> Bool {
   chart.load_on(spot, horses) > river.thickness(spot) - strain
 }

@@ -87,6 +87,7 @@ test "nothing more can be done once it's over" {
   expect game.haul(Roll { dice: [4] }, lane_a) fails Refusal.over
   expect game.drill(at("A2")) fails Refusal.over
   expect game.plank(at("A2")) fails Refusal.over
+  expect game.take_up(at("A2")) fails Refusal.over
 }
 
 test "planks cost 2 coins, and change nothing else on the chart" {
@@ -156,4 +157,62 @@ test "the last 2 coins buy planks" {
   var game = Game(river_of(20), :church)
   for name in ["A1", "B1", "C1", "D1", "E1", "F1"] { game.plank(at(name)) }
   expect game.chart.coins == 0
+}
+
+test "taking planks up gives back their 2 coins once, and leaves a hole and other planks" {
+  var game = Game(river_of(20), :church)
+  game.drill(at("B3"))
+  game.plank(at("A1"))
+  before = copy game
+  game.plank(at("B3"))
+  game.take_up(at("B3"))
+  expect game.take_up(at("B3")) fails Refusal.not_planked
+  expect game == before and game.chart.coins == 9
+}
+
+test "planks come up on a later day, unless they're behind the sledge or too far to one side" {
+  var game = Game(river_of(20), :church)
+  for name in ["A1", "B2", "C3", "B3"] { game.plank(at(name)) }
+  _ = game.haul(Roll { dice: [4, 4] }, lane_a)
+  for name in ["A1", "B2", "C3"] { expect game.take_up(at(name)) fails Refusal.out_of_reach }
+  game.take_up(at("B3"))
+  expect game.chart.coins == 6 and game.chart.planks == [at("A1"), at("B2"), at("C3")]
+}
+
+// Three horses stop on A2's planks. Without them it would bear a load of 12 and a strain of 2.
+fn resting_on_planks(thickness: Thickness) -> Game {
+  var game = Game(river_of(20, [("A2", thickness)]), :church)
+  game.plank(at("A2"))
+  _ = game.haul(Roll { dice: [4, 4, 3] }, lane_a)
+  game
+}
+
+test "planks that hold the sledge up stay down" {
+  var game = resting_on_planks(each(11, 12, 13))
+  expect game.take_up(at("A2")) fails Refusal.holding_the_sledge
+  expect game.chart.fate == :crossing and game.chart.coins == 10
+}
+
+test "other planks under the sledge come up with no clue, and the full load goes on record" {
+  var game = resting_on_planks(each(14, 16, 17, 24))
+  game.take_up(at("A2"))
+  expect game.chart.fate == :crossing and game.chart.coins == 12
+  expect game.chart.clue(at("A2")) == Clue { least: 14 }
+  expect game.chart.trail[1]
+    == Visit { spot: at("A2"), strain: 2, worst: Burden { load: 12, strain: 2 } }
+}
+
+test "planks that were laid under the sledge come up again, though its card had creaked" {
+  var game = after_hauls(river_of(14), [[4, 4, 3]])
+  before = copy game
+  game.plank(at("A2"))
+  game.take_up(at("A2"))
+  expect game == before and game.chart.trail[1].sound == :creak
+}
+
+test "another night's strain can make the planks under the sledge needed" {
+  var game = resting_on_planks(15)
+  expect game.chart.take_up_refusal(at("A2")) is none
+  _ = game.haul(Roll { dice: [1, 1, 1] }, lane_a)
+  expect game.take_up(at("A2")) fails Refusal.holding_the_sledge
 }

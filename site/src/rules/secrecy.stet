@@ -26,6 +26,17 @@ pub fn planking_hides_everything(edit real: Game, edit twin: Game, spot: Spot) -
   real.chart == twin.chart and real_refusal == twin_refusal
 }
 
+// Nor does taking them up, even from under the sledge.
+pub fn taking_up_hides_everything(edit real: Game, edit twin: Game, spot: Spot) -> Bool {
+  require real.chart == twin.chart
+  claim result
+
+  var real_refusal: Refusal? = none, twin_refusal: Refusal? = none
+  _ = real.take_up(spot) catch why { real_refusal = why }
+  _ = twin.take_up(spot) catch why { twin_refusal = why }
+  real.chart == twin.chart and real_refusal == twin_refusal
+}
+
 pub fn hauling_hides_the_rest(edit real: Game, edit twin: Game, roll: Roll, route: Route) -> Bool {
   require real.chart == twin.chart
   claim result
