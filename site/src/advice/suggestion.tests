@@ -22,12 +22,15 @@ test "a new flag pulls up those that it can't be joined to" {
   expect toggle_flag(flags, at("F12")) == [at("A1"), at("D6")]
 }
 
-type Step = drill(Spot) | plank(Spot) | flag(Spot) | haul(Team)
+type Step = drill(Spot) | plank(Spot) | take_up_latest | flag(Spot) | haul(Team)
 
 fn Step.play(self, edit game: Game, edit flags: List<Spot>) {
   match self {
     :drill(spot) => if game.chart.drill_refusal(spot) is none { game.drill(spot) }
     :plank(spot) => if game.chart.plank_refusal(spot) is none { game.plank(spot) }
+    :take_up_latest => if game.chart.planks.last() is some(spot) {
+      if game.chart.take_up_refusal(spot) is none { game.take_up(spot) }
+    }
     :flag(spot) => if game.chart.can_reach(spot) { flags = toggle_flag(flags, spot) }
     :haul(horses) => if not game.chart.is_over() {
       _ = game.haul(

@@ -10,7 +10,7 @@ import ./route { Route }
 import ./team { Bell, Roll, Team, largest_team }
 import ./winning
 
-pub type Move = drill(Spot) | haul(Team, Route) | plank(Spot)
+pub type Move = drill(Spot) | haul(Team, Route) | plank(Spot) | take_up(Spot)
 
 pub data Crossing { river: RiverNumber, bell: Bell, moves: List<Move> = [] }
 
@@ -56,6 +56,7 @@ fn Crossing.play(self, edit game: Game, move: Move) -> Bool {
     :drill(spot) => game.drill(spot) catch _ { return false }
     :haul(horses, route) => _ = game.haul(@roll(game, horses), route) catch _ { return false }
     :plank(spot) => game.plank(spot) catch _ { return false }
+    :take_up(spot) => game.take_up(spot) catch _ { return false }
   }
 
   true
@@ -95,7 +96,7 @@ pub fn Logbook.start(edit self, seen: Crossing, river: RiverNumber, bell: Bell) 
   claim if old @crossing != seen { identical(self, old self) }
   claim @results.size >= old @results.size and @results[..old @results.size] == old @results
 
-  // Giving up counts once there's been a hole, planks or a haul.
+  // Giving up counts once there's been a hole, planks or a haul, even if the planks were taken up.
   claim if result and not seen.moves.is_empty() {
     has_tallied(old @results, @results, seen)
   } else {
@@ -135,6 +136,7 @@ spec fn is_allowed(move: Move, game: Game) -> Bool {
     :drill(spot) => game.chart.drill_refusal(spot) is none
     :haul(_, route) => game.chart.fate == :crossing and game.chart.can_follow(route)
     :plank(spot) => game.chart.plank_refusal(spot) is none
+    :take_up(spot) => game.chart.take_up_refusal(spot) is none
   }
 }
 

@@ -28,6 +28,19 @@ test "planks are saved as a move, and read back" {
   expect json.decode<Logbook>(saved).crossing.game().chart.planks == [at("C2")]
 }
 
+test "taking planks up is saved as a move of its own, and two tabs are paid for it once" {
+  var book = fresh(7)
+  expect book.record(copy book.crossing, :plank(at("C2")))
+  seen = copy book.crossing
+  expect book.record(seen, :take_up(at("C2")))
+  expect not book.record(seen, :take_up(at("C2")))
+  expect not book.record(copy book.crossing, :take_up(at("C2")))
+
+  saved = json.encode(book)
+  expect saved.contains(`[{"plank":{"stretch":1,"lane":2}},{"take_up":{"stretch":1,"lane":2}}]`)
+  expect json.decode<Logbook>(saved).crossing.game() == fresh(7).crossing.game()
+}
+
 test "of two tabs that move from the same position, only the first is heard" {
   var book = fresh(7)
   seen = copy book.crossing
@@ -53,18 +66,22 @@ test "only the first try at a river is counted, under its own bell" {
 type Deed =
   | drill(Spot)
   | plank(Spot)
+  | take_up_latest
   | haul(Team)
   | flag(Spot)
   | deal(is_revisit: Bool, bell: Bell, is_stale: Bool)
 
 // The tally is worked out beside the logbook, from each river's first crossing that had a move.
 test "each river that's tried and then finished or left is tallied once" (deeds: List<Deed>) {
-  var book = fresh(7), expected = List<Result>()
+  var book = fresh(7), expected = List<Result>(), has_spent = false
   for deed in deeds {
     var seen = copy book.crossing, is_left = false
     match deed {
       :drill(spot) => _ = book.record(seen, :drill(spot))
       :plank(spot) => _ = book.record(seen, :plank(spot))
+      :take_up_latest => if seen.game().chart.planks.last() is some(spot) {
+        _ = book.record(seen, :take_up(spot))
+      }
       :haul(horses) => _ = book.record(seen, :haul(horses, straight(3)))
       :flag(spot) => _ = book.choose(copy book, Choices { flags: [spot] })
       :deal(is_revisit, bell, is_stale) => {
@@ -75,7 +92,8 @@ test "each river that's tried and then finished or left is tallied once" (deeds:
 
     tried = if is_left { seen } else { book.crossing }
     known = tried.game().chart
-    is_due = known.is_over() or (is_left and (known.days_used > 0 or known.coins < 12))
+    is_due = known.is_over() or (is_left and (known.days_used > 0 or has_spent))
+    has_spent = not is_left and (has_spent or known.coins < 12)
     if is_due and not expected.any(it => it.river == tried.river) {
       expected.push(Result {
         river: tried.river,
@@ -119,6 +137,9 @@ data Model {
   planks: List<Int> = [],
   // Each has a card's position, and its load and strain together.
   weighings: List<(Int, Int)> = [],
+  // The same, for planks that were taken from under the sledge, which makes no sound.
+  silent_weighings: List<(Int, Int)> = [],
+  hitched_load: Int = 0,
 }
 
 fn Model.weigh(edit self, full_load: Int) {
@@ -131,6 +152,7 @@ fn Model.weigh(edit self, full_load: Int) {
 
 fn Model.haul(edit self, bell_weight: Int, dice: [Int], lanes: [Int]) {
   load = bell_weight + 2 * dice.size
+  @hitched_load = load
   @days += 1
   @weigh(load)
   for _ in 0..dice.sum() / 4 {
@@ -167,6 +189,21 @@ fn Model.plank(edit self, stretch: Int, lane: Int) -> Bool {
   if not is_in_reach or ahead > 3 or @planks.has(card) or @coins < 2 { return false }
   @coins -= 2
   @planks.push(card)
+  true
+}
+
+// Unlike the game, this looks at the real card to see whether the sledge needs its planks.
+fn Model.take_up(edit self, stretch: Int, lane: Int) -> Bool {
+  card = stretch * 6 + lane
+  is_in_reach = @stretch < 0 or (lane - @lane).abs() <= stretch - @stretch
+  if not is_in_reach or not @planks.has(card) { return false }
+  if stretch == @stretch {
+    if @hitched_load > @cards[card] - @strain { return false }
+    @silent_weighings.push((card, @hitched_load + @strain))
+  }
+
+  @coins += 2
+  @planks = @planks.filter(other => other != card)
   true
 }
 
@@ -207,7 +244,7 @@ fn Model.expect_same_as(self, game: Game) {
   expect cards.cards.map(card => Int(card)) == @cards
 
   var closest = Map<Int, Int>()
-  for (card, total) in @weighings {
+  for (card, total) in @weighings + @silent_weighings {
     closest[card] = min(closest.get(card) else 99, @cards[card] - total)
   }
 
@@ -233,6 +270,13 @@ fn play_beside_model(number: RiverNumber, bell: Bell, uses_planks: Bool) -> Fate
         for tried in [spot] + near {
           expect book.record(copy book.crossing, :plank(tried))
             == model.plank(tried.stretch, tried.lane)
+          model.expect_same_as(book.crossing.game())
+        }
+
+        // Taking up is tried anywhere, and on some of the planks, wherever they lie.
+        for tried in [spot] + book.crossing.game().chart.planks.filter(_ => rng.below(3) == 0) {
+          expect book.record(copy book.crossing, :take_up(tried))
+            == model.take_up(tried.stretch, tried.lane)
           model.expect_same_as(book.crossing.game())
         }
       }
