@@ -269,6 +269,18 @@ test "planks are painted on their own cards, face up or down" {
   expect facts(tab).filter(it => not it.contains("%")) == ["E1: 9", "E1: don’t stop"]
 }
 
+test "planks that are taken up go from the picture, and others stay" {
+  tab = open_river(7)
+  tab.set_reduced_motion(true)
+  tab.click(card("E1"))
+  plank(tab, ["E1", "E2"])
+  wait(1s)
+  expect has_timber(tab, "E1")
+  plank(tab, ["E1"])
+  expect facts(tab).filter(it => not it.contains("%")) == ["E1: 9", "E1: breaks"]
+  expect not has_timber(tab, "E1") and has_timber(tab, "E2")
+}
+
 test "planks under the sledge leave its tag as it was, and stay in the picture at the end" {
   set_time_limit(120s)
   tab = open_river(7)

@@ -61,6 +61,7 @@ pub fn choose(choices: Choices) -> Bool {
 
 pub fn drill(spot: Spot) -> Bool { record(:drill(spot)) }
 pub fn plank(spot: Spot) -> Bool { record(:plank(spot)) }
+pub fn take_up(spot: Spot) -> Bool { record(:take_up(spot)) }
 
 // Gives the dice and the day's moments, but only once the haul can't be taken back.
 pub fn haul(horses: Team, route: Route) -> (Roll, List<Chart>)? {

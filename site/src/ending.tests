@@ -89,6 +89,26 @@ test "a sinking on planks is told with the load that the card bore" {
   expect tab.name_of(card("E1")) == "E1: 9 thick, planked, 2 too heavy"
 }
 
+test "a card whose planks were taken up breaks under the full load, and isn't marked" {
+  tab = open_river(7)
+  steer(tab, ["E1"])
+  plank(tab, ["E1", "E1"])
+  haul(tab, 3)
+  expect tab.is_visible("The river takes the bell") and text_of(tab, ".purse") == "12 coins"
+  expect text_of(tab, ".verdict > p").starts_with("E1 was 9 thick, and the load was 12.")
+  expect row(tab, 1) == "E1 | 9 | 12 | 0 | 3 too heavy"
+}
+
+test "taking planks from under the sledge can be that card's worst moment" {
+  tab = open_river(7)
+  steer(tab, ["D1", "D2"])
+  plank(tab, ["D1"])
+  haul(tab, 2)
+  plank(tab, ["D1"])
+  for horses in [1, 5] { haul(tab, horses) }
+  expect row(tab, 1) == "D1 | 12 | 10 | 2 | 0 to spare"
+}
+
 test "planks under the sledge ease the next morning, and not the night before" {
   set_time_limit(120s)
   tab = open_river(7)

@@ -124,6 +124,23 @@ test "planks outlast a reload and are shared, and giving them up counts" {
   expect tallies(tab) == "Not tried yet | 0 of 1 delivered | Not tried yet"
 }
 
+test "taking planks up outlasts a reload and is shared, and giving up still counts" {
+  set_time_limit(120s)
+  tab = open_river(7)
+  plank(tab, ["C1", "C2", "C1"])
+  tab.reload()
+  for showing in [tab, open_river(7)] {
+    expect showing.count(css(".ice-card[aria-label*=planked]")) == 1
+    expect showing.name_of(card("C2")) == "C2: face down, planked, on the route"
+    expect text_of(showing, ".purse") == "10 coins"
+  }
+
+  plank(tab, ["C2"])
+  expect text_of(tab, ".purse") == "12 coins"
+  deal_river(tab, 9)
+  expect tallies(tab) == "Not tried yet | 0 of 1 delivered | Not tried yet"
+}
+
 test "giving up after planks were only refused counts for nothing" {
   tab = open_river(7)
   plank(tab, ["C4"])

@@ -1,7 +1,7 @@
-// Laying planks on the page. River 7's cards and dice are written out in visits.tests.
+// Laying planks and taking them up. River 7's cards and dice are written out in visits.tests.
 import test_tabs { BrowserTab, css, wait }
 import ./rules/river
-import ./visits { card, haul, open_river, plank, steer, team, text_of }
+import ./visits { card, haul, open_river, plank, route_shown, steer, team, text_of }
 
 with test_tabs
 
@@ -68,7 +68,7 @@ fn answer(tab: BrowserTab, name: Str) -> Text {
   text_of(tab, ".news")
 }
 
-test "planks are refused out of reach, too far ahead or twice, for nothing" {
+test "planks are refused out of reach or too far ahead, for nothing" {
   tab = open_river(7)
   expect answer(tab, "C4") == "C4 is too far ahead. Planks can be laid within 3 stretches."
   haul(tab, 3)
@@ -79,7 +79,6 @@ test "planks are refused out of reach, too far ahead or twice, for nothing" {
 
   expect answer(tab, "C7").starts_with("C7 is too far ahead.")
   expect answer(tab, "C6").starts_with("You lay planks on C6")
-  expect answer(tab, "C6") == "C6 has planks already."
   expect text_of(tab, ".purse") == "10 coins" and planked(tab) == ["C6"]
 }
 
@@ -110,13 +109,138 @@ test "planks can be laid with the keyboard alone" {
   expect text_of(tab, ".tools [aria-pressed=true]") == "Planks" and planked(tab) == ["C2"]
 }
 
-test "of two tabs that plank one card, only the first pays" {
+test "of two tabs that pick one card, the first planks it and the second takes them up" {
   tabs = [open_river(7), open_river(7)]
   for tab in tabs { tab.click("Planks") }
-  for tab in tabs { tab.click(card("C1")) }
+  tabs[0].click(card("C1"))
   for tab in tabs {
     expect text_of(tab, ".purse") == "10 coins" and planked(tab) == ["C1"]
   }
+
+  tabs[1].click(card("C1"))
+  for tab in tabs {
+    expect text_of(tab, ".purse") == "12 coins" and planked(tab) == []
+  }
+}
+
+test "a tab that missed the same pick in another neither repeats it nor undoes it" {
+  tab = open_river(7)
+  var moves = List<Text>()
+  for (move, coins) in [("plank", 10), ("take_up", 12)] {
+    moves.push(`{"` + move + `":{"stretch":0,"lane":2}}`)
+    saved = `{"crossing":{"river":7,"bell":"church","moves":[` + moves.join(",") + "]}}"
+    tab.store(:local, "logbook", saved, is_heard: false)
+    expect answer(tab, "C1") == "That wasn’t done, because the game has moved on in another tab."
+    expect text_of(tab, ".purse") == "{coins} coins"
+  }
+}
+
+test "picking planks takes them up, the ferryman follows, and they can be laid again" {
+  set_time_limit(120s)
+  tab = open_river(7)
+  at_first = names(tab)
+  expect (route_shown(tab), risk_for_three(tab)) == ("CCCCCCCCCCCC", "29%")
+  plank(tab, ["F2"])
+  expect tab.name_of(card("F2")) == "F2: face down, planked, on the route"
+  expect (text_of(tab, ".purse"), risk_for_three(tab)) == ("10 coins", "24%")
+
+  expect answer(tab, "F2") == "You take up the planks on F2, and get 2 coins back."
+  expect names(tab) == at_first and risk_for_three(tab) == "29%"
+  expect text_of(tab, ".gauges p") == "Day 1 of 6 | 12 coins"
+
+  plank(tab, ["F2"])
+  expect text_of(tab, ".purse") == "10 coins" and planked(tab) == ["F2"]
+}
+
+test "once planks are taken up, a card's word and the risk go by the full load" {
+  tab = open_river(7)
+  steer(tab, ["E1", "E2", "E3", "E4"])
+  for name in ["E1", "E2", "E3", "E4"] { tab.click(card(name)) }
+  plank(tab, ["E1", "E2"])
+  expect (text_of(tab, ".purse"), risk_for_three(tab)) == ("3 coins", "16%")
+  plank(tab, ["E2"])
+  expect (text_of(tab, ".purse"), risk_for_three(tab)) == ("5 coins", "62%")
+  plank(tab, ["E1"])
+  expect (text_of(tab, ".purse"), risk_for_three(tab)) == ("7 coins", ">99%")
+  expect tab.name_of(card("E1")) == "E1: 9 thick, breaks, flagged"
+}
+
+test "planks come up with an empty purse, and pay for others" {
+  tab = open_river(7)
+  plank(tab, ["A1", "B1", "C1", "D1", "E1", "F1"])
+  expect text_of(tab, ".purse") == "0 coins"
+  plank(tab, ["A1"])
+  expect text_of(tab, ".purse") == "2 coins" and planked(tab) == ["B1", "C1", "D1", "E1", "F1"]
+  expect answer(tab, "A2").starts_with("You lay planks on A2")
+  expect text_of(tab, ".purse") == "0 coins"
+}
+
+test "planks come up on a later day, unless the sledge can't get to them" {
+  set_time_limit(120s)
+  tab = open_river(7)
+  steer(tab, ["C1", "C2", "C3", "C4", "D5", "D6"])
+  plank(tab, ["C2", "A3"])
+  haul(tab, 3)
+  plank(tab, ["D6"])
+  haul(tab, 1)
+  expect tab.name_of(card("C4")).contains("under the sledge")
+  for name in ["C2", "A3"] {
+    expect answer(tab, name).starts_with("The sledge can’t get to {name}.")
+  }
+
+  expect text_of(tab, ".purse") == "6 coins"
+  expect answer(tab, "D6") == "You take up the planks on D6, and get 2 coins back."
+  expect text_of(tab, ".purse") == "8 coins" and planked(tab) == ["C2", "A3"]
+}
+
+test "Drill and Steer leave planks alone, and taking them up leaves the hole and the flag" {
+  tab = open_river(7)
+  plank(tab, ["C1"])
+  tab.click(card("C1"))
+  steer(tab, ["C1"])
+  expect tab.name_of(card("C1")) == "C1: 19 thick, holds, planked, flagged"
+  expect text_of(tab, ".purse") == "9 coins"
+  plank(tab, ["C1"])
+  expect tab.name_of(card("C1")) == "C1: 19 thick, holds, flagged"
+  expect text_of(tab, ".purse") == "11 coins"
+}
+
+test "nothing is taken up during a haul, or after the ending" {
+  tab = open_river(7)
+  steer(tab, ["D1"])
+  plank(tab, ["E2"])
+  for key in ["2", "p", "h"] { tab.press(key) }
+  tab.click(card("E2"))
+  wait(6s)
+  expect text_of(tab, ".gauges p") == "Day 2 of 6 | 10 coins"
+  haul(tab, 5)
+  expect tab.is_visible("The river takes the bell")
+  tab.click(card("E2"))
+  expect text_of(tab, ".purse") == "10 coins" and planked(tab) == ["E2"]
+}
+
+test "planks that hold the sledge up stay down, whichever team is chosen next" {
+  tab = open_river(7)
+  steer(tab, ["F1"])
+  plank(tab, ["F1"])
+  haul(tab, 2)
+  tab.click(team(1))
+  expect answer(tab, "F1")
+    == "Without its planks, F1 would break under the sledge and the 2 horses that brought it."
+  expect tab.name_of(card("F1")) == "F1: 10–11 thick, planked, under the sledge with strain 2"
+  expect text_of(tab, ".gauges p") == "Day 2 of 6 | 10 coins"
+}
+
+test "planks that the sledge can do without come up from under it, and reveal nothing" {
+  tab = open_river(7)
+  steer(tab, ["D1"])
+  plank(tab, ["D1"])
+  haul(tab, 2)
+  expect tab.name_of(card("D1")) == "D1: 12+ thick, planked, under the sledge with strain 2"
+  expect answer(tab, "D1") == "You take up the planks on D1, and get 2 coins back."
+  expect tab.name_of(card("D1")) == "D1: 12+ thick, under the sledge with strain 2"
+  expect text_of(tab, ".needs") == "Ice needed: 10 to pass, 12 to stop, 12 to leave D1"
+  expect text_of(tab, ".gauges p") == "Day 2 of 6 | 12 coins"
 }
 
 fn tip(tab: BrowserTab, name: Str) -> Text { tab.attribute(card(name), "data-tip") else "" }
@@ -130,10 +254,10 @@ test "a tip gives a card's chances with planks, and the route takes them once th
   expect tip(tab, "F1")
     == "F1 holds 3 horses: 0% passing, 0% stopping. With planks, for 2 coins: 100% passing, 100% stopping."
   expect tip(tab, "E1").contains(" With planks, for 2 coins: 100% passing, 0% stopping.")
-  expect visits.route_shown(tab).starts_with("EF")
+  expect route_shown(tab).starts_with("EF")
 
   tab.click(card("F1"))
-  expect visits.route_shown(tab).starts_with("FF")
+  expect route_shown(tab).starts_with("FF")
   expect tip(tab, "F1")
     == "F1 holds 3 horses: 100% passing, 100% stopping. The dice stop you here 16% of the time."
 }

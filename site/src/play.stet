@@ -3,7 +3,7 @@ import ./advice/belief { Belief }
 import ./advice/forecast { Forecast }
 import ./advice/suggestion
 import ./dealer
-import ./rules/chart { Chart }
+import ./rules/chart { Chart, plank_price }
 import ./rules/deal { RiverNumber }
 import ./rules/ice { plank_relief }
 import ./rules/logbook { Choices, Logbook }
@@ -85,7 +85,7 @@ pub fn choose(spot: Spot) {
   match @tool {
     :drill => drill(spot)
     :flag => flag(spot)
-    :plank => plank(spot)
+    :plank => if @chart.planks.has(spot) { take_up(spot) } else { plank(spot) }
   }
 }
 
@@ -126,6 +126,16 @@ fn plank(spot: Spot) {
     @news = words.refusal(why, @chart, spot)
   } else if dealer.plank(spot) {
     @news = "You lay planks on {spot.name()}, which take {plank_relief} off its load."
+  } else {
+    catch_up()
+  }
+}
+
+fn take_up(spot: Spot) {
+  if @chart.take_up_refusal(spot) is some(why) {
+    @news = words.refusal(why, @chart, spot)
+  } else if dealer.take_up(spot) {
+    @news = "You take up the planks on {spot.name()}, and get {words.coins(plank_price)} back."
   } else {
     catch_up()
   }

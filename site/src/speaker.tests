@@ -53,3 +53,13 @@ test "laying planks makes no sound, even on a card that has creaked" {
   plank(tab, ["D3", "D4"])
   expect visits.text_of(tab, ".purse") == "8 coins" and Speaker.play.calls.size == heard
 }
+
+test "taking planks up makes no sound, even if that leaves the sledge nothing to spare" {
+  tab = open_river(7)
+  steer(tab, ["D1"])
+  plank(tab, ["D1"])
+  haul(tab, 2)
+  heard = Speaker.play.calls.size
+  plank(tab, ["D1"])
+  expect visits.text_of(tab, ".purse") == "12 coins" and Speaker.play.calls.size == heard
+}
