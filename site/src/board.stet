@@ -5,6 +5,7 @@ import ./picture/motion { Motion }
 import ./picture/picture
 import ./picture/scene { Scene }
 import ./play
+import ./rules/chart { plank_price }
 import ./rules/river { Spot }
 import ./words
 
@@ -174,12 +175,16 @@ fn part_played(spot: Spot) -> Text {
 fn tip(spot: Spot) -> Text? {
   chart = play.chart
   if play.haul.running or chart.is_over() or not chart.can_reach(spot) { return none }
-  odds = words.odds(chart, play.belief, spot, play.horses) + plank_odds(spot) + stop_odds(spot)
+  odds = words.odds(chart, play.belief, spot, play.horses) + plank_offer(spot) + stop_odds(spot)
   if play.tool != :drill or chart.drill_refusal(spot) is not none { return odds }
   "{odds} Drill for {words.coins(chart.drill_price(spot))}."
 }
 
-fn plank_odds(spot: Spot) -> Text {
+fn plank_offer(spot: Spot) -> Text {
+  if play.tool == :plank and play.chart.take_up_refusal(spot) is none {
+    return " Take up its planks for {words.coins(plank_price)} back."
+  }
+
   if not play.plank_sites.has(spot) { return "" }
   " {words.odds_with_planks(play.chart, play.belief, spot, play.horses)}"
 }

@@ -81,7 +81,7 @@ view Tools() {
             <button class="link" on.click={play.clear_flags()}>"Clear flags"</button>
           }
         }
-        :plank => "Pick a card within {plank_reach} stretches. Planks take {plank_relief} off its load, for {plank_price} coins."
+        :plank => "Pick a card within {plank_reach} stretches: {plank_relief} off its load, for {plank_price} coins. Pick again to take planks up."
       }
     </p>
   </section>

@@ -32,9 +32,11 @@ pub view Help(on.close) {
     </ol>
     <p class="planks">
       <strong>"Planks "</strong>
-      "take {plank_relief} off the load on one card for the rest of the crossing, and cost {plank_price} coins from the same purse. "
+      "take {plank_relief} off the load on one card for as long as they’re down, and cost {plank_price} coins from the same purse. "
       "Lay them under the sledge, or up to {plank_reach} cards ahead, even face down. They take no time and reveal nothing. "
-      "The ferryman counts those that are down, but his route may leave them."
+      "The ferryman counts those that are down, but his route may leave them. "
+      "Pick the card again with Planks to take them up and get the {plank_price} coins back, "
+      "unless the sledge can’t get there any more, or they’re all that holds it up."
     </p>
     <Legend/>
     <details>

@@ -259,12 +259,14 @@ test "a tip gives a card's chances with planks, and the route takes them once th
   tab.click(card("F1"))
   expect route_shown(tab).starts_with("FF")
   expect tip(tab, "F1")
-    == "F1 holds 3 horses: 100% passing, 100% stopping. The dice stop you here 16% of the time."
+    == "F1 holds 3 horses: 100% passing, 100% stopping. Take up its planks for 2 coins back. The dice stop you here 16% of the time."
 }
 
-fn offered(tab: BrowserTab) -> Text {
-  river.spots.map(spot => spot.name()).filter(name => tip(tab, name).contains("planks")).join(" ")
+fn tips_saying(tab: BrowserTab, phrase: Str) -> Text {
+  river.spots.map(spot => spot.name()).filter(name => tip(tab, name).contains(phrase)).join(" ")
 }
+
+fn offered(tab: BrowserTab) -> Text { tips_saying(tab, "With planks") }
 
 test "only cards that can take planks have those chances, and they're the ones that planks give" {
   set_time_limit(120s)
@@ -288,12 +290,33 @@ test "only cards that can take planks have those chances, and they're the ones t
   expect text_of(tab, ".purse") == "0 coins" and offered(tab) == ""
 }
 
-test "How to play explains planks" {
+test "a tip offers to take planks up only where a pick would" {
+  set_time_limit(120s)
   tab = open_river(7)
+  steer(tab, ["F1"])
+  plank(tab, ["E1", "F1", "A2", "E2", "F2", "F3"])
+  expect tips_saying(tab, "Take up") == ""
+  tab.click("Planks")
+  expect tips_saying(tab, "Take up") == "E1 F1 A2 E2 F2 F3"
+  tab.click(team(2))
+  tab.click(css("#haul"))
+  expect tips_saying(tab, "Take up") == ""
+
+  // F1's planks are holding the sledge up.
+  wait(6s)
+  expect tips_saying(tab, "Take up") == "E2 F2 F3"
+}
+
+test "the tool's hint and How to play explain planks" {
+  tab = open_river(7)
+  tab.click("Planks")
+  expect text_of(tab, ".tools .hint")
+    == "Pick a card within 3 stretches: 3 off its load, for 2 coins. Pick again to take planks up."
   tab.press("?")
   expect tab.has_text(
     css("dialog"),
-    "Planks take 3 off the load on one card for the rest of the crossing, and cost 2 coins",
+    "Planks take 3 off the load on one card for as long as they’re down, and cost 2 coins",
   )
   expect tab.has_text(css("dialog"), "under the sledge, or up to 3 cards ahead")
+  expect tab.has_text(css("dialog"), "again with Planks to take them up and get the 2 coins back")
 }
