@@ -110,7 +110,6 @@ pub fn refusal(why: Refusal, chart: Chart, spot: Spot) -> Text {
     :already_planked => "{spot.name()} has planks already."
     :too_poor_for_planks => "Planks cost {coins(plank_price)}, and you have {chart.coins}."
     :not_planked => "{spot.name()} has no planks."
-    :holding_the_sledge =>
-      "Without its planks, {spot.name()} would break under the sledge and the {horses(chart.horses)} that brought it."
+    :holding_the_sledge => "Without its planks, {spot.name()} would break under the sledge and the {horses(chart.horses)} that brought it."
   }
 }

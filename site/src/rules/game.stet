@@ -25,6 +25,12 @@ pub type Game { river: River, pub readonly chart: Chart }
   claim if @chart.underfoot() is some(here) {
     here.worst.load + here.worst.strain >= @chart.load_on(here.spot, @chart.horses) + here.strain
   }
+  // The village can tell whether that card would hold without planks. They take off 3, so it needs
+  // them just if it has 2 or less to spare on them, and then it has creaked.
+  claim if @chart.fate == :crossing and @chart.underfoot() is some(here) {
+    bare = team.load(@chart.bell, @chart.horses) + here.strain
+    @chart.clue(here.spot).least >= bare or @chart.clue(here.spot).most < bare
+  }
 
 spec fn is_overloaded(river: River, chart: Chart) -> Bool {
   here = chart.underfoot() else return false
@@ -146,6 +152,16 @@ pub fn Game.take_up(edit self, spot: Spot) {
       is_new_worst = before.spot == spot and bare.total() > before.worst.total()
       @chart.trail[stretch] == (if is_new_worst { Visit { ..before, worst: bare } } else { before })
     }
+  }
+
+  // Nobody is refused planks that they can get to, unless the ice really would break without them.
+  claim if fails
+      and @chart.fate == :crossing
+      and @chart.can_reach(spot)
+      and @chart.planks.has(spot) {
+    @chart.underfoot() is some(here)
+      and here.spot == spot
+      and team.load(@chart.bell, @chart.horses) > @river.thickness(spot) - here.strain
   }
 
   // Nobody is paid for planks that weren't there, that stay down, or that were left behind.
