@@ -38,8 +38,9 @@ anything.
   or can't get to, are gone for good. Drill and Steer leave planks alone.
 - **Planks that are holding the sledge up can't be taken up,** since the ice would break at once. That
   goes by the team that hauled it there, whichever is chosen next. It's so just when the card creaked
-  under its planks, so the refusal tells you nothing new. Other planks under the sledge do come up, and
-  the full load then counts toward that card's worst moment.
+  under its planks last night, so the refusal tells you nothing new.
+- **Other planks under the sledge do come up,** and the full load then counts toward that card's worst
+  moment. It doesn't creak, and is drawn cracked only if you know that it has 2 or less to spare.
 - **The ferryman counts the planks that are down,** in his route, the risks, the tips, "holds",
   "don't stop", "breaks" and "to leave". He never lays any or counts on more, and his route may leave
   them. The team buttons, "to pass" and "to stop" keep the full load.

@@ -238,6 +238,21 @@ test "a card that creaked is cracked, and one that was quiet isn't" {
   expect shades_on(tab, "C1") == 1 and shades_on(tab, "D2") > 1
 }
 
+test "taking planks from under the sledge cracks a card only if it's known to have come close" {
+  tab = open_river(7)
+  tab.set_reduced_motion(true)
+  steer(tab, ["C1", "C2", "D3"])
+  is_drilled = each(true, false)
+  if is_drilled { tab.click(card("D3")) }
+  plank(tab, ["D3"])
+  haul(tab, 3)
+
+  // Without planks, D3 has 2 to spare. A lighter team then pulls the sledge off it in silence.
+  plank(tab, ["D3"])
+  haul(tab, 2)
+  expect (shades_on(tab, "D3") > 1) == is_drilled
+}
+
 test "cards that are out of reach are dimmed, and only a drilled card has a hole" {
   tab = open_river(7)
   tab.set_reduced_motion(true)

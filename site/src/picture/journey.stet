@@ -31,8 +31,10 @@ pub fn draw_damage(pen: Pen, scene: Scene) {
       ink.tile(pen, layout.card_width(), layout.card_height(), "transparent")
       ink.outline(pen, 3.0, trail_color(scene))
       pen.clip()
-      has_creaked = scene.chart.clue(visit.spot).most <= visit.worst.total() + creak_margin
-      if has_creaked and scene.revealed is none { draw_cracks(pen, layout, visit.spot.index()) }
+
+      // It creaked, or is known to have had as little to spare once its planks were taken up.
+      came_close = scene.chart.clue(visit.spot).most <= visit.worst.total() + creak_margin
+      if came_close and scene.revealed is none { draw_cracks(pen, layout, visit.spot.index()) }
     })
   }
 }
