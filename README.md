@@ -58,7 +58,7 @@ stop's strain adds to what was there, that each horse adds a die and 2 to the lo
 that doesn't sink goes a card for every 4 pips, or to the far bank. The bells' weights, the 2 strain
 of a stop, the six days and the 12 coins are only tested.
 
-**Cards never change after the deal.** A game's three moves are proved to leave its cards alone,
+**Cards never change after the deal.** A game's four moves are proved to leave its cards alone,
 and a saved crossing is proved to have the cards that its river's number deals, whatever its moves.
 That a later version deals the same cards and dice is only tested, on 300 rivers.
 
@@ -78,6 +78,16 @@ It's proved just when planks are refused, for which reason, and that a refusal c
 games that look the same are proved to get the same answer and still look the same, whatever their
 cards. That planks leave the dice alone, that none are laid while a haul is shown, and that the risks
 and the tips count them, are only tested.
+
+**Taking planks up gives back just their 2 coins, once.** It's proved that the coins come only for
+planks that were down and now aren't, that the card then bears the full load, and that no other card's
+planks or load change. Nor does anything else on the chart, apart from the worst moment of the card
+under the sledge. So it takes no time, sinks nothing and gives no clue.
+
+It's proved just when it's refused, and that the answer doesn't depend on a hidden card. Until the
+ending, planks in reach are proved to stay down only if the ice under the sledge really would break
+without them. That a pick chooses rightly between laying and taking up, and does neither while a haul
+is shown, is only tested.
 
 **The suggested route uses only what drilling and crossing have revealed.** The code in advice/ is
 given the village's chart, which holds clues and no cards.
@@ -132,8 +142,8 @@ result drops out of the tally. That the page says what it really showed is only 
   average after a third die of 6 than after a 1. The ferryman doesn't use this. They stay as they are,
   since parting them would change the dice in every save and link.
 - A stop whose chance is under 0.5% has no tag, though the card's tip and the risk count it.
-- A version from before planks can't read a logbook whose crossing has any. So reload any tab that's
-  still running one before you lay some.
+- A version from before planks can't read a logbook whose crossing has had any, and one from before
+  they could be taken up can't read a crossing in which some were. So reload any old tab first.
 
 ## What's only tested
 
