@@ -51,6 +51,13 @@ anything.
 
 ## The rules that it keeps
 
+The proofs are about the game's rules, a move at a time. The page works out the crossing by replaying
+all of its moves, and then draws it. That replay, what's drawn and the browser's storage are
+[only tested](#whats-only-tested), and every rule below relies on them.
+
+Here a *clue* is what you know of a card: its thickness, or a range that it lies in. The *chart* is all
+that you can see: the clues, the planks, the purse, the day and the sledge's trail.
+
 **Ice breaks exactly when the load exceeds its thickness minus its strain.** This is proved for every
 river, roll and route. A haul sinks the sledge if and only if it asks too much of the card where the
 team is hitched, of one that it passes over, or of the one that it stops on. It's also proved that a
@@ -58,68 +65,70 @@ stop's strain adds to what was there, that each horse adds a die and 2 to the lo
 that doesn't sink goes a card for every 4 pips, or to the far bank. The bells' weights, the 2 strain
 of a stop, the six days and the 12 coins are only tested.
 
-**Cards never change after the deal.** A game's four moves are proved to leave its cards alone,
-and a saved crossing is proved to have the cards that its river's number deals, whatever its moves.
+**Cards never change after the deal.** It's proved that drilling, hauling, laying planks and taking
+them up leave the cards alone, and that a saved crossing has the cards that its river's number deals.
 That a later version deals the same cards and dice is only tested, on 300 rivers.
 
-**Drilling tells the truth.** It's proved that a hole gives that card's exact thickness and changes no
-other card's clue, and that the purse is never overdrawn. So are a hole's price, and that any card
-that's in doubt and in reach may be drilled. Crossing a card tells you a range, because ice creaks
-when it has 2 or less to spare. It's proved that no range ever leaves out the true thickness, and
-that a card marked "holds", "don't stop" or "breaks" would do just that.
+**Drilling tells the truth.** It's proved that a hole gives that card's exact thickness, changes no
+other card's clue, costs its stated price and never overdraws the purse. So is that you may drill any
+card that's in doubt and in reach, if you can pay. Crossing a card tells you a range, because ice
+creaks when it has 2 or less to spare. It's proved that no range ever leaves out the true thickness,
+and that a card marked "holds", "don't stop" or "breaks" would do just that.
 
 **Planks take exactly 3 off the load on their own card, for 2 coins paid once.** It's proved that
-laying them changes only the purse and the list of planks, so they take no time, strain nothing and
-give no clue. So is that they ease no other card, that no hole or haul takes them up, and that they
-never sink a haul that would have held without them. All that's proved of breaking, ranges, a card's
-word, the route and the ending goes by the lighter load.
+laying them takes no time, strains nothing, gives no clue and eases no other card, and that no hole or
+haul takes them up. The other rules' proofs all count the lighter load. It's also proved just when
+planks are refused and why, that a refusal changes nothing, and that no hidden card affects the answer.
 
-It's proved just when planks are refused, for which reason, and that a refusal changes nothing. Two
-games that look the same are proved to get the same answer and still look the same, whatever their
-cards. That planks leave the dice alone, that none are laid while a haul is shown, and that the risks
-and the tips count them, are only tested.
+With the same roll and the same route, planks are proved never to sink a haul that would have held.
+But laying them can move the suggested route onto other cards, and those may break.
+
+That planks leave the dice alone, and that the risks and the tips count them, are only tested.
 
 **Taking planks up gives back just their 2 coins, once.** It's proved that the coins come only for
-planks that were down and now aren't, that the card then bears the full load, and that no other card's
-planks or load change. Nor does anything else on the chart, apart from the worst moment of the card
-under the sledge. So it takes no time, sinks nothing and gives no clue.
+planks that were down and now aren't, and that the card then bears the full load. Nothing else on the
+chart changes, except that the full load may be a new worst moment for the card under the sledge. So it
+takes no time, sinks nothing and gives no clue.
 
-It's proved just when it's refused, and that the answer doesn't depend on a hidden card. Until the
-ending, planks in reach are proved to stay down only if the ice under the sledge really would break
-without them. That a pick chooses rightly between laying and taking up, and does neither while a haul
-is shown, is only tested.
+It's proved just when it's refused, and that no hidden card affects the answer. Until the ending,
+planks in reach are proved to stay down only if the ice under the sledge really would break without
+them. That a pick chooses rightly between laying and taking up, and does neither while a haul is shown,
+is only tested.
 
-**The suggested route uses only what drilling and crossing have revealed.** The code in advice/ is
-given the village's chart, which holds clues and no cards.
+**The suggested route uses only what drilling and crossing have revealed.** The ferryman's code, in
+advice/, is given the chart, which holds clues and no cards.
 
-- It's proved that a haul tells you what its sounds do and no more, and that a game gives out its
-  cards only once it's over. For each move, it's proved that another river which fits the same clues
-  would have given the very same chart (rules/secrecy.stet).
-- A river's number would give its cards and dice to any code that could deal it or try out a move.
-  The compiler lets only rules/logbook.stet and dealer.stet do that (package.stet).
+- It's proved that the chart gives away nothing but its clues: after any move, another river that fits
+  those clues would have given the very same chart (rules/secrecy.stet). So is that a haul tells you
+  no more than its sounds do, and that the cards are turned over only once the crossing has ended.
+- The ferryman can't work out the cards or the dice from the river's number. The compiler lets only
+  rules/logbook.stet and dealer.stet deal a river or try out a move (package.stet).
 - That those two files and play.stet hand the ferryman the real chart is only tested. A test plays six
   days, and compares the page's route, risks and guesses with those from a chart of its own.
 
-The route is proved to start from the sledge, and to pass your flags if any route can. It's then
-proved to avoid cards that are known to break as the team passes, if any such route can, and to be the
-cheapest for its tolls. Each team's forecast is proved to have the route that's suggested for that
-team. That the flags you plant can always be joined, that a toll reflects a card's risk, and that
-the page shows each team its own route and odds, are only tested.
+Each team's route is proved to start from the sledge, and to pass your flags if any route can. If some
+such route has no card that's known to break as that team passes, it's proved to have none either.
+
+It isn't proved to be the safest. The ferryman scores each card for its risk, and his search is proved
+to find the lowest total, but the scores are only tested. So is that the flags you plant can always be
+joined, and that the page shows each team its own route and odds.
 
 **The ending is true to the cards.** It's proved that each haul records the worst moment of every card
 that the sledge is on, whether as the team is hitched, as it passes or as it stops, and leaves the
-earlier cards' records alone. Each margin is proved to be the card's thickness less that load and
-strain, and to be below 0 only for a card that broke. The closest call is proved to be the least of
-those margins, and a margin is proved to be marked as planked just when its card is.
+earlier cards' records alone. What a card had to spare is proved to be its thickness less that load and
+strain, and to be below 0 only if it broke. The closest call is proved to be the card with least to
+spare. A card is proved to be marked as planked just when it has planks at the end, whether or not it
+had them at its worst moment.
 
 **A river that the page picks can always be won.** That covers a first visit, "Cross another river"
 and a blank river number. With the chosen bell and that river's dice, some choice of teams and route
-delivers the bell within the six days, without planks. A typed or linked number is dealt whether it
-can be won or not. The ferryman learns nothing from this, since the compiler lets only dealer.stet ask.
+delivers the bell within the six days, without planks. It may not be the ferryman's, since he learns
+nothing from this. A typed or linked number is dealt whether it can be won or not.
 
-This is checked on every pick: a search proposes the hauls, and the real game plays them. It's proved
-that the dealer picks no river for a bell without that. That the search misses no way over is only
-tested, on 200 rivers, and so is that each of the three ways to start deals the river that was picked.
+This is checked each time that a river is picked: a search proposes the hauls, and the real game plays
+them. It's proved that no river is picked without passing that check. That the search misses no way
+over is only tested, on 200 rivers, and so is that each of the three ways to start deals the river that
+was picked.
 
 **Giving up counts as not delivered.** Leaving an unfinished crossing that has a hole, planks or a
 haul in it, by "New crossing" or by a link, adds a try under that crossing's bell, even if the planks
@@ -129,12 +138,18 @@ shown counts once, as it really ended. Both warnings about giving up say that it
 words however that haul ends.
 
 It's proved that finishing a crossing, or leaving one that has a move in it, adds just its result
-unless that river has one already, and that nothing else changes the results. Each bell's tally is
-proved to count its own results and no others. The warnings, and the tally's words, are only tested.
+unless that river has one already, and that no other move, choice or deal changes the results. Each
+bell's tally is proved to count its own results and no others. The warnings, and the tally's words, are
+only tested.
 
-**The logbook loses nothing unseen.** It's proved that a tab can't move in, or deal over, a crossing
-other than the one that it says it saw, that otherwise every lawful move is recorded, and that no
-result drops out of the tally. That the page says what it really showed is only tested.
+**A tab that has fallen behind can't overwrite your crossing.** It's proved that a move or a deal is
+refused if the saved crossing isn't the one that the tab says it was showing. Otherwise every lawful
+move is recorded, and none drops a result from the tally. That a tab says what it really showed is only
+tested.
+
+The browser can still lose what was saved. If it's killed it may forget the latest moves, and if two
+tabs save in the same instant, one of the moves may be lost. A save that's damaged, or is opened by a
+version too old to read it, gives way to a new crossing and an empty tally, with no warning.
 
 ### Limits
 
@@ -142,12 +157,11 @@ result drops out of the tally. That the page says what it really showed is only 
   average after a third die of 6 than after a 1. The ferryman doesn't use this. They stay as they are,
   since parting them would change the dice in every save and link.
 - A stop whose chance is under 0.5% has no tag, though the card's tip and the risk count it.
-- A version from before planks can't read a logbook whose crossing has had any, and one from before
-  they could be taken up can't read a crossing in which some were. So reload any old tab first.
+- A version from before planks can't read a save whose crossing has had any, and one from before they
+  could be taken up can't read a crossing in which some were. So reload any old tab first, and expect
+  a rollback to cost those players their tally.
 
 ## What's only tested
-
-The proofs stop at the values that the page is given. None says what it draws.
 
 - What the page shows. Tests read back its text, and the words and figures that are painted on the
   canvas, with the card that each lies on. They get those as they're handed to the pen
@@ -166,8 +180,8 @@ The proofs stop at the values that the page is given. None says what it draws.
 - The odds. The dice's are checked against a count of every roll. "Risk" is an estimate, which is
   checked against hundreds of played crossings with the church bell. It runs a little high for that
   and the chapel bell, and a little low for the great bell.
-- That a saved crossing replays its moves in order with the right dice. Whole crossings are played
-  beside a plain model of the rules, with planks and without.
+- That the page replays a crossing's moves in order with the right dice, as it does after every move
+  and reload. Whole crossings are played beside a plain model of the rules, with planks and without.
 - Saving, links, two tabs at once and the keyboard.
 
 ## Where the brief was silent
