@@ -1,6 +1,9 @@
 // Most of these play river 7, whose cards and dice are written out in visits.tests.
 import test_tabs { BoundingBox, BrowserTab, css, role, wait }
-import ./visits { card, color_on, haul, open_river, route_shown, steer, team, text_of }
+import ./visits {
+  card, color_on, haul, is_clear, is_in_view, is_on_screen, open_river, route_shown, steer, team,
+  text_of,
+}
 
 with test_tabs
 
@@ -128,20 +131,6 @@ test "on a phone, the sledge and the next cards stay clear of the controls" {
   third_ahead = tab.bounding_box(card("D9"))
   expect tab.bounding_box(card("D6")).y > tab.bounding_box(css(".purse")).y >= 0.0
   expect third_ahead.y + third_ahead.height < tab.bounding_box(css(".dock")).y
-}
-
-fn is_on_screen(place: BoundingBox, height: Int) -> Bool {
-  0.0 <= place.y <= F64(height) - place.height
-}
-
-// Whether all of a place is on the screen, and clear of whatever floats over the river.
-fn is_clear(tab: BrowserTab, place: BoundingBox, height: Int) -> Bool {
-  covers = tab.bounding_boxes(css("header, .floating, .verdict"))
-  is_on_screen(place, height) and not covers.any(it => it.overlaps(place))
-}
-
-fn is_in_view(tab: BrowserTab, name: Str, height: Int) -> Bool {
-  is_clear(tab, tab.bounding_box(card(name)), height)
 }
 
 test "on a phone that's held sideways, the sledge can be seen" {

@@ -8,7 +8,7 @@
 //     D 12 13 16 19 22 21 18 18 19 17 14 14      Day 5: 6 3 3 5 5
 //     E  9 13 16 18 20 18 16 17 19 17 15 16      Day 6: 4 4 1 6 3
 //     F 11 18 21 19 16 14 14 17 19 16 13 15
-import test_tabs { BrowserTab, css, open_tab, wait }
+import test_tabs { BoundingBox, BrowserTab, css, open_tab, wait }
 import ./rules/deal { RiverNumber }
 import ./rules/river
 import ./rules/samples { at }
@@ -35,6 +35,20 @@ pub fn color_on(tab: BrowserTab, name: Str, right: F64, down: F64) -> Text {
 }
 
 pub fn team(horses: Int) -> Text { css("#team-{horses}") }
+
+pub fn is_on_screen(place: BoundingBox, height: Int) -> Bool {
+  0.0 <= place.y <= F64(height) - place.height
+}
+
+// Whether all of a place is on the screen, and clear of whatever floats over the river.
+pub fn is_clear(tab: BrowserTab, place: BoundingBox, height: Int) -> Bool {
+  covers = tab.bounding_boxes(css("header, .floating, .verdict"))
+  is_on_screen(place, height) and not covers.any(it => it.overlaps(place))
+}
+
+pub fn is_in_view(tab: BrowserTab, name: Str, height: Int) -> Bool {
+  is_clear(tab, tab.bounding_box(card(name)), height)
+}
 
 // The lanes' letters along the route ahead.
 pub fn route_shown(tab: BrowserTab) -> Text {
