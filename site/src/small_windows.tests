@@ -1,7 +1,7 @@
 // Plays in the windows that are left when a browser is zoomed far in.
 import test_tabs { BrowserTab, css, wait }
 import ./rules/river
-import ./visits { card, is_in_view, open_river, text_of }
+import ./visits { card, haul, is_in_view, open_river, steer, text_of }
 
 with test_tabs
 
@@ -41,4 +41,80 @@ test "zoomed far in, each card can be seen and picked, and a haul and a deal mad
   tab.type("River number", "9")
   tab.click("Deal the river")
   expect text_of(tab, ".crossing") == "Church bell, river 9"
+}
+
+// These are the tightest windows for each layout: with the controls under the river, over it and
+// beside it.
+fn open_in_each_size() -> (BrowserTab, Int) {
+  (width, height) =
+    each((320, 200), (539, 200), (539, 359), (320, 360), (539, 360), (540, 200), (1400, 200))
+  (open_in(width, height), height)
+}
+
+// The wheel and the arrow keys each have to be able to show a whole card.
+fn expect_every_stretch_in_reach(tab: BrowserTab, height: Int) {
+  for stretch in 1..=12 {
+    scroll_to(tab, "A{stretch}")
+    expect is_in_view(tab, "A{stretch}", height) and is_in_view(tab, "F{stretch}", height)
+  }
+
+  tab.focus(card("A1"))
+  for (key, stretches) in [
+    ("down", [2, 3, 4, 5, 6, 7, 8, 9, 10, 11, 12]),
+    ("up", [11, 10, 9, 8, 7, 6, 5, 4, 3, 2, 1]),
+  ] {
+    for stretch in stretches {
+      tab.press(key)
+      expect tab.is_focused(card("A{stretch}")) and is_in_view(tab, "A{stretch}", height)
+    }
+  }
+}
+
+// Hovering fails if the pointer would land on something else.
+fn expect_in_reach(tab: BrowserTab, targets: [Text], height: Int) {
+  for target in targets {
+    tab.hover(target)
+    middle = tab.bounding_box(target).y + tab.bounding_box(target).height / 2.0
+    expect 0.0 < middle < F64(height)
+  }
+
+  expect not tab.overflows_horizontally(css("html, .floating, .verdict, dialog, .data-table"))
+}
+
+test "in any small window, the sledge, the cards and the controls can all be brought into sight" {
+  set_time_limit(120s)
+  (tab, height) = open_in_each_size()
+
+  // A day of creaks and the hint for planks make the controls their tallest.
+  steer(tab, ["D1", "D2", "D3"])
+  tab.click("Planks")
+  haul(tab, 3)
+  expect is_in_view(tab, "D3", height)
+  expect_every_stretch_in_reach(tab, height)
+  expect_in_reach(tab, ["Mute", css("#team-5"), "Drill", "Planks", css("#haul")], height)
+
+  haul(tab, 5)
+  expect_every_stretch_in_reach(tab, height)
+  expect_in_reach(
+    tab,
+    ["Cross another river", "Share this river", css("tbody tr:last-child")],
+    height,
+  )
+}
+
+test "in any small window, each dialog can be used by scrolling up and down" {
+  set_time_limit(120s)
+  (tab, height) = open_in_each_size()
+  tab.click(card("C1"))
+  tab.click("How to play")
+  tab.click(css("summary"))
+  expect_in_reach(tab, ["To the river"], height)
+  tab.click("To the river")
+
+  tab.click("New crossing")
+  expect_in_reach(tab, ["Chapel bell", "Great bell", "River number", "Deal the river"], height)
+  tab.click("Cancel")
+
+  tab.visit("/?river=9")
+  expect_in_reach(tab, ["Keep hauling", "Give it up"], height)
 }
