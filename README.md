@@ -173,6 +173,8 @@ version too old to read it, gives way to a new crossing and an empty tally, with
 - That the sledge and Haul are in sight together, that the three tools fit, and that the controls'
   figures stand clear, at some dozens of window sizes. Those tests have reduced motion, so none sees
   the page scroll smoothly.
+- That in windows down to 320 by 200 each card can be seen whole and picked, and the controls and
+  dialogs used, by scrolling only up and down. That's at eleven sizes.
 - Which sounds are asked for, and that muting asks for silence. No test hears what the browser then
   plays, and nobody has listened to it.
 - Neighboring cards are alike. Every river has a way over that is at least 14 thick, which is checked
@@ -197,7 +199,8 @@ version too old to read it, gives way to a new crossing and an empty tally, with
   The ending's table has a row for each card that the sledge was on, and other planks are only in the
   picture.
 - The river turns upright in a narrow or a short window, and in a short one the controls go beside it.
-  The page scrolls to the sledge when Haul is pressed, and follows it.
+  Under 540 wide and 360 high, as when zoomed far in, they go after it, and the top bar scrolls away
+  too. The page scrolls to the sledge when Haul is pressed, and follows it.
 
 ## The code
 

@@ -73,15 +73,23 @@ h1,
   }
 
   .game {
+    /* How the top bar, the controls and the verdict are placed. */
+    --bars: sticky;
+
+    /* However much they say, the controls leave room above them for the sledge. */
+    --tallest-dock: calc(100dvh - clamp(110px, 25vw, 135px));
+
     max-width: 480px;
     padding: 8px 0 0;
   }
 
   /* The river is taller than a phone, so it scrolls behind the controls. */
   .dock.floating {
-    position: sticky;
+    position: var(--bars);
     bottom: 0;
     gap: 4px;
+    max-height: var(--tallest-dock);
+    overflow-y: auto;
     padding: 6px 8px 8px;
     border-top: 1px solid var(--panel-edge);
     background: var(--panel);
@@ -94,10 +102,17 @@ h1,
 
   .news {
     display: grid;
+    flex: none;
     place-items: center;
     min-height: 2.6em;
     font-size: 0.95rem;
   }
+}
+
+/* Zoomed far in, there's no room for anything over the river or beside it, so the page just scrolls. */
+@media (width < 540px) and (height < 360px) {
+  .game { --bars: static; }
+  .dock.floating { max-height: none; }
 }
 
 /* On a phone that's held sideways, the controls would cover the river, so they go beside it. */

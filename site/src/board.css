@@ -59,6 +59,6 @@ canvas {
     scroll-margin: var(--behind) 0 min(520px, 100dvh - var(--behind));
   }
 
-  /* A card that gets the focus mustn't be behind the controls. */
-  .ice-card { scroll-margin-bottom: 240px; }
+  /* A card that gets the focus mustn't be behind the top bar or the controls. */
+  .ice-card { scroll-margin: 40px 0 min(310px, var(--tallest-dock) + 8px); }
 }

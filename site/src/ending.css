@@ -91,7 +91,7 @@ h2 {
   .ending { display: contents; }
 
   .verdict {
-    position: sticky;
+    position: var(--bars);
     bottom: 0;
     gap: 6px;
     padding: 10px 12px;

@@ -118,3 +118,10 @@ test "in any small window, each dialog can be used by scrolling up and down" {
   tab.visit("/?river=9")
   expect_in_reach(tab, ["Keep hauling", "Give it up"], height)
 }
+
+test "where the controls have to scroll, the news keeps all of its lines" {
+  tab = open_in(320, 700)
+  whole = tab.bounding_box(css(".news")).height
+  tab.resize(320, 360)
+  expect tab.bounding_box(css(".news")).height >= whole
+}

@@ -70,7 +70,7 @@ h1 {
 @media (max-width: 720px), (max-height: 500px), (max-width: 1000px) and (max-height: 600px) {
   /* The title scrolls away, and the day and the coins stay. */
   header {
-    position: sticky;
+    position: var(--bars);
     top: -1.75rem;
     z-index: 1;
     background: var(--night);
