@@ -1,17 +1,10 @@
 import test_tabs { BrowserTab, css, open_tab, role }
 import ./visits {
-  card, deliver, haul, open_river, plank, play_elsewhere, route_shown, steer, team, text_of,
+  card, deliver, haul, open_river, plank, play_elsewhere, route_shown, steer, tallies, team,
+  text_of,
 }
 
 with test_tabs
-
-// What "New crossing" says of the chapel, church and great bells.
-fn tallies(tab: BrowserTab) -> Text {
-  tab.click("New crossing")
-  said = text_of(tab, "dialog .tally")
-  tab.click("Cancel")
-  said
-}
 
 test "a new crossing starts afresh, even in the middle of a haul" {
   tab = open_river(7)

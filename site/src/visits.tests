@@ -56,6 +56,14 @@ pub fn route_shown(tab: BrowserTab) -> Text {
   on_route.map(spot => river.lane_letter(spot.lane)).join("")
 }
 
+// What "New crossing" says of the chapel, church and great bells.
+pub fn tallies(tab: BrowserTab) -> Text {
+  tab.click("New crossing")
+  said = text_of(tab, "dialog .tally")
+  tab.click("Cancel")
+  said
+}
+
 // Hauls with this team, and waits until the sledge has come to rest.
 pub fn haul(tab: BrowserTab, horses: Int) {
   tab.click(team(horses))
