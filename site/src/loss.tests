@@ -58,3 +58,53 @@ test "when the tally can't be read either, the page says that both start afresh"
 test "a first visit says nothing of a save" {
   expect open_tab(each("/", "/?river=9")).count(css(".loss")) == 0
 }
+
+// A crossing with a hole in it, and a tally that no tab has seen before.
+const sound_save =
+  `{"crossing":{"river":8,"bell":"great","moves":[{"drill":{"stretch":1,"lane":2}}]},`
+    + `"choices":{"horses":2,"flags":[]},`
+    + `"results":[{"river":3,"bell":"chapel","is_delivered":true},`
+    + `{"river":4,"bell":"church","is_delivered":false}]}`
+
+const two_tries = "1 of 1 delivered | 0 of 1 delivered | Not tried yet"
+
+// Each spoils the save in another way, and leaves its tally whole.
+const damages: List<(Text, Text)> = [
+  (`"drill"`, `"skate"`),
+  (`"lane":2`, `"lane":6`),
+  (`"horses":2`, `"horses":9`),
+  (`"crossing"`, `"voyage"`),
+  (`"moves":[`, `"moves:`),
+  (`]}`, `]`),
+]
+
+type Arrival = opened | linked | heard | missed
+
+// A tab that's open meets another's save by its next move, whether or not it was told of it.
+fn meet(saved: Str, arrival: Arrival) -> BrowserTab {
+  if arrival == :opened { return open_on(saved) }
+  if arrival == :linked { return open_on(saved, "/?river=9") }
+  tab = open_river(7)
+  tab.store(:local, "logbook", saved, is_heard: arrival == :heard)
+  tab.click(card("A1"))
+  tab
+}
+
+test "whatever else is damaged, and however the page meets it, a whole tally is never lost" {
+  set_time_limit(120s)
+  (sound, spoiled) = damages[each(0..damages.size)]
+  damaged = sound_save.replace(sound, spoiled)
+  tab = meet(damaged, Arrival.all[each(0..Arrival.all.size)])
+  expect message(tab) == crossing_lost and tallies(tab) == two_tries
+  tab.click(card("C1"))
+  tab.reload()
+  expect tallies(tab) == two_tries
+  expect tab.stored(:local, "logbook.unread") == damaged
+}
+
+test "a save that can be read opens as it was, with no message" {
+  tab = meet(sound_save, each(:opened, :missed))
+  expect text_of(tab, "header p") == "Great bell, river 8 | Day 1 of 6 | 11 coins"
+  expect message(tab) == "" and tallies(tab) == two_tries
+  expect tab.stored_keys(:local).all(key => key != "logbook.unread")
+}
