@@ -148,8 +148,19 @@ move is recorded, and none drops a result from the tally. That a tab says what i
 tested.
 
 The browser can still lose what was saved. If it's killed it may forget the latest moves, and if two
-tabs save in the same instant, one of the moves may be lost. A save that's damaged, or is opened by a
-version too old to read it, gives way to a new crossing and an empty tally, with no warning.
+tabs save in the same instant, one of the moves may be lost.
+
+**A tally that can be read outlasts a crossing that can't.** A save that's damaged, or too new to read,
+gives way to a new river with the church bell, and its crossing adds nothing to the tally. The tally
+is kept if all of it can be read. Either way the page says what was lost, until you dismiss the message
+or make a move: a hole, planks or a haul. A team, a flag, a deal or a reload leaves it there. The old
+text is left alone until the next save, and is then kept under `logbook.unread`. A tab that's already
+open finds such a save at its next move, choice or deal.
+
+It's proved that a save that's still JSON with a readable tally gives back just that tally, that a loss
+is always noted, and that a move clears the note and a deal doesn't. Finding the tally in text that's no
+longer JSON is only tested. So is that the page does this for just the saves that it can't read, and
+shows the message.
 
 ### Limits
 
@@ -158,8 +169,8 @@ version too old to read it, gives way to a new crossing and an empty tally, with
   since parting them would change the dice in every save and link.
 - A stop whose chance is under 0.5% has no tag, though the card's tip and the risk count it.
 - A version from before planks can't read a save whose crossing has had any, and one from before they
-  could be taken up can't read a crossing in which some were. So reload any old tab first, and expect
-  a rollback to cost those players their tally.
+  could be taken up can't read a crossing in which some were. Neither keeps the tally then. So
+  reload any old tab first, and expect a rollback that far to cost those players their tally.
 
 ## What's only tested
 
@@ -217,4 +228,5 @@ It's in site/src, with each file's tests beside it.
 
 The page uses Stet's look, icons, dialogs, toasts, tooltips, shortcuts and data table. It leaves out
 extra/zoomable, since the river turns upright on a phone and needs no zooming, and widgets/tabs,
-since the three tools change what a click does and have no panels.
+since the three tools change what a click does and have no panels. The message about a lost save isn't
+a toast, which would lie over Haul for as long as it stayed.

@@ -113,6 +113,9 @@ h1,
 @media (width < 540px) and (height < 360px) {
   .game { --bars: static; }
   .dock.floating { max-height: none; }
+
+  /* This lets a message about a lost save float over the river. */
+  .dock:has(.loss) { display: contents; }
 }
 
 /* On a phone that's held sideways, the controls would cover the river, so they go beside it. */
@@ -136,4 +139,7 @@ h1,
     max-height: calc(100dvh - 2.5rem);
     overflow-y: auto;
   }
+
+  /* To show Haul, the controls may slide up under the title, but not with a message at their head. */
+  .game > .dock:has(.loss) { bottom: auto; }
 }

@@ -8,6 +8,7 @@ import ./dealer { Chance, Lottery }
 import ./ending { Ending }
 import ./help { Help }
 import ./keys { Order }
+import ./loss { LossNotice }
 import ./new_crossing { NewCrossing }
 import ./picture/reader { Nobody, Reader }
 import ./play
@@ -45,6 +46,7 @@ view Page() {
     <TopBar on.new_crossing={obey(:new_crossing)} on.help={obey(:help)}/>
     <Board/>
     <div class="dock" class.floating={play.revealed is none}>
+      <LossNotice/>
       <p class="news" role="status">{play.news else story.opening(play.chart)}</p>
       if play.revealed is none {
         <Controls/>

@@ -1,6 +1,7 @@
 // Keeps the saved crossing. A river's number is no secret, and gives its cards and dice to any code
 // that can deal it or try out a move. package.stet lets no other file of the page do either, so the
 // rest learn only what a recorded move has shown.
+import json
 import storage
 import ./play
 import ./rules/chart { Chart }
@@ -23,19 +24,42 @@ pub Chance is Lottery {
 
 const first_bell = Bell.church
 
-var first_river = any_river(first_bell)
+const save_key = "logbook"
 
-live saved = storage.slot(
-  "logbook",
-  Logbook(@first_river, first_bell),
-  on.outside_change: play.forget_the_moment(),
-)
+// The latest text that was found saved and couldn't be read. At its next save, the slot keeps that
+// under "logbook.unread".
+var unread = unreadable_text()
+var first_logbook = fresh_logbook(@unread)
+
+live saved = storage.slot(save_key, @first_logbook, on.outside_change: play.forget_the_moment())
 
 pub live logbook = @saved.value
 live crossing = @logbook.crossing
 live game = @crossing.game()
 pub live chart = @game.chart
 pub live revealed = @game.revealed()
+
+fn unreadable_text() -> Text? {
+  text = try Storage.get(:local, save_key)
+  if json.try_decode<Logbook>(text) is none { text } else { none }
+}
+
+fn fresh_logbook(remains: Text?) -> Logbook {
+  number = any_river(first_bell)
+  text = remains else return Logbook(number, first_bell)
+  Logbook.salvage(text, number, first_bell)
+}
+
+// If another tab has saved what this one can't read, the slot would write over it, tally and all.
+fn change<R: Owned>(make_change: pure fn(edit Logbook) -> R) -> R {
+  found = unreadable_text()
+  if found is not none and found != @unread {
+    @unread = found
+    @saved.set(fresh_logbook(found))
+  }
+
+  @saved.change(make_change)
+}
 
 fn any_river(bell: Bell) -> RiverNumber {
   claim can_be_won(result, bell)
@@ -51,13 +75,15 @@ fn any_river(bell: Bell) -> RiverNumber {
 pub fn start(asked: RiverNumber?, bell: Bell) -> Bool {
   number = asked else any_river(bell)
   seen = @crossing
-  @saved.change(it => it.start(seen, number, bell))
+  change(it => it.start(seen, number, bell))
 }
 
 pub fn choose(choices: Choices) -> Bool {
   seen = @logbook
-  @saved.change(it => it.choose(seen, choices))
+  change(it => it.choose(seen, choices))
 }
+
+pub fn dismiss_loss() { change(it => it.dismiss_loss()) }
 
 pub fn drill(spot: Spot) -> Bool { record(:drill(spot)) }
 pub fn plank(spot: Spot) -> Bool { record(:plank(spot)) }
@@ -73,5 +99,5 @@ pub fn haul(horses: Team, route: Route) -> (Roll, List<Chart>)? {
 
 fn record(move: Move) -> Bool {
   seen = @crossing
-  @saved.change(it => it.record(seen, move))
+  change(it => it.record(seen, move))
 }

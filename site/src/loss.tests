@@ -1,6 +1,6 @@
 // Opens the page on saves that can't be read.
-import test_tabs { BrowserTab, css, open_blank_tab, open_tab }
-import ./visits { card, haul, open_river, steer, tallies, text_of }
+import test_tabs { BrowserTab, css, open_blank_tab, open_tab, wait }
+import ./visits { card, haul, is_on_screen, open_river, steer, tallies, team, text_of }
 
 with test_tabs
 
@@ -107,4 +107,53 @@ test "a save that can be read opens as it was, with no message" {
   expect text_of(tab, "header p") == "Great bell, river 8 | Day 1 of 6 | 11 coins"
   expect message(tab) == "" and tallies(tab) == two_tries
   expect tab.stored_keys(:local).all(key => key != "logbook.unread")
+}
+
+test "the message stays until it's dismissed or a move is made" {
+  tab = open_on(sound_save.replace("drill", "skate"), each("/", "/?river=9"))
+  wait(60s)
+  tab.click(team(2))
+  steer(tab, ["A1"])
+  tab.reload()
+  expect message(tab) == crossing_lost
+
+  tab.click(each("Dismiss", css("#haul")))
+  expect message(tab) == ""
+  tab.reload()
+  expect message(tab) == "" and tallies(tab) == two_tries
+}
+
+test "a damaged save is left alone until something is done, and dismissing its message will do" {
+  damaged = sound_save.replace("drill", "skate")
+  (first, second) = (open_on(damaged), open_tab("/"))
+  expect message(second) == crossing_lost and first.stored(:local, "logbook") == damaged
+
+  dealt = text_of(first, ".crossing")
+  first.click("Dismiss")
+  first.reload()
+  for tab in [first, second] {
+    expect message(tab) == "" and text_of(tab, ".crossing") == dealt and tallies(tab) == two_tries
+  }
+
+  expect first.stored(:local, "logbook.unread") == damaged
+}
+
+test "the new crossing goes on when the browser has no room to save it" {
+  tab = meet(sound_save.replace("drill", "skate"), each(:opened, :missed))
+  tab.set_storage_full(true)
+  for name in ["C1", "C2"] { tab.click(card(name)) }
+  expect text_of(tab, ".purse") == "10 coins" and message(tab) == ""
+}
+
+test "the message is in sight as the page opens, whatever the window's size" {
+  (width, height) = each((320, 200), (320, 360), (540, 200), (390, 750), (1001, 501), (1366, 650))
+  tab = open_on(sound_save.replace("drill", "skate"))
+  tab.set_reduced_motion(true)
+  tab.resize(width, height)
+  tab.reload()
+  words = tab.bounding_box(css(".loss p"))
+  expect is_on_screen(words, height) and not tab.bounding_box(css("header")).overlaps(words)
+  for target in [card("F12"), card("A1")] { tab.hover(target) }
+  tab.click("Dismiss")
+  expect message(tab) == ""
 }

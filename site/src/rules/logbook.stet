@@ -20,11 +20,17 @@ pub data Choices { horses: Team = 3, flags: List<Spot> = [] }
 // How a crossing ended, or that it was given up.
 pub data Result { river: RiverNumber, bell: Bell, is_delivered: Bool }
 
+// What was lost with a save that couldn't be read.
+pub type Loss = crossing | crossing_and_tally
+
 // Every tab shares this, and a tab may have missed what another saved. So it changes only by the
 // methods here, each of which is told what the player was looking at.
 pub type Logbook {
   pub readonly crossing: Crossing,
   pub readonly choices: Choices = Choices {},
+  // The player is told of this until they dismiss it or make a move.
+  pub readonly loss: Loss? = none,
+  // This comes last, where `read_tally` looks for it.
   pub readonly results: List<Result> = [],
 }
 
@@ -32,6 +38,43 @@ pub Logbook is Json
 
 pub fn Logbook.new(river: RiverNumber, bell: Bell) -> Logbook {
   Logbook { crossing: Crossing { river, bell } }
+}
+
+// The part of a saved logbook that's worth keeping without the rest.
+data Tally is Json { results: List<Result> }
+
+// Starts a new crossing in place of a save that can't be read, and keeps its tally if that can be.
+pub fn Logbook.salvage(unread: Str, river: RiverNumber, bell: Bell) -> Logbook {
+  claim result.crossing == Crossing { river, bell } and result.choices == Choices {}
+
+  // Whatever stands where the crossing should be, it neither costs a result nor adds one.
+  claim if json.try_decode<Tally>(unread) is some(tally) {
+    result.results == tally.results and result.loss == :crossing
+  }
+
+  // Nothing is lost without a word, and nobody whose tally was kept is told otherwise.
+  claim result.loss is not none
+  claim if result.loss == :crossing_and_tally { result.results.is_empty() }
+
+  crossing = Crossing { river, bell }
+  match read_tally(unread) {
+    some(tally) => Logbook { crossing, loss: :crossing, results: tally.results }
+    none => Logbook { crossing, loss: :crossing_and_tally }
+  }
+}
+
+// The tally may be whole even where the text around it is no longer JSON.
+fn read_tally(text: Str) -> Tally? {
+  if json.try_decode<Tally>(text) is some(tally) { return tally }
+  rest = try text.split_text("results").list().last()
+  (list, some(_)) = rest.cut_last(']') else return none
+  json.try_decode<Tally>(`{"results` + list + `]}`)
+}
+
+pub fn Logbook.dismiss_loss(edit self) {
+  claim self == Logbook { ..old self, loss: none }
+
+  @loss = none
 }
 
 pub fn Crossing.roll(self, game: Game, horses: Team) -> Roll {
@@ -110,6 +153,7 @@ pub fn Logbook.start(edit self, seen: Crossing, river: RiverNumber, bell: Bell) 
   }
 
   claim result == (old @crossing == seen)
+  claim @loss == old @loss
   claim if result {
     @crossing == Crossing { river, bell } and @choices == Choices {}
   }
@@ -150,6 +194,7 @@ pub fn Logbook.record(edit self, seen: Crossing, move: Move) -> Bool {
   claim if not result { identical(self, old self) }
   claim @crossing.river == old @crossing.river and @crossing.bell == old @crossing.bell
   claim @choices == old @choices
+  claim if result { @loss is none }
 
   // Nobody is refused a move that the rules allow.
   claim if old @crossing == seen { result == is_allowed(move, seen.game()) }
@@ -167,6 +212,7 @@ pub fn Logbook.record(edit self, seen: Crossing, move: Move) -> Bool {
   var game = seen.game()
   if @crossing != seen or not seen.play(edit game, move) { return false }
   @crossing.moves.push(move)
+  @loss = none
   if @crossing.game().chart.is_over() { @note_result() }
   true
 }
