@@ -1,6 +1,6 @@
 // Plays with a finger, which is held on a card to see its tip.
 import test_tabs { BrowserTab, css, open_blank_tab, role, wait }
-import ./visits { card, is_on_screen, text_of }
+import ./visits { card, haul, is_on_screen, plank, steer, text_of }
 
 with test_tabs
 
@@ -60,4 +60,92 @@ test "holding a card neither lays planks, nor takes them up, nor plants a flag" 
     expect tip(tab).starts_with("{name} holds") and is_tip_clear(tab, name)
     expect not tab.name_of(card(name)).contains("flagged")
   }
+}
+
+// These are the sledge's own card, a drilled one, a planked one, a flagged one, a far one, and one
+// that's out of reach and has no tip.
+const kinds_of_card: List<Text> = ["C3", "C4", "D4", "B5", "F12", "A1"]
+
+test "with any tool, a finger gets the mouse's tip for any card, and the game is left as it was" {
+  set_time_limit(120s)
+  tab = open_on_phone()
+  haul(tab, 3)
+  tab.tap(card("C4"))
+  plank(tab, ["D4"])
+  steer(tab, ["B5"])
+  tab.tap(each("Drill", "Steer", "Planks"))
+  before = (tab.stored(:local, "logbook"), text_of(tab, ".news"))
+  for name in kinds_of_card {
+    tab.scroll_by(css("html"), 0.0, tab.bounding_box(card(name)).y - 200.0)
+    hold(tab, name, 550ms)
+    expect tip(tab) == (tab.attribute(card(name), "data-tip") else "")
+    expect (tab.stored(:local, "logbook"), text_of(tab, ".news")) == before
+  }
+}
+
+test "the longest tip is whole and clear of its card, wherever that is in any window" {
+  set_time_limit(120s)
+  (width, height) = each((390, 750), (320, 200), (539, 200), (667, 375), (1280, 800))
+  tab = open_on_phone(width, height)
+  tab.click("Planks")
+  for name in ["A2", "C2", "F2"] {
+    for top in [40.0, (F64(height) - tab.bounding_box(card(name)).height) / 2.0] {
+      tab.scroll_by(css("html"), 0.0, tab.bounding_box(card(name)).y - top)
+      hold(tab, name)
+      expect tip(tab).contains("With planks") and is_tip_clear(tab, name, width, height)
+    }
+  }
+}
+
+test "a tip stays until the next touch, wherever that is" {
+  tab = open_on_phone()
+  hold(tab, "C2")
+  wait(20s)
+  expect tip(tab).starts_with("C2 holds")
+  tab.finger_down(each(css("h1"), card("F5"), css("#haul")), 5.0, 5.0)
+  expect tip(tab) == ""
+}
+
+test "a slow tap, a slow click and a key all still pick, even after a hold" {
+  tab = open_on_phone()
+  hold(tab, "C2")
+  tab.press_in(card("A1"), "enter")
+  expect text_of(tab, ".purse") == "11 coins" and not tip(tab).starts_with("C2")
+  hold(tab, "B1", 400ms)
+  wait(1s)
+  expect text_of(tab, ".purse") == "10 coins" and not tip(tab).starts_with("B1")
+
+  hold(tab, "C2")
+  tab.hover(card("F1"))
+  tab.pointer_down()
+  wait(1s)
+  tab.pointer_up()
+  expect text_of(tab, ".purse") == "9 coins"
+}
+
+test "a swipe only scrolls, however long it lasts" {
+  tab = open_on_phone()
+  top = tab.bounding_box(card("A1")).y
+  tab.finger_down(card("C4"), 15.0, 15.0)
+  tab.finger_move(card("C4"), 15.0, -100.0)
+  wait(1s)
+  tab.finger_up()
+  expect tab.bounding_box(card("A1")).y < top
+  expect tip(tab) == "" and text_of(tab, ".purse") == "12 coins"
+}
+
+test "a hold picks nothing though a haul ends, a key is pressed or another finger taps meanwhile" {
+  tab = open_on_phone()
+  tab.tap(css("#haul"))
+  tab.finger_down(card("C4"), 15.0, 15.0)
+  wait(6s)
+  if each(true, false) {
+    tab.press("2")
+  } else {
+    tab.finger_down(css(".purse"), 5.0, 5.0, finger: 2)
+    tab.finger_up(finger: 2)
+  }
+
+  tab.finger_up()
+  expect text_of(tab, ".gauges p") == "Day 2 of 6 | 12 coins"
 }
