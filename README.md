@@ -49,6 +49,14 @@ anything.
 - **The ending marks the planked cards,** and uses the load that each really bore at its worst moment.
   So planks that are laid under the sledge don't improve the night before.
 
+## Tips
+
+A card's tip gives its chances. A mouse gets it by resting on the card, the keyboard by the focus, and
+a finger by being held there for half a second. Lifting that finger picks nothing, with any tool, and
+the tip stays until the next touch or key. That touch works as usual, even on a card that the tip
+covers. A card has no tip during a haul, after the ending, or if the sledge can't get to it, and
+holding it then does nothing. Only cards have tips for a finger.
+
 ## The rules that it keeps
 
 The proofs are about the game's rules, a move at a time. The page works out the crossing by replaying
@@ -186,6 +194,8 @@ shows the message.
   the page scroll smoothly.
 - That in windows down to 320 by 200 each card can be seen whole and picked, and the controls and
   dialogs used, by scrolling only up and down. That's at eleven sizes.
+- That looking at a tip never changes the game, and that a finger's tip is the mouse's, whole and clear
+  of its card. The finger is Chromium's own imitation, and no real phone has been tried.
 - Which sounds are asked for, and that muting asks for silence. No test hears what the browser then
   plays, and nobody has listened to it.
 - Neighboring cards are alike. Every river has a way over that is at least 14 thick, which is checked
@@ -229,4 +239,5 @@ It's in site/src, with each file's tests beside it.
 The page uses Stet's look, icons, dialogs, toasts, tooltips, shortcuts and data table. It leaves out
 extra/zoomable, since the river turns upright on a phone and needs no zooming, and widgets/tabs,
 since the three tools change what a click does and have no panels. The message about a lost save isn't
-a toast, which would lie over Haul for as long as it stayed.
+a toast, which would lie over Haul for as long as it stayed. A finger's tip is in a floating panel of its
+own, since the tooltips show nothing to a finger.

@@ -6,6 +6,11 @@
   --down-to-haul: 180px;
   max-width: calc((100dvh - var(--down-to-haul)) * 2.56);
   margin-inline: auto;
+
+  /* A finger that's held here asks for a tip, and not to select or copy anything. */
+  -webkit-user-select: none;
+  user-select: none;
+  -webkit-touch-callout: none;
 }
 
 canvas {
@@ -45,6 +50,11 @@ canvas {
   width: 1px;
   height: 1px;
   scroll-margin: 40px 0;
+}
+
+/* A finger's tip has to fit above or below its card. */
+@media (height < 360px) {
+  [role="tooltip"] { max-width: none; font-size: 0.75rem; line-height: 1.2; }
 }
 
 @media (max-width: 1000px) {

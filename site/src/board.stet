@@ -1,5 +1,7 @@
 // The canvas, with a clear button over each card for the pointer, the keyboard and screen readers.
 import browser
+import widgets/floating
+import ./hold
 import ./picture/layout { Layout }
 import ./picture/motion { Motion }
 import ./picture/picture
@@ -118,6 +120,7 @@ pub view Board() {
     <div role="group" aria-label="Thickness cards" on.keydown={move_cursor(event)}>
       for i, spot in river.spots key i { <Card spot={spot}/> }
     </div>
+    if hold.card is some(spot) { <HeldTip spot={spot}/> }
   </div>
 }
 
@@ -143,8 +146,26 @@ view Card(spot: Spot) {
     style.height="{@layout.cell_height / @layout.height * 100.0}%"
     tabindex={if spot == @cursor { 0 } else { -1 }}
     on.focus={@cursor = spot}
-    on.click={play.choose(spot)}
+    on.pointerdown={hold.press(event, spot)}
+    on.pointerup={hold.release()}
+    on.pointercancel={hold.release()}
+    on.contextmenu={if event.touch { event.prevent_default() }}
+    on.click={if not hold.is_ended_by(event) { play.choose(spot) }}
   ></button>
+}
+
+// The tooltips widget shows nothing to a finger. This goes above the card, where no hand hides it.
+view HeldTip(spot: Spot) {
+  if tip(spot) is some(said) {
+    <floating.Panel
+      id="held-tip"
+      anchor={:element("#card-{spot.index()}")}
+      placement={floating.Placement { side: :top, align: :center }}
+      popup_class="tip"
+    >
+      <div role="tooltip">{said}</div>
+    </floating.Panel>
+  }
 }
 
 fn is_on_route(spot: Spot) -> Bool {

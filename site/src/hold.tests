@@ -149,3 +149,9 @@ test "a hold picks nothing though a haul ends, a key is pressed or another finge
   tab.finger_up()
   expect text_of(tab, ".gauges p") == "Day 2 of 6 | 12 coins"
 }
+
+test "How to play explains holding a card" {
+  tab = open_on_phone()
+  tab.tap("How to play")
+  expect tab.has_text(css("dialog"), "hold a finger on it for half a second. Holding picks nothing")
+}
