@@ -27,7 +27,8 @@ ol {
   margin: 0;
 }
 
-.planks {
+.planks,
+.chances {
   margin: 12px 0 0;
 }
 

@@ -38,7 +38,7 @@ pub view Help(on.close) {
       "Pick the card again with Planks to take them up and get the {plank_price} coins back, "
       "unless the sledge can’t get there any more, or they’re all that holds it up."
     </p>
-    <p>
+    <p class="chances">
       <strong>"A card’s chances "</strong>
       "show when you point at it, or hold a finger on it for half a second. "
       "Holding picks nothing, and the tip stays until your next touch. A tap picks the card, and a swipe only scrolls."
