@@ -52,6 +52,15 @@ export class Screen {
     await this.call((it) => document.querySelector(it).click(), selector);
   }
 
+  async pointAt(selector) {
+    const { x, y, width } = await this.box(selector);
+    await this.send("Input.dispatchMouseEvent", { type: "mouseMoved", x: x + width / 2, y: y + 10 });
+  }
+
+  focus(selector) {
+    return this.call((it) => document.querySelector(it).focus({ focusVisible: true }), selector);
+  }
+
   async haul() {
     await this.click("#haul");
     await this.waitFor("#haul[aria-disabled=true]");
