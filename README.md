@@ -17,7 +17,7 @@ a finger or the keyboard, and "How to play" has the rest.
 It's written in Stet, whose pages are experimental. It has been tried only in Chromium.
 
     stet run --watch    # serves it at http://127.0.0.1:8080, with Node 22.15 or later
-    stet test           # the page's tests need Chromium
+    stet test           # the page's tests need Chromium, and --scripts adds those of high contrast
     stet prove
     stet release        # writes the site to site/dist, to be served at the top of a site
 
@@ -196,6 +196,9 @@ shows the message.
   dialogs used, by scrolling only up and down. That's at eleven sizes.
 - That looking at a tip never changes the game, and that a finger's tip is the mouse's, whole and clear
   of its card. The finger is Chromium's own imitation, and no real phone has been tried.
+- That with high contrast (forced colors), light or dark, the words round the river, in the dialogs and
+  at the ending can be read, that what's chosen or has the focus stands out, and that no line crosses a
+  tag. test/high_contrast.mjs measures the pixels, in Chromium's two built-in themes.
 - Which sounds are asked for, and that muting asks for silence. No test hears what the browser then
   plays, and nobody has listened to it.
 - Neighboring cards are alike. Every river has a way over that is at least 14 thick, which is checked
@@ -222,6 +225,8 @@ shows the message.
 - The river turns upright in a narrow or a short window, and in a short one the controls go beside it.
   Under 540 wide and 360 high, as when zoomed far in, they go after it, and the top bar scrolls away
   too. The page scrolls to the sledge when Haul is pressed, and follows it.
+- With high contrast, the chosen team, tool and bell are filled with the theme's highlight. The river
+  keeps its own colors, and the card that has the keyboard's focus gets a thick pink ring.
 
 ## The code
 

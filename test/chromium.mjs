@@ -35,6 +35,7 @@ function connect(browser) {
   return (method, params = {}, sessionId) =>
     new Promise((resolve, reject) => {
       waiting.set(++count, ({ result, error }) => (error ? reject(Error(`${method}: ${error.message}`)) : resolve(result)));
+      setTimeout(reject, 60_000, Error(`${method} got no answer.`)).unref();
       browser.stdio[3].write(JSON.stringify({ id: count, method, params, sessionId }) + "\0");
     });
 }

@@ -3,20 +3,26 @@
 import { withTab } from "./chromium.mjs";
 import { Screen, card, commonest, contrast } from "./screen.mjs";
 
-await Promise.all(
-  ["light", "dark"].map((theme) => withTab(process.env.SITE, (send, address) => lookAtAll(new Screen(send, address), theme))),
-);
+await Promise.all(["light", "dark"].map(lookAtAll));
 
-async function lookAtAll(screen, theme) {
-  await lookAtSecondDay(screen, theme);
-  await lookAtFocus(screen, theme);
+async function lookAtAll(theme) {
+  await withScreen(async (screen) => {
+    await lookAtSecondDay(screen, theme);
+    await lookAtFocus(screen, theme);
+  });
   for (const [width, height] of [[1366, 768], [390, 750]]) {
-    const scene = `${theme}, ${width} wide`;
-    await screen.open(theme, width, height, "not a save");
-    await lookAtControls(screen, scene);
-    await lookAtDialogs(screen, scene);
-    await lookAtEnding(screen, scene);
+    await withScreen(async (screen) => {
+      const scene = `${theme}, ${width} wide`;
+      await screen.open(theme, width, height, "not a save");
+      await lookAtControls(screen, scene);
+      await lookAtDialogs(screen, scene);
+      await lookAtEnding(screen, scene);
+    });
   }
+}
+
+function withScreen(use) {
+  return withTab(process.env.SITE, (send, address) => use(new Screen(send, address)));
 }
 
 function expect(isSo, fault) {
@@ -52,7 +58,8 @@ async function lookAtFocus(screen, theme) {
 
 // Each team and tool is chosen in turn, with the pointer on it, which is where a click leaves it.
 async function lookAtControls(screen, scene) {
-  await expectReadable(screen, "main", scene);
+  const said = await expectReadable(screen, "main", scene);
+  expect(said.includes("both start afresh"), `${scene}: the page says ${said}.`);
   for (const [group, count] of [[".choices", 5], [".segmented", 3]]) {
     const nth = (i) => `${group} > :nth-child(${(i % count) + 1})`;
     for (let i = 0; i < count; i++) {

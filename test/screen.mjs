@@ -23,14 +23,13 @@ export class Screen {
     return answer.result.value;
   }
 
-  // Opens river 7 with forced colors, and with nothing saved but this text.
+  // Opens river 7 with forced colors, and with any saved text that's given.
   async open(theme, width, height, saved) {
     const media = { "forced-colors": "active", "prefers-color-scheme": theme, "prefers-reduced-motion": "reduce" };
     await this.send("Emulation.setEmulatedMedia", { features: Object.entries(media).map(([name, value]) => ({ name, value })) });
     await this.send("Emulation.setDeviceMetricsOverride", { width, height, deviceScaleFactor: 2, mobile: false });
-    await this.send("Page.navigate", { url: `${this.address}/bell.svg` });
-    await this.waitFor("svg:root");
-    await this.call((text) => (text ? localStorage.setItem("logbook", text) : localStorage.clear()), saved);
+    await this.send("Page.enable");
+    if (saved) await this.send("Page.addScriptToEvaluateOnNewDocument", { source: `localStorage.logbook = ${JSON.stringify(saved)}` });
     await this.send("Page.navigate", { url: `${this.address}/?river=7` });
     await this.waitFor("#haul");
   }

@@ -31,13 +31,14 @@ canvas {
   background: none;
   cursor: pointer;
   touch-action: manipulation;
+
+  /* With forced colors the look gives every button a border, which would run through the tags. */
+  border: none;
 }
 
-/* The ring is painted on the canvas, under the tags. This one shows only with forced colors. */
-.ice-card:hover,
+/* The ring is painted on the canvas, under the tags. */
 .ice-card:focus-visible {
-  outline: 2px solid transparent;
-  outline-offset: -2px;
+  outline: none;
 }
 
 .ice-card[aria-disabled="true"] {

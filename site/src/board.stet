@@ -2,6 +2,7 @@
 import browser
 import widgets/floating
 import ./hold
+import ./picture/cards { Ring }
 import ./picture/layout { Layout }
 import ./picture/motion { Motion }
 import ./picture/picture
@@ -70,13 +71,19 @@ fn animate(canvas: HTMLCanvasElement) {
     last_frame = now
     scale = fit(canvas, @layout)
     pen.set_transform(scale, 0, 0, scale, 0, 0)
-    picture.paint(pen, @scene, motion, pointed_at())
+    picture.paint(pen, @scene, motion, rings())
   }
 }
 
-// The cards that have the pointer or the keyboard's focus.
-fn pointed_at() -> List<Spot> {
-  ids = Window.find(".ice-card:is(:hover, :focus-visible)", "id").map(found => found.0)
+// The card that has the pointer gets a ring, and so does the one that has the keyboard's focus.
+fn rings() -> List<(Spot, Ring)> {
+  focus: Ring = if Window.matches_media("(forced-colors: active)") { :bold } else { :thin }
+  cards_that(":hover").map(it => (it, Ring.thin))
+    + cards_that(":focus-visible").map(it => (it, focus))
+}
+
+fn cards_that(state: Str) -> List<Spot> {
+  ids = Window.find(".ice-card{state}", "id").map(found => found.0)
   river.spots.filter(spot => ids.has("card-{spot.index()}"))
 }
 

@@ -159,3 +159,24 @@ h2 b {
   .team span { font-size: 0.62rem; letter-spacing: -0.02em; }
   #haul { font-size: 0.9rem; }
 }
+
+/* What's chosen is filled in, so all of its words have to take the color that goes with the fill. */
+@media (forced-colors: active) {
+  .team,
+  .segmented button {
+    forced-color-adjust: none;
+    border-color: ButtonText;
+    outline-color: CanvasText;
+    background: ButtonFace;
+    color: ButtonText;
+  }
+
+  .team[aria-pressed="true"],
+  .segmented [aria-pressed="true"] {
+    border-color: Highlight;
+    background: Highlight;
+    color: HighlightText;
+  }
+
+  .choices .team :is(span, b) { color: inherit; }
+}

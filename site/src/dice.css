@@ -29,3 +29,8 @@ circle { fill: var(--night); }
   55% { transform: rotate(-80deg); }
   75% { transform: translateY(-8px) rotate(-20deg); }
 }
+
+/* On a white page, the dice would run together. */
+@media (forced-colors: active) {
+  svg { outline: 1px solid CanvasText; border-radius: 6px; }
+}

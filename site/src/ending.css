@@ -68,6 +68,7 @@ h2 {
   position: relative;
   width: clamp(110px, 12vw, 190px);
   height: 14px;
+  forced-color-adjust: none;
 }
 
 .bar i {

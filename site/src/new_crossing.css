@@ -22,3 +22,20 @@ fieldset {
   display: grid;
   flex: 1;
 }
+
+@media (forced-colors: active) {
+  .bell {
+    forced-color-adjust: none;
+    border-color: CanvasText;
+    color: CanvasText;
+  }
+
+  .bell:has(:checked) {
+    border-color: Highlight;
+    background: Highlight;
+    color: HighlightText;
+  }
+
+  .bell small { color: inherit; }
+  .bell input { forced-color-adjust: auto; outline-color: currentColor; }
+}

@@ -84,3 +84,7 @@ h1 {
   .gauges { gap: 14px; margin-inline-end: auto; font-size: 0.9rem; }
   .days { display: none; }
 }
+
+@media (forced-colors: active) {
+  .purse :global(svg) { color: inherit; }
+}

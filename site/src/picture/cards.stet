@@ -52,10 +52,18 @@ pub fn draw(pen: Pen, scene: Scene, motion: Motion) {
   }
 }
 
-pub fn draw_ring(pen: Pen, scene: Scene, spot: Spot) {
+pub type Ring = thin | bold
+
+// A bold ring has a color of its own, and dark edges that part it from the cards' outlines.
+pub fn draw_ring(pen: Pen, scene: Scene, spot: Spot, ring: Ring) {
   at(pen, scene.layout.center(spot), () => {
     ink.tile(pen, scene.layout.cell_width - 2.0, scene.layout.cell_height - 2.0, "transparent")
-    ink.outline(pen, 2.5, "white")
+    if ring == :bold {
+      ink.outline(pen, 12.0, ink.night)
+      ink.outline(pen, 6.0, "#ff8df8")
+    } else {
+      ink.outline(pen, 2.5, "white")
+    }
   })
 }
 

@@ -1,7 +1,7 @@
 // Paints one frame.
 import browser
 import ../rules/river { Spot }
-import ./cards
+import ./cards { Ring }
 import ./ink { Pen }
 import ./journey
 import ./motion { Motion }
@@ -10,7 +10,7 @@ import ./reader
 import ./scene { Scene }
 import ./scenery
 
-pub fn paint(pen: Pen, scene: Scene, motion: Motion, pointed_at: [Spot]) {
+pub fn paint(pen: Pen, scene: Scene, motion: Motion, rings: [(Spot, Ring)]) {
   reader.begin_frame()
   scenery.draw(pen, scene, motion)
   is_underway = not scene.chart.is_over()
@@ -19,7 +19,7 @@ pub fn paint(pen: Pen, scene: Scene, motion: Motion, pointed_at: [Spot]) {
   cards.draw(pen, scene, motion)
   journey.draw_damage(pen, scene)
   if is_underway and motion.is_dealt() { plan.draw_marks(pen, scene) }
-  for spot in pointed_at { cards.draw_ring(pen, scene, spot) }
+  for (spot, ring) in rings { cards.draw_ring(pen, scene, spot, ring) }
   journey.draw_travelers(pen, scene, motion)
   if is_underway and motion.is_dealt() and not scene.is_hauling {
     plan.draw_stops(pen, scene)
