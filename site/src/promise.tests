@@ -1,0 +1,46 @@
+// The ferryman, and the promise of a way over that is 14 thick or more. River 296 begins with
+// 14, 11, 10, 10, 11 and 13.
+import test_tabs { BrowserTab }
+import ./rules/deal { RiverNumber }
+import ./visits { card, open_river, route_shown, team, text_of }
+
+with test_tabs
+
+fn open_drilled(number: RiverNumber, holes: [Str]) -> BrowserTab {
+  tab = open_river(number)
+  for name in holes { tab.click(card(name)) }
+  tab
+}
+
+fn tip(tab: BrowserTab, name: Str) -> Text { tab.attribute(card(name), "data-tip") else "" }
+
+fn risk(tab: BrowserTab) -> Text { text_of(tab, "#team-3 span:nth-of-type(2) b") }
+
+test "with five cards of a stretch under 14, the ferryman counts on the sixth" {
+  tab = open_drilled(296, ["B1", "C1", "D1", "E1", "F1"])
+  expect tip(tab, "A1").starts_with("A1 holds 3 horses: 100% passing, 100% stopping.")
+  expect any it in 14..=24 {
+    tab.name_of(card("A1")) == "A1: perhaps {it} thick, on the route"
+  }
+
+  expect risk(tab).cut('%').0.to_int() is some(percent) and percent < 48
+
+  tab.click(team(4))
+  expect tip(tab, "A1").starts_with("A1 holds 4 horses: 100% passing, ")
+  expect not tip(tab, "A1").contains("100% stopping")
+  tab.click(card("A1"))
+  expect tab.name_of(card("A1")).starts_with("A1: 14 thick") and text_of(tab, ".purse") == "6 coins"
+}
+
+test "he does so at the other side of the river too" {
+  tab = open_drilled(247, ["A1", "B1", "C1", "D1", "E1"])
+  expect route_shown(tab).starts_with("F")
+  expect tip(tab, "F1").starts_with("F1 holds 3 horses: 100% passing, 100% stopping.")
+}
+
+test "with only four of them known, he makes nothing of the promise" {
+  tab = open_drilled(296, ["B1", "C1", "D1", "E1"])
+  expect tab.name_of(card("A1")).starts_with("A1: perhaps 13 thick")
+  expect tip(tab, "A1").starts_with("A1 holds 3 horses: 80% passing, 30% stopping.")
+  expect risk(tab) == "52%"
+}
