@@ -1,5 +1,6 @@
 import ../rules/game { Game }
 import ../rules/samples { at, river_of }
+import ../words
 
 test "a thin hole lowers the guess at its neighbors, less so further off, and not at all far away" {
   var game = Game(river_of(5), :church)
@@ -32,4 +33,46 @@ test "any clues at all, however unlikely, give a chance for every card" (
     expect 0.0 <= belief.chance_to_hold(spot, Burden { load }) <= 1.0
     expect belief.guess(spot).mean.is_finite() and belief.guess(spot).variance > 0.0
   }
+}
+
+type Slack = Int where 0 <= it <= 2
+type Thin = Int where 4 <= it < 14
+
+// The thin cards are known to within `slack`, as after a hole or a creak, but for those `missed`.
+test "on any river, he's sure of an unseen card just when no other in its stretch could be 14" (
+  number: deal.RiverNumber,
+  slack: Slack,
+  missed: List<Spot>,
+) {
+  cards = deal.deal(number)
+  clues = river.spots.map(spot => {
+    thickness = cards.thickness(spot)
+    if thickness >= 14 or missed.has(spot) { return Clue {} }
+    Clue { least: thickness, most: thickness + slack }
+  })
+
+  chart = Chart { bell: :church, clues }
+  belief = Belief(chart)
+  for spot in river.spots.filter(spot => chart.clue(spot).is_blank()) {
+    ways = river.spots.filter(it => it.stretch == spot.stretch and chart.clue(it).allows(14))
+    is_sure = belief.chance_to_hold(spot, Burden { load: 14 }) == 1.0
+    expect is_sure == (ways == [spot])
+    expect belief.chance_to_hold(spot, Burden { load: 15 }) < 1.0
+    if is_sure { expect cards.thickness(spot) >= 14 }
+  }
+}
+
+test "however thin the ice around it, he names 14 or more for the only way through a stretch" (
+  way: Spot,
+  thin: Thin,
+  holes: List<(Spot, river.Thickness)>,
+) {
+  var chart = Chart { bell: :church }
+  for (spot, thickness) in holes { chart.clues[spot.index()] = Clue.exactly(thickness) }
+  for spot in river.spots.filter(spot => spot.stretch == way.stretch) {
+    chart.clues[spot.index()] = if spot == way { Clue {} } else { Clue.exactly(thin) }
+  }
+
+  said = words.card(chart, Belief(chart), way, 3)
+  expect any guess in 14..=24 { said == "perhaps {guess} thick" }
 }
