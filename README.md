@@ -103,8 +103,8 @@ planks in reach are proved to stay down only if the ice under the sledge really 
 them. That a pick chooses rightly between laying and taking up, and does neither while a haul is shown,
 is only tested.
 
-**The suggested route uses only what drilling and crossing have revealed.** The ferryman's code, in
-advice/, is given the chart, which holds clues and no cards.
+**The suggested route uses only what drilling and crossing have revealed, and the rules that every
+player is told.** The ferryman's code, in advice/, is given the chart, which holds clues and no cards.
 
 - It's proved that the chart gives away nothing but its clues: after any move, another river that fits
   those clues would have given the very same chart (rules/secrecy.stet). So is that a haul tells you
@@ -120,6 +120,14 @@ such route has no card that's known to break as that team passes, it's proved to
 It isn't proved to be the safest. The ferryman scores each card for its risk, and his search is proved
 to find the lowest total, but the scores are only tested. So is that the flags you plant can always be
 joined, and that the page shows each team its own route and odds.
+
+**The ferryman remembers the promised way over.** When five cards of a stretch are known to be under 14,
+he takes the sixth to be at least 14, in his guesses, tips, risks and route. It stays face down, isn't
+marked "holds", and can still be drilled.
+
+It's proved that every dealt river has a card of 14 or more in each stretch, that this rule rules out
+just the thicknesses that would leave a stretch without one, and so that it never rules out the truth.
+That his guesses, tips, risks and route use the rule is only tested.
 
 **The ending is true to the cards.** It's proved that each haul records the worst moment of every card
 that the sledge is on, whether as the team is hitched, as it passes or as it stops, and leaves the
@@ -172,6 +180,8 @@ shows the message.
 
 ### Limits
 
+- The ferryman reasons no further from the promised way over than that one rule. He makes nothing of it
+  while two cards of a stretch could still be 14, nor of its having to join up from stretch to stretch.
 - The first day's dice share their random numbers with the deal, so A1 is half a point thicker on
   average after a third die of 6 than after a 1. The ferryman doesn't use this. They stay as they are,
   since parting them would change the dice in every save and link.
@@ -202,7 +212,8 @@ shows the message.
 - Which sounds are asked for, and that muting asks for silence. No test hears what the browser then
   plays, and nobody has listened to it.
 - Neighboring cards are alike. Every river has a way over that is at least 14 thick, which is checked
-  on every deal. That check is only tested, and so is that dealing comes to an end.
+  on every deal. That the check asks for the thick cards to join up is only tested, and so is that
+  dealing comes to an end.
 - The odds. The dice's are checked against a count of every roll. "Risk" is an estimate, which is
   checked against hundreds of played crossings with the church bell. It runs a little high for that
   and the chapel bell, and a little low for the great bell.

@@ -351,5 +351,5 @@ test "a card that the promised way over must cross is still a guess, of 14 or mo
   tab = open_river(296)
   for name in ["B1", "C1", "D1", "E1", "F1"] { tab.click(card(name)) }
   painted = figures(tab).filter(it => it.stretch == 0 and it.lane == 0).map(it => it.text)
-  expect any guess in 14..=24 { painted == ["{guess}?"] }
+  expect any guess in 14..=24 { painted == ["{guess}?", "stop 16%"] }
 }

@@ -1,6 +1,5 @@
 // How the page puts things into words.
 import ./advice/belief { Belief }
-import ./advice/normal { Normal }
 import ./rules/chart { Chart, Refusal, plank_price, plank_reach }
 import ./rules/ice { Burden, Clue }
 import ./rules/river { Spot }
@@ -28,9 +27,8 @@ pub fn clue_label(clue: Clue) -> Text {
 }
 
 // The ferryman names a thickness only if he's likely to be within about three of it.
-pub fn guess_at(guess: Normal) -> Int? {
-  if guess.deviation() > 3.0 { return none }
-  guess.mean.round().to_int_clamped(river.thinnest, river.thickest)
+pub fn guess_at(belief: Belief, spot: Spot) -> Int? {
+  if belief.guess(spot).deviation() > 3.0 { none } else { belief.likeliest(spot) }
 }
 
 pub table Footing | label: Str {
@@ -67,7 +65,7 @@ pub fn card(chart: Chart, belief: Belief, spot: Spot, team: Team) -> Text {
   clue = chart.clue(spot)
   if footing(chart, spot, team) is some(known) { return "{clue.least} thick, {known.label}" }
   if not clue.is_blank() { return "{clue_label(clue)} thick" }
-  if guess_at(belief.guess(spot)) is some(guess) { "perhaps {guess} thick" } else { "face down" }
+  if guess_at(belief, spot) is some(guess) { "perhaps {guess} thick" } else { "face down" }
 }
 
 pub fn odds(chart: Chart, belief: Belief, spot: Spot, team: Team) -> Text {

@@ -5,11 +5,12 @@ import ../rules/deal
 import ../rules/ice { Burden, Clue }
 import ../rules/river { Spot, card_count, thickest, thinnest }
 import ./normal { Normal }
+import ./promise
 
 // `covariances` has a row for each card, which says how closely every other follows it.
 pub type Belief { clues: List<Clue>, means: List<F64>, covariances: List<List<F64>> }
 
-// A guess is never surer than this. Only a clue can settle a question.
+// A guess is never surer than this. Only a clue or the promise can settle a question.
 const least_doubt = 0.001
 
 const before_any_clue = Belief {
@@ -35,9 +36,11 @@ pub fn Belief.new(chart: Chart) -> Belief {
   var belief = before_any_clue
 
   // A wide clue is only approximated, and that works best once the narrow ones have been taken in.
-  clued = river.spots.filter(spot => not chart.clue(spot).is_blank())
-  for spot in clued.sorted_by(spot => chart.clue(spot).most - chart.clue(spot).least) {
-    belief.learn(spot, chart.clue(spot))
+  clues = river.spots.map(spot => (spot, promise.reckon(chart, spot)))
+  for (spot, clue) in clues
+      .filter(it => not it.1.is_blank())
+      .sorted_by(it => it.1.most - it.1.least) {
+    belief.learn(spot, clue)
   }
 
   belief
@@ -48,7 +51,13 @@ pub fn Belief.guess(self, spot: Spot) -> Normal {
   Normal { mean: @means[index], variance: @covariances[index][index] }
 }
 
-// It's exactly 0 or 1 only if the card's own clue settles it.
+// The curve only approximates a range, so its middle may stray just outside one.
+pub fn Belief.likeliest(self, spot: Spot) -> Int {
+  clue = @clues[spot.index()]
+  @guess(spot).mean.round().to_int_clamped(clue.least, clue.most)
+}
+
+// It's exactly 0 or 1 only if the card's own clue settles it, or the promised way over does.
 pub fn Belief.chance_to_hold(self, spot: Spot, burden: Burden) -> F64 {
   clue = @clues[spot.index()]
   match clue.verdict(burden) {

@@ -161,7 +161,7 @@ fn drill_ahead(edit game: Game) {
   if belief.chance_to_hold(spot, chart.burden(spot, 3).stopped()) < 0.95 { game.drill(spot) }
 }
 
-// He doesn't count on a ford lying beside any thin ice, so he errs a little on the gloomy side.
+// He counts on the ford only when five cards of a stretch are thin, so he's a little gloomy.
 test "over many crossings, about as many sledges sink as the ferryman foretold" {
   set_time_limit(120s)
   season = play_season(:church, each(0, 2), 400)

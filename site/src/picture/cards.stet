@@ -93,7 +93,7 @@ fn draw_back(pen: Pen, scene: Scene, spot: Spot) {
   clue = scene.chart.clue(spot)
   if not clue.is_blank() {
     draw_figure(pen, scene, spot, words.clue_label(clue), 0.0, width * 0.14 + 6.0, ink.snow)
-  } else if words.guess_at(guess) is some(thickness) {
+  } else if words.guess_at(scene.belief, spot) is some(thickness) {
     draw_figure(pen, scene, spot, "{thickness}?", 0.0, 17.0, "rgb(235 246 255 / 0.8)")
   } else if scene.chart.planks.has(spot) {
     timber.draw_planks(pen, scene.layout, spot)

@@ -1,6 +1,6 @@
 // Deals a river from its number. It uses whole numbers only, so every browser deals the same one.
 import random { Rng }
-import ./river { River, Spot, Thickness, lane_count, stretch_count, thickest, thinnest }
+import ./river { Lane, River, Spot, Stretch, Thickness, lane_count, stretch_count, thickest, thinnest }
 
 pub type RiverNumber = Int where 1 <= it <= 999_999, "Rivers are numbered from 1 to 999999."
 
@@ -21,11 +21,18 @@ pub const noise_reach = 10
 pub const blend_scale = 110
 
 pub fn deal(number: RiverNumber) -> River {
+  // The ferryman counts on this much of the promise.
+  claim every stretch: Stretch { is_thick_somewhere(result, stretch) }
+
   var rng = random.new(number)
   loop {
     dealt = deal_once(edit rng)
     if has_ford(dealt) { return dealt }
   }
+}
+
+pub spec fn is_thick_somewhere(dealt: River, stretch: Stretch) -> Bool {
+  any lane: Lane { dealt.thickness(Spot { stretch, lane }) >= 14 }
 }
 
 fn deal_once(edit rng: Rng) -> River {
@@ -50,8 +57,14 @@ fn blended(noise: [List<Int>], spot: Spot) -> Thickness {
 }
 
 fn has_ford(dealt: River) -> Bool {
+  claim if result { every stretch: Stretch { is_thick_somewhere(dealt, stretch) } }
+
   var reached = river.spots.filter(spot => spot.stretch == 0 and is_fordable(dealt, spot))
   for stretch in 1..stretch_count {
+    invariant if not reached.is_empty() {
+      every earlier in 0..stretch { is_thick_somewhere(dealt, earlier) }
+    }
+
     reached = river.spots.filter(spot => {
       spot.stretch == stretch
         and is_fordable(dealt, spot)
