@@ -10,10 +10,12 @@ pub fn reckon(chart: Chart, spot: Spot) -> Clue {
   // Of the thicknesses that the clue allows, it keeps just those that would keep the promise there.
   claim if chart.clue(spot).most >= 14 {
     every thickness: Thickness {
-      result.allows(thickness) == (chart.clue(spot).allows(thickness)
-        and (thickness >= 14 or (any lane: Lane {
-          lane != spot.lane and chart.clue(Spot { ..spot, lane }).most >= 14
-        })))
+      result.allows(thickness)
+        == (chart.clue(spot).allows(thickness)
+          and (thickness >= 14
+            or (any lane: Lane {
+              lane != spot.lane and chart.clue(Spot { ..spot, lane }).most >= 14
+            })))
     }
   } else {
     result == chart.clue(spot)
@@ -29,7 +31,9 @@ pub fn reckon(chart: Chart, spot: Spot) -> Clue {
   clue = chart.clue(spot)
   if clue.most < ford_thickness { return clue }
   for lane in 0..lane_count {
-    if lane != spot.lane and chart.clue(Spot { ..spot, lane }).most >= ford_thickness { return clue }
+    if lane != spot.lane and chart.clue(Spot { ..spot, lane }).most >= ford_thickness {
+      return clue
+    }
   }
 
   Clue { ..clue, least: max(clue.least, ford_thickness) }

@@ -1,6 +1,8 @@
 // Deals a river from its number. It uses whole numbers only, so every browser deals the same one.
 import random { Rng }
-import ./river { Lane, River, Spot, Stretch, Thickness, lane_count, stretch_count, thickest, thinnest }
+import ./river {
+  Lane, River, Spot, Stretch, Thickness, lane_count, stretch_count, thickest, thinnest,
+}
 
 pub type RiverNumber = Int where 1 <= it <= 999_999, "Rivers are numbered from 1 to 999999."
 
@@ -57,7 +59,9 @@ fn blended(noise: [List<Int>], spot: Spot) -> Thickness {
 }
 
 fn has_ford(dealt: River) -> Bool {
-  claim if result { every stretch: Stretch { is_thick_somewhere(dealt, stretch) } }
+  claim if result {
+    every stretch: Stretch { is_thick_somewhere(dealt, stretch) }
+  }
 
   var reached = river.spots.filter(spot => spot.stretch == 0 and is_fordable(dealt, spot))
   for stretch in 1..stretch_count {
