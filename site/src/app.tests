@@ -2,7 +2,7 @@
 import test_tabs { BoundingBox, BrowserTab, css, role, wait }
 import ./visits {
   card, color_on, haul, is_clear, is_in_view, is_on_screen, open_river, route_shown, steer, team,
-  text_of,
+  team_figure, team_figures, team_line, text_of, tip_of,
 }
 
 with test_tabs
@@ -47,7 +47,7 @@ test "on a phone the river is crossed downward, and fits the screen" {
 
 test "each team shows its load, and the chosen one says what ice it needs" {
   tab = open_river(7, :great)
-  expect text_of(tab, ".team span:nth-of-type(1) b") == "9 | 11 | 13 | 15 | 17"
+  expect team_figures(tab, :load) == ["9", "11", "13", "15", "17"]
   tab.click(team(2))
   expect text_of(tab, ".needs") == "Ice needed: 11 to pass, 13 to stop"
 }
@@ -60,12 +60,11 @@ test "a team's risk and pace are those of its dice, once the cards ahead are kno
 
   // F1 is 11 thick. Two horses break it only by stopping there, with 18 of their 36 rolls. Three
   // break it unless they're stuck on the bank, with 1 of their 216.
-  risks = tab.texts(css(".team span:nth-of-type(2) b"))
-  expect risks == ["0%", "50%", ">99%", "100%", "100%"]
-  expect text_of(tab, ".team span:nth-of-type(2) b.good") == "0%"
-  expect text_of(tab, ".team span:nth-of-type(3) b") == "0% | <1% | 70% | >99% | >99%"
+  expect team_figures(tab, :risk) == ["0%", "50%", ">99%", "100%", "100%"]
+  expect team_figures(tab, :risk, tone: "good") == ["0%"]
+  expect team_figures(tab, :in_time) == ["0%", "<1%", "70%", ">99%", ">99%"]
   tab.click(team(2))
-  expect tab.attribute(card("F1"), "data-tip")
+  expect tip_of(tab, "F1")
     == "F1 holds 2 horses: 100% passing, 0% stopping. The dice stop you here 50% of the time."
 }
 
@@ -219,7 +218,7 @@ test "on a small laptop and a sideways phone, a team's figures have room beside 
   (width, height) = each((1366, 650), (667, 375))
   tab = open_river(7)
   tab.resize(width, height)
-  expect text_of(tab, "#team-5 span:nth-of-type(3) b") == ">99%"
+  expect team_figure(tab, 5, :in_time) == ">99%"
   expect not tab.overflows_horizontally(css(".team span"))
 }
 
@@ -300,7 +299,7 @@ test "the cards where today's dice may stop are tagged, counting from the sledge
   wait(1s)
 
   // Of two horses' 36 rolls, 18 go one stretch, 14 go two and 1 goes three.
-  tips = ["C4", "C5", "C6", "C7"].map(name => tab.attribute(card(name), "data-tip") else "")
+  tips = ["C4", "C5", "C6", "C7"].map(name => tip_of(tab, name))
   expect tips[0].ends_with("here 50% of the time. Drill for 1 coin.")
   expect tips[1].ends_with("here 39% of the time. Drill for 1 coin.")
   expect tips[2].ends_with("here 3% of the time. Drill for 1 coin.")
@@ -337,14 +336,7 @@ test "a card can be drilled though its neighbor's tip lies over it" {
 test "no kind of tip stands between the pointer and the page" {
   tab = open_river(7)
   tab.resize(900, 900)
-  tab.hover(
-    each(
-      card("C6"),
-      card("F6"),
-      css("#team-3 span:nth-of-type(2)"),
-      css("#team-3 span:nth-of-type(3)"),
-    )
-  )
+  tab.hover(each(card("C6"), card("F6"), team_line(3, :risk), team_line(3, :in_time)))
   wait(1s)
 
   // This step fails if the pointer would land on anything but what it's aimed at.

@@ -41,7 +41,7 @@ fn facts(tab: BrowserTab) -> List<Text> {
 }
 
 // Opens river 7 on a desktop, or upright on a phone.
-fn open_on(is_phone: Bool) -> BrowserTab {
+fn open_on_desktop_or_phone(is_phone: Bool) -> BrowserTab {
   tab = open_river(7)
   if is_phone { tab.resize(390, 800) }
   tab
@@ -58,14 +58,14 @@ test "a new river has only its grid's names, and the odds of the first roll" {
 }
 
 test "on a phone, the same odds are painted down the river" {
-  tab = open_on(true)
+  tab = open_on_desktop_or_phone(true)
   tab.click(team(2))
   expect figures(tab).count(it => it.is_grid_name()) == 12 + 6
   expect facts(tab) == ["D-2: stuck 8%", "C1: 50%", "C2: 39%", "C3: 3%"]
 }
 
 test "a drilled card is painted with its thickness, and what it's good for with the chosen team" {
-  tab = open_on(each(false, true))
+  tab = open_on_desktop_or_phone(each(false, true))
   for name in ["C1", "D1", "E1", "B12"] { tab.click(card(name)) }
   expect facts(tab).filter(it => not it.contains("%")) == [
     "C1: 19", "C1: holds", "D1: 12", "D1: don’t stop", "E1: 9", "E1: breaks", "B12: 6",
@@ -154,7 +154,7 @@ fn bands(all: [Figure]) -> Text {
 
 test "at the end, each card is painted with its thickness, and each crossed one with its margin" {
   set_time_limit(120s)
-  tab = open_on(each(false, true))
+  tab = open_on_desktop_or_phone(each(false, true))
   deliver(tab)
   painted = figures(tab)
   expect faces(painted) == river_7
@@ -165,7 +165,7 @@ test "at the end, each card is painted with its thickness, and each crossed one 
 
 test "however a crossing ends, every card is painted with its own thickness" {
   set_time_limit(120s)
-  tab = open_on(each(false, true))
+  tab = open_on_desktop_or_phone(each(false, true))
   tab.set_reduced_motion(true)
   steer(tab, ["C1", "D2", "D3", "C4", "C5", "C6"])
 

@@ -1,5 +1,7 @@
 import test_tabs { BrowserTab, css, wait }
-import ./visits { card, color_on, deliver, haul, open_river, plank, steer, text_of }
+import ./visits {
+  card, color_on, deliver, haul, open_river, plank, steer, steer_to_deliver, text_of,
+}
 
 with test_tabs
 
@@ -112,7 +114,7 @@ test "taking planks from under the sledge can be that card's worst moment" {
 test "planks under the sledge ease the next morning, and not the night before" {
   set_time_limit(120s)
   tab = open_river(7)
-  steer(tab, ["C1", "C2", "C3", "C4", "D5", "D6", "D7", "D8", "D9", "D10", "E11", "E12"])
+  steer_to_deliver(tab)
   haul(tab, 3)
   plank(tab, ["C3"])
   expect tab.name_of(card("C3")) == "C3: 17+ thick, planked, under the sledge with strain 2"

@@ -21,7 +21,7 @@ fn sunk_save() -> Text {
   saved
 }
 
-fn open_on(saved: Str, address: Str = "/") -> BrowserTab {
+fn open_with_save(saved: Str, address: Str = "/") -> BrowserTab {
   tab = open_blank_tab()
   tab.store(:local, "logbook", saved)
   tab.visit(address)
@@ -34,7 +34,7 @@ fn message(tab: BrowserTab) -> Text { text_of(tab, ".loss p") }
 test "a crossing that can't be read gives way to a new one, and the tally is kept" {
   damaged = sunk_save().replace("haul", "skate")
   is_by_link = each(false, true)
-  tab = open_on(damaged, if is_by_link { "/?river=9" } else { "/" })
+  tab = open_with_save(damaged, if is_by_link { "/?river=9" } else { "/" })
   expect text_of(tab, ".gauges p") == "Day 1 of 6 | 12 coins" and tallies(tab) == one_try
   expect message(tab) == crossing_lost
   expect (text_of(tab, ".crossing") == "Church bell, river 9") == is_by_link
@@ -49,7 +49,7 @@ test "a crossing that can't be read gives way to a new one, and the tally is kep
 test "when the tally can't be read either, the page says that both start afresh" {
   saved = sunk_save()
   damaged = saved[..saved.size - 10]
-  tab = open_on(damaged, each("/", "/?river=9"))
+  tab = open_with_save(damaged, each("/", "/?river=9"))
   expect message(tab) == both_lost and tallies(tab) == no_tries
   tab.click(card("C1"))
   expect message(tab) == "" and tab.stored(:local, "logbook.unread") == damaged
@@ -82,8 +82,8 @@ type Arrival = opened | linked | heard | missed
 
 // A tab that's open meets another's save by its next move, whether or not it was told of it.
 fn meet(saved: Str, arrival: Arrival) -> BrowserTab {
-  if arrival == :opened { return open_on(saved) }
-  if arrival == :linked { return open_on(saved, "/?river=9") }
+  if arrival == :opened { return open_with_save(saved) }
+  if arrival == :linked { return open_with_save(saved, "/?river=9") }
   tab = open_river(7)
   tab.store(:local, "logbook", saved, is_heard: arrival == :heard)
   tab.click(card("A1"))
@@ -110,7 +110,7 @@ test "a save that can be read opens as it was, with no message" {
 }
 
 test "the message stays until it's dismissed or a move is made" {
-  tab = open_on(sound_save.replace("drill", "skate"), each("/", "/?river=9"))
+  tab = open_with_save(sound_save.replace("drill", "skate"), each("/", "/?river=9"))
   wait(60s)
   tab.click(team(2))
   steer(tab, ["A1"])
@@ -125,7 +125,7 @@ test "the message stays until it's dismissed or a move is made" {
 
 test "a damaged save is left alone until something is done, and dismissing its message will do" {
   damaged = sound_save.replace("drill", "skate")
-  (first, second) = (open_on(damaged), open_tab("/"))
+  (first, second) = (open_with_save(damaged), open_tab("/"))
   expect message(second) == crossing_lost and first.stored(:local, "logbook") == damaged
 
   dealt = text_of(first, ".crossing")
@@ -147,7 +147,7 @@ test "the new crossing goes on when the browser has no room to save it" {
 
 test "the message is in sight as the page opens, whatever the window's size" {
   (width, height) = each((320, 200), (320, 360), (540, 200), (390, 750), (1001, 501), (1366, 650))
-  tab = open_on(sound_save.replace("drill", "skate"))
+  tab = open_with_save(sound_save.replace("drill", "skate"))
   tab.set_reduced_motion(true)
   tab.resize(width, height)
   tab.reload()

@@ -1,7 +1,7 @@
 import test_tabs { BrowserTab, css, open_tab, role }
 import ./visits {
-  card, deliver, haul, open_river, plank, play_elsewhere, route_shown, steer, tallies, team,
-  text_of,
+  card, deal_river, deliver, haul, open_river, plank, play_elsewhere, route_shown, steer,
+  steer_to_deliver, tallies, team, text_of,
 }
 
 with test_tabs
@@ -83,13 +83,6 @@ test "each bell is shown with its own tries and deliveries" {
   expect tallies(tab) == "1 of 4 delivered | 2 of 5 delivered | 3 of 6 delivered"
 }
 
-fn deal_river(tab: BrowserTab, number: Int, bell: Str = "Church bell") {
-  tab.click("New crossing")
-  tab.click(bell)
-  tab.type("River number", "{number}")
-  tab.click("Deal the river")
-}
-
 test "giving up after a hole or a haul counts under that bell, and a later win there doesn't" {
   set_time_limit(120s)
   tab = open_river(7)
@@ -155,7 +148,7 @@ test "giving up a flag and a team counts for nothing" {
 test "a last haul that's cut short counts as it ended, and a link counts only if it's followed" {
   set_time_limit(120s)
   tab = open_river(7)
-  steer(tab, ["C1", "C2", "C3", "C4", "D5", "D6", "D7", "D8", "D9", "D10", "E11", "E12"])
+  steer_to_deliver(tab)
   for _ in 0..4 { haul(tab, 3) }
   for key in ["2", "h"] { tab.press(key) }
   expect tallies(tab) == "Not tried yet | Not tried yet | Not tried yet"

@@ -1,7 +1,10 @@
 // Laying planks and taking them up. River 7's cards and dice are written out in visits.tests.
 import test_tabs { BrowserTab, css, wait }
 import ./rules/river
-import ./visits { card, haul, open_river, plank, route_shown, steer, team, text_of }
+import ./visits {
+  card, haul, open_river, plank, route_shown, steer, team, team_figure, team_figures, text_of,
+  tip_of,
+}
 
 with test_tabs
 
@@ -31,14 +34,12 @@ test "planks reveal nothing as they're laid, and the ranges go by the lighter lo
   ]
 }
 
-fn risk_for_three(tab: BrowserTab) -> Text { text_of(tab, "#team-3 span:nth-of-type(2) b") }
-
 test "a card's word and the risk count planks, and the teams' loads don't" {
   tab = open_river(7)
   steer(tab, ["E1", "E2", "E3", "E4"])
   for name in ["E1", "E2", "E3", "E4"] { tab.click(card(name)) }
   expect tab.name_of(card("E1")) == "E1: 9 thick, breaks, flagged"
-  expect (text_of(tab, ".purse"), risk_for_three(tab)) == ("7 coins", ">99%")
+  expect (text_of(tab, ".purse"), team_figure(tab, 3, :risk)) == ("7 coins", ">99%")
 
   plank(tab, ["E1"])
   for (horses, word) in [(2, "holds"), (4, "breaks"), (3, "don’t stop")] {
@@ -47,10 +48,10 @@ test "a card's word and the risk count planks, and the teams' loads don't" {
   }
 
   // Of three horses' 216 rolls, 34 stop on E1 and 100 on E2.
-  expect risk_for_three(tab) == "62%"
+  expect team_figure(tab, 3, :risk) == "62%"
   plank(tab, ["E2"])
-  expect (text_of(tab, ".purse"), risk_for_three(tab)) == ("3 coins", "16%")
-  expect text_of(tab, ".team span:nth-of-type(1) b") == "8 | 10 | 12 | 14 | 16"
+  expect (text_of(tab, ".purse"), team_figure(tab, 3, :risk)) == ("3 coins", "16%")
+  expect team_figures(tab, :load) == ["8", "10", "12", "14", "16"]
   expect text_of(tab, ".needs") == "Ice needed: 12 to pass, 14 to stop"
 }
 
@@ -139,13 +140,13 @@ test "picking planks takes them up, the ferryman follows, and they can be laid a
   set_time_limit(120s)
   tab = open_river(7)
   at_first = names(tab)
-  expect (route_shown(tab), risk_for_three(tab)) == ("CCCCCCCCCCCC", "29%")
+  expect (route_shown(tab), team_figure(tab, 3, :risk)) == ("CCCCCCCCCCCC", "29%")
   plank(tab, ["F2"])
   expect tab.name_of(card("F2")) == "F2: face down, planked, on the route"
-  expect (text_of(tab, ".purse"), risk_for_three(tab)) == ("10 coins", "24%")
+  expect (text_of(tab, ".purse"), team_figure(tab, 3, :risk)) == ("10 coins", "24%")
 
   expect answer(tab, "F2") == "You take up the planks on F2, and get 2 coins back."
-  expect names(tab) == at_first and risk_for_three(tab) == "29%"
+  expect names(tab) == at_first and team_figure(tab, 3, :risk) == "29%"
   expect text_of(tab, ".gauges p") == "Day 1 of 6 | 12 coins"
 
   plank(tab, ["F2"])
@@ -157,11 +158,11 @@ test "once planks are taken up, a card's word and the risk go by the full load" 
   steer(tab, ["E1", "E2", "E3", "E4"])
   for name in ["E1", "E2", "E3", "E4"] { tab.click(card(name)) }
   plank(tab, ["E1", "E2"])
-  expect (text_of(tab, ".purse"), risk_for_three(tab)) == ("3 coins", "16%")
+  expect (text_of(tab, ".purse"), team_figure(tab, 3, :risk)) == ("3 coins", "16%")
   plank(tab, ["E2"])
-  expect (text_of(tab, ".purse"), risk_for_three(tab)) == ("5 coins", "62%")
+  expect (text_of(tab, ".purse"), team_figure(tab, 3, :risk)) == ("5 coins", "62%")
   plank(tab, ["E1"])
-  expect (text_of(tab, ".purse"), risk_for_three(tab)) == ("7 coins", ">99%")
+  expect (text_of(tab, ".purse"), team_figure(tab, 3, :risk)) == ("7 coins", ">99%")
   expect tab.name_of(card("E1")) == "E1: 9 thick, breaks, flagged"
 }
 
@@ -243,27 +244,25 @@ test "planks that the sledge can do without come up from under it, and reveal no
   expect text_of(tab, ".gauges p") == "Day 2 of 6 | 12 coins"
 }
 
-fn tip(tab: BrowserTab, name: Str) -> Text { tab.attribute(card(name), "data-tip") else "" }
-
 test "a tip gives a card's chances with planks, and the route takes them once they're laid" {
   tab = open_river(7)
   steer(tab, ["F2"])
   for name in ["E1", "F1"] { tab.click(card(name)) }
-  expect not tip(tab, "F1").contains("planks")
+  expect not tip_of(tab, "F1").contains("planks")
   tab.click("Planks")
-  expect tip(tab, "F1")
+  expect tip_of(tab, "F1")
     == "F1 holds 3 horses: 0% passing, 0% stopping. With planks, for 2 coins: 100% passing, 100% stopping."
-  expect tip(tab, "E1").contains(" With planks, for 2 coins: 100% passing, 0% stopping.")
+  expect tip_of(tab, "E1").contains(" With planks, for 2 coins: 100% passing, 0% stopping.")
   expect route_shown(tab).starts_with("EF")
 
   tab.click(card("F1"))
   expect route_shown(tab).starts_with("FF")
-  expect tip(tab, "F1")
+  expect tip_of(tab, "F1")
     == "F1 holds 3 horses: 100% passing, 100% stopping. Take up its planks for 2 coins back. The dice stop you here 16% of the time."
 }
 
 fn tips_saying(tab: BrowserTab, phrase: Str) -> Text {
-  river.spots.map(spot => spot.name()).filter(name => tip(tab, name).contains(phrase)).join(" ")
+  river.spots.map(spot => spot.name()).filter(name => tip_of(tab, name).contains(phrase)).join(" ")
 }
 
 fn offered(tab: BrowserTab) -> Text { tips_saying(tab, "With planks") }
@@ -276,13 +275,13 @@ test "only cards that can take planks have those chances, and they're the ones t
   tab.click(team(5))
   tab.click("Planks")
   expect offered(tab) == "A3 A4 B4 A5 B5 C5 A6 B6 C6 D6"
-  expect not tip(tab, "A7").contains("Drill")
+  expect not tip_of(tab, "A7").contains("Drill")
 
   // The first is strained by the sledge, and the rest are face down.
   for name in ["A3", "A4", "B5", "D6"] {
-    offer = tip(tab, name).cut_text("2 coins: ").1 else panic("planks are offered")
+    offer = tip_of(tab, name).cut_text("2 coins: ").1 else panic("planks are offered")
     tab.click(card(name))
-    expect tip(tab, name).cut('.').0 == "{name} holds 5 horses: {offer.cut('.').0}"
+    expect tip_of(tab, name).cut('.').0 == "{name} holds 5 horses: {offer.cut('.').0}"
   }
 
   expect offered(tab) == "B4 A5 C5 A6 B6 C6"

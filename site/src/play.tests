@@ -2,7 +2,7 @@ import test_tabs { BrowserTab, css, open_tab, wait }
 import ./rules/game { Game }
 import ./rules/samples { at }
 import ./visits {
-  card, color_on, haul, open_river, play_elsewhere, route_shown, steer, team, text_of,
+  card, color_on, haul, open_river, play_elsewhere, route_shown, steer, team, team_figures, text_of,
 }
 
 with test_tabs
@@ -256,7 +256,7 @@ fn expect_advice_from(known: Chart, tab: BrowserTab, count: Team) {
   plans = List.filled_by(5, i => forecast.forecast(known, guesses, i + 1, []))
   lanes = plans[count - 1].route.lanes[known.trail.size..]
   expect route_shown(tab) == lanes.map(lane => river.lane_letter(lane)).join("")
-  expect tab.texts(css(".team span:nth-of-type(2) b")) == plans.map(it => words.percent(it.risk))
+  expect team_figures(tab, :risk) == plans.map(it => words.percent(it.risk))
   for spot in river.spots {
     said = tab.name_of(card(spot.name())).split_text(", ").list()[0]
     expect said == "{spot.name()}: {words.card(known, guesses, spot, count).cut(',').0}"

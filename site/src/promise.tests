@@ -2,7 +2,7 @@
 // 14, 11, 10, 10, 11 and 13.
 import test_tabs { BrowserTab }
 import ./rules/deal { RiverNumber }
-import ./visits { card, open_river, route_shown, team, text_of }
+import ./visits { card, open_river, route_shown, team, team_figure, text_of, tip_of }
 
 with test_tabs
 
@@ -12,22 +12,18 @@ fn open_drilled(number: RiverNumber, holes: [Str]) -> BrowserTab {
   tab
 }
 
-fn tip(tab: BrowserTab, name: Str) -> Text { tab.attribute(card(name), "data-tip") else "" }
-
-fn risk(tab: BrowserTab) -> Text { text_of(tab, "#team-3 span:nth-of-type(2) b") }
-
 test "with five cards of a stretch under 14, the ferryman counts on the sixth" {
   tab = open_drilled(296, ["B1", "C1", "D1", "E1", "F1"])
-  expect tip(tab, "A1").starts_with("A1 holds 3 horses: 100% passing, 100% stopping.")
+  expect tip_of(tab, "A1").starts_with("A1 holds 3 horses: 100% passing, 100% stopping.")
   expect any it in 14..=24 {
     tab.name_of(card("A1")) == "A1: perhaps {it} thick, on the route"
   }
 
-  expect risk(tab).cut('%').0.to_int() is some(percent) and percent < 48
+  expect team_figure(tab, 3, :risk).cut('%').0.to_int() is some(percent) and percent < 48
 
   tab.click(team(4))
-  expect tip(tab, "A1").starts_with("A1 holds 4 horses: 100% passing, ")
-  expect not tip(tab, "A1").contains("100% stopping")
+  expect tip_of(tab, "A1").starts_with("A1 holds 4 horses: 100% passing, ")
+  expect not tip_of(tab, "A1").contains("100% stopping")
   tab.click(card("A1"))
   expect tab.name_of(card("A1")).starts_with("A1: 14 thick") and text_of(tab, ".purse") == "6 coins"
 }
@@ -35,12 +31,12 @@ test "with five cards of a stretch under 14, the ferryman counts on the sixth" {
 test "he does so at the other side of the river too" {
   tab = open_drilled(247, ["A1", "B1", "C1", "D1", "E1"])
   expect route_shown(tab).starts_with("F")
-  expect tip(tab, "F1").starts_with("F1 holds 3 horses: 100% passing, 100% stopping.")
+  expect tip_of(tab, "F1").starts_with("F1 holds 3 horses: 100% passing, 100% stopping.")
 }
 
 test "with only four of them known, he makes nothing of the promise" {
   tab = open_drilled(296, ["B1", "C1", "D1", "E1"])
   expect tab.name_of(card("A1")).starts_with("A1: perhaps 13 thick")
-  expect tip(tab, "A1").starts_with("A1 holds 3 horses: 80% passing, 30% stopping.")
-  expect risk(tab) == "52%"
+  expect tip_of(tab, "A1").starts_with("A1 holds 3 horses: 80% passing, 30% stopping.")
+  expect team_figure(tab, 3, :risk) == "52%"
 }

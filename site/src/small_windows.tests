@@ -1,30 +1,20 @@
 // Plays in the windows that are left when a browser is zoomed far in.
 import test_tabs { BrowserTab, css, wait }
 import ./rules/river
-import ./visits { card, haul, is_in_view, open_river, steer, text_of }
+import ./visits { card, haul, is_in_view, open_in_window, scroll_to, steer, text_of }
 
 with test_tabs
 
-fn open_in(width: Int, height: Int) -> BrowserTab {
-  tab = open_river(7)
-  tab.set_reduced_motion(true)
-  tab.set_frame_rate(1)
-  tab.resize(width, height)
-  tab
-}
-
-// Turns the wheel until the card is just under where the top bar may float.
-fn scroll_to(tab: BrowserTab, name: Str) {
-  tab.scroll_by(css("html"), 0.0, tab.bounding_box(card(name)).y - 40.0)
-}
+// This far down the window is just under where the top bar may float.
+const below_top_bar = 40.0
 
 test "zoomed far in, each card can be seen and picked, and a haul and a deal made" {
   set_time_limit(120s)
   (width, height) = each((455, 217), (480, 237), (320, 256), (533, 300), (320, 200))
-  tab = open_in(width, height)
+  tab = open_in_window(width, height)
   tab.click("Steer")
   for spot in river.spots {
-    if spot.lane == 0 { scroll_to(tab, spot.name()) }
+    if spot.lane == 0 { scroll_to(tab, spot.name(), below_top_bar) }
     expect is_in_view(tab, spot.name(), height)
     tab.click(card(spot.name()))
     expect text_of(tab, ".news") == "The route now goes by {spot.name()}."
@@ -48,13 +38,13 @@ test "zoomed far in, each card can be seen and picked, and a haul and a deal mad
 fn open_in_each_size() -> (BrowserTab, Int) {
   (width, height) =
     each((320, 200), (539, 200), (539, 359), (320, 360), (539, 360), (540, 200), (1400, 200))
-  (open_in(width, height), height)
+  (open_in_window(width, height), height)
 }
 
 // The wheel and the arrow keys each have to be able to show a whole card.
 fn expect_every_stretch_in_reach(tab: BrowserTab, height: Int) {
   for stretch in 1..=12 {
-    scroll_to(tab, "A{stretch}")
+    scroll_to(tab, "A{stretch}", below_top_bar)
     expect is_in_view(tab, "A{stretch}", height) and is_in_view(tab, "F{stretch}", height)
   }
 
@@ -120,7 +110,7 @@ test "in any small window, each dialog can be used by scrolling up and down" {
 }
 
 test "where the controls have to scroll, the news keeps all of its lines" {
-  tab = open_in(320, 700)
+  tab = open_in_window(320, 700)
   whole = tab.bounding_box(css(".news")).height
   tab.resize(320, 360)
   expect tab.bounding_box(css(".news")).height >= whole

@@ -20,7 +20,19 @@ pub fn open_river(number: RiverNumber, bell: Bell = :church) -> BrowserTab {
   tab
 }
 
+// Opens river 7 in a window of this size, with a picture that settles at once.
+pub fn open_in_window(width: Int, height: Int) -> BrowserTab {
+  tab = open_river(7)
+  tab.set_reduced_motion(true)
+  tab.set_frame_rate(1)
+  tab.resize(width, height)
+  tab
+}
+
 pub fn card(name: Str) -> Text { css("#card-{at(name).index()}") }
+
+// The tip that a card would show, or "" if it has none.
+pub fn tip_of(tab: BrowserTab, name: Str) -> Text { tab.attribute(card(name), "data-tip") else "" }
 
 pub fn text_of(tab: BrowserTab, selector: Str) -> Text { tab.texts(css(selector)).join(" | ") }
 
@@ -35,6 +47,27 @@ pub fn color_on(tab: BrowserTab, name: Str, right: F64, down: F64) -> Text {
 }
 
 pub fn team(horses: Int) -> Text { css("#team-{horses}") }
+
+// Under its name, a team's button has these lines, each with a label and a figure.
+pub type TeamLine = load | risk | in_time
+
+fn TeamLine.selector(self) -> Text { "span:nth-of-type({Int(self) + 1})" }
+
+pub fn team_line(horses: Int, line: TeamLine) -> Text { css("#team-{horses} {line.selector()}") }
+
+pub fn team_figure(tab: BrowserTab, horses: Int, line: TeamLine) -> Text {
+  text_of(tab, "#team-{horses} {line.selector()} b")
+}
+
+// That line's figure for each team, or only for those whose figure has this tone, such as "good".
+pub fn team_figures(tab: BrowserTab, line: TeamLine, tone: Str? = none) -> List<Text> {
+  tab.texts(css(".team {line.selector()} b{tone.map(it => ".{it}") else ""}"))
+}
+
+// Turns the wheel until the card is this far down the window.
+pub fn scroll_to(tab: BrowserTab, name: Str, top: F64) {
+  tab.scroll_by(css("html"), 0.0, tab.bounding_box(card(name)).y - top)
+}
 
 pub fn is_on_screen(place: BoundingBox, height: Int) -> Bool {
   0.0 <= place.y <= F64(height) - place.height
@@ -64,6 +97,13 @@ pub fn tallies(tab: BrowserTab) -> Text {
   said
 }
 
+pub fn deal_river(tab: BrowserTab, number: Int, bell: Str = "Church bell") {
+  tab.click("New crossing")
+  tab.click(bell)
+  tab.type("River number", "{number}")
+  tab.click("Deal the river")
+}
+
 // Hauls with this team, and waits until the sledge has come to rest.
 pub fn haul(tab: BrowserTab, horses: Int) {
   tab.click(team(horses))
@@ -85,9 +125,14 @@ pub fn plank(tab: BrowserTab, names: [Str]) {
   tab.click("Drill")
 }
 
-// Crosses river 7 in five days, by way of C1 to C4 and then D5 to D10, E11 and E12.
-pub fn deliver(tab: BrowserTab) {
+// Flags a way over river 7.
+pub fn steer_to_deliver(tab: BrowserTab) {
   steer(tab, ["C1", "C2", "C3", "C4", "D5", "D6", "D7", "D8", "D9", "D10", "E11", "E12"])
+}
+
+// Crosses river 7 by that way, in five days.
+pub fn deliver(tab: BrowserTab) {
+  steer_to_deliver(tab)
   for horses in [3, 3, 3, 3, 2] { haul(tab, horses) }
 }
 

@@ -8,7 +8,7 @@ import ../rules/chart { Fate }
 import ../rules/logbook { Choices, Logbook }
 import ../rules/river
 import ../rules/team { Bell, Team }
-import ../visits { card, haul, open_river, plank, steer }
+import ../visits { card, haul, open_in_window, plank, steer }
 import ./reader { Reader, Writing }
 
 data Proofreader {}
@@ -19,14 +19,6 @@ Proofreader is Reader {
 }
 
 with test_tabs, Reader = Proofreader {}
-
-fn open_at(width: Int, height: Int) -> BrowserTab {
-  tab = open_river(7)
-  tab.set_reduced_motion(true)
-  tab.set_frame_rate(1)
-  tab.resize(width, height)
-  tab
-}
 
 fn next_frame() -> List<Writing> {
   wait(1s)
@@ -45,7 +37,7 @@ fn expect_legible(figures: [Str]) {
 }
 
 test "the card that broke shows its thickness and its margin" {
-  tab = open_at(each(1280, 390), 800)
+  tab = open_in_window(each(1280, 390), 800)
   steer(tab, ["E1"])
   haul(tab, 3)
   expect_legible(["9", "3 too heavy"])
@@ -55,7 +47,7 @@ test "the card that broke shows its thickness and its margin" {
 }
 
 test "on a phone, the sledge's tags leave the range behind it clear" {
-  tab = open_at(390, 800)
+  tab = open_in_window(390, 800)
   haul(tab, 3)
   tab.click(visits.team(2))
   expect next_frame().count(it => it.text == "15+") == 2
@@ -63,14 +55,14 @@ test "on a phone, the sledge's tags leave the range behind it clear" {
 }
 
 test "on a phone, the stops' tags are clear of drilled cards' numbers" {
-  tab = open_at(390, 800)
+  tab = open_in_window(390, 800)
   for name in ["B1", "B2", "B3"] { tab.click(card(name)) }
   expect_legible(["16%", "46%", "33%", "23", "21", "20"])
 }
 
 test "planks leave a guess, a thickness and the longest range clear" {
   set_time_limit(120s)
-  tab = open_at(each(1280, 390, 320), 800)
+  tab = open_in_window(each(1280, 390, 320), 800)
   steer(tab, ["E1", "E2", "E3"])
   tab.click(card("F1"))
   plank(tab, ["E1", "F1"])
@@ -92,7 +84,7 @@ test "planks leave a guess, a thickness and the longest range clear" {
 
 // The reader can't see what lies over the canvas, so the ring has to be part of the picture.
 test "the ring round the card that's pointed at or tabbed to goes under its tag" {
-  tab = open_at(1280, 800)
+  tab = open_in_window(1280, 800)
   if each(true, false) { tab.hover(card("C2")) } else { tab.press_in(card("C1"), "right") }
 
   expect_legible(["stop 46%"])
@@ -154,7 +146,7 @@ test "the crossings that are proofread end in each of the three ways" {
 test "on every day of many crossings, and at their ends, each figure can be read" {
   set_time_limit(120s)
   (width, height) = each((1280, 800), (390, 800))
-  tab = open_at(width, height)
+  tab = open_in_window(width, height)
   var found = List<Text>()
 
   // Stet keeps a record of every pixel that a run reads, so each run has just six crossings.
@@ -173,7 +165,7 @@ test "on every day of many crossings, and at their ends, each figure can be read
 // With reduced motion the picture is always of the same instant, so this one lets it run.
 test "the ringing bell, the ripples and the drifting cards never reach a figure" {
   set_time_limit(120s)
-  tab = open_at(each(1280, 390), 800)
+  tab = open_in_window(each(1280, 390), 800)
   tab.set_reduced_motion(false)
   ends = endings(each(false, true))
   for fate in [Fate.delivered, Fate.sunk, Fate.thawed] {
@@ -185,7 +177,7 @@ test "the ringing bell, the ripples and the drifting cards never reach a figure"
 }
 
 test "planks that drift in the thaw leave their numbers clear, on the smallest picture" {
-  tab = open_at(568, 320)
+  tab = open_in_window(568, 320)
   for book in endings(true).filter(it => it.crossing.game().chart.fate == :thawed) {
     tab.store(:local, "logbook", json.encode(book))
     expect_legible([])
@@ -194,7 +186,7 @@ test "planks that drift in the thaw leave their numbers clear, on the smallest p
 
 test "a long margin in the last lane isn't cut off by the edge of a phone" {
   // Five horses weigh 17 with the great bell, and river 167 is 4 thick at F1.
-  tab = open_at(390, 800)
+  tab = open_in_window(390, 800)
   tab.visit("/?river=167&bell=great")
   steer(tab, ["F1"])
   haul(tab, 5)
