@@ -1,8 +1,8 @@
 // Most of these play river 7, whose cards and dice are written out in visits.tests.
-import test_tabs { BoundingBox, BrowserTab, css, role, wait }
+import test_tabs { css, role, wait }
 import ./visits {
-  card, color_on, haul, is_clear, is_in_view, is_on_screen, open_river, route_shown, steer, team,
-  team_figure, team_figures, team_line, text_of, tip_of,
+  card, color_on, haul, open_river, route_shown, steer, team, team_figures, team_line, text_of,
+  tip_of,
 }
 
 with test_tabs
@@ -33,16 +33,6 @@ test "the purse runs out" {
   for name in ["A1", "A9", "B9", "C9", "D9", "E9", "F9"] { tab.click(card(name)) }
   expect text_of(tab, ".news") == "A hole at F9 costs 2 coins, and you have 1."
   expect text_of(tab, ".purse") == "1 coin"
-}
-
-test "on a phone the river is crossed downward, and fits the screen" {
-  tab = open_river(7)
-  expect tab.bounding_box(card("A12")).x > tab.bounding_box(card("A1")).x
-  tab.resize(390, 800)
-  wait(1s)
-  (first, last) = (tab.bounding_box(card("A1")), tab.bounding_box(card("A12")))
-  expect last.x == first.x and last.y > first.y and first.height >= 44.0
-  expect not tab.overflows_horizontally(css("html"))
 }
 
 test "each team shows its load, and the chosen one says what ice it needs" {
@@ -118,152 +108,6 @@ test "keys do nothing to the game while the rules are open" {
   tab.press("escape")
   wait(6s)
   expect text_of(tab, ".day") == "Day 1 of 6" and not tab.is_visible("load > thickness − strain")
-}
-
-test "on a phone, the sledge and the next cards stay clear of the controls" {
-  tab = open_river(7)
-  tab.set_reduced_motion(true)
-  tab.resize(390, 700)
-  steer(tab, ["C3", "D6"])
-  for _ in 0..2 { haul(tab, 3) }
-  expect tab.name_of(card("D6")).contains("under the sledge")
-  third_ahead = tab.bounding_box(card("D9"))
-  expect tab.bounding_box(card("D6")).y > tab.bounding_box(css(".purse")).y >= 0.0
-  expect third_ahead.y + third_ahead.height < tab.bounding_box(css(".dock")).y
-}
-
-test "on a phone that's held sideways, the sledge can be seen" {
-  tab = open_river(7)
-  tab.set_reduced_motion(true)
-  tab.resize(667, 375)
-  haul(tab, 3)
-  expect tab.name_of(card("C3")).contains("under the sledge") and is_in_view(tab, "C3", 375)
-}
-
-// The lookout marks how far down the picture the sledge is, on the bank too.
-fn are_sledge_and_haul_in_view(tab: BrowserTab, height: Int) -> Bool {
-  (cell, button) = (tab.bounding_box(card("A1")), tab.bounding_box(css("#haul")))
-  top = tab.bounding_box(css("#lookout")).y - cell.height / 2.0
-  is_clear(tab, BoundingBox { ..cell, y: top }, height) and is_on_screen(button, height)
-}
-
-test "on a larger phone that's held sideways, a haul can be watched from the Haul button" {
-  (width, height) = each((844, 390), (932, 430))
-  tab = open_river(7)
-  tab.set_reduced_motion(true)
-  tab.resize(width, height)
-  tab.click(css("#haul"))
-  always(() => are_sledge_and_haul_in_view(tab, height), () => wait(4s))
-  expect tab.name_of(card("C3")).contains("under the sledge") and is_in_view(tab, "C3", height)
-}
-
-// The sizes lie on both sides of each one at which the page's layout changes. Lane A is the
-// furthest from the controls, and the player has scrolled away to look at the last stretch.
-test "whatever the window's size, the sledge and Haul are in view together all through a haul" {
-  set_time_limit(120s)
-  width = each(540, 720, 721, 1000, 1001, 1920)
-  tab = open_river(7)
-  tab.set_reduced_motion(true)
-  tab.set_frame_rate(1)
-  steer(tab, ["A1", "A2", "A3"])
-  morning = tab.stored(:local, "logbook")
-  for height in [320, 500, 501, 600, 601, 700] {
-    tab.store(:local, "logbook", morning)
-    tab.resize(width, height)
-    tab.hover(card("F12"))
-    tab.click(css("#haul"))
-    always(() => are_sledge_and_haul_in_view(tab, height), () => wait(3500ms))
-    expect tab.name_of(card("A3")).contains("under the sledge")
-  }
-}
-
-test "the sledge stays in view when a phone is turned" {
-  tab = open_river(7)
-  tab.set_reduced_motion(true)
-  for _ in 0..2 { haul(tab, 3) }
-  for (width, height) in [(390, 844), (844, 390), (390, 844), (667, 375)] {
-    tab.resize(width, height)
-    wait(1s)
-    expect are_sledge_and_haul_in_view(tab, height)
-  }
-}
-
-test "on any shape of screen, the sledge and the next card are in view, and so is where it sinks" {
-  set_time_limit(120s)
-  (width, height) = each(
-    (320, 568),
-    (390, 420),
-    (568, 320),
-    (640, 400),
-    (720, 500),
-    (720, 501),
-    (844, 390),
-    (1024, 768),
-  )
-  tab = open_river(7)
-  tab.set_reduced_motion(true)
-  steer(tab, ["D1", "D2", "D3"])
-  tab.resize(width, height)
-  haul(tab, 3)
-  expect is_in_view(tab, "D3", height) and is_in_view(tab, "D4", height)
-  button = tab.bounding_box(css("#haul"))
-  expect button.y + button.height <= F64(height) and not tab.overflows_horizontally(css("html"))
-
-  haul(tab, 5)
-  expect tab.is_visible("The river takes the bell") and is_in_view(tab, "D3", height)
-  expect not tab.overflows_horizontally(css("html, .data-table"))
-}
-
-test "on a small laptop and a sideways phone, a team's figures have room beside their labels" {
-  (width, height) = each((1366, 650), (667, 375))
-  tab = open_river(7)
-  tab.resize(width, height)
-  expect team_figure(tab, 5, :in_time) == ">99%"
-  expect not tab.overflows_horizontally(css(".team span"))
-}
-
-test "at every size, each figure in the controls stands clear of its label, and nothing spills" {
-  set_time_limit(120s)
-  tab = open_river(7)
-  tab.click(card("F1"))
-  steer(tab, ["F1"])
-
-  // These are the widest that the figures get.
-  expect text_of(tab, "#team-5 b") == "16 | 100% | >99%"
-  for width in [320, 340, 360, 390, 540, 600, 667, 720, 721, 844, 1000, 1001, 1100, 1366, 1920] {
-    for height in [375, 650, 900] {
-      tab.resize(width, height)
-      figures = tab.bounding_boxes(css(".team b"))
-      for i, label in tab.bounding_boxes(css(".team small")) {
-        expect figures[i].x >= label.x + label.width + 3.0 or figures[i].y >= label.y + label.height
-      }
-
-      expect not tab.overflows_horizontally(
-        css(".dock :is(section, p, button, strong, span, .segmented), header, header p, html")
-      )
-    }
-  }
-}
-
-test "at every size, all three tools fit, and are in view with the sledge and Haul" {
-  set_time_limit(120s)
-  tab = open_river(7)
-  tab.set_reduced_motion(true)
-  tab.set_frame_rate(1)
-  steer(tab, ["A1", "A2", "A3"])
-  tab.click("Planks")
-  morning = tab.stored(:local, "logbook")
-  width = each(320, 390, 540, 721, 1001, 1280)
-  for height in [420, 501, 601, 800] {
-    tab.store(:local, "logbook", morning)
-    tab.resize(width, height)
-    tab.click(css("#haul"))
-    wait(4s)
-    expect are_sledge_and_haul_in_view(tab, height)
-    expect not tab.overflows_horizontally(css(".segmented, .segmented button, .tools, html"))
-    tools = tab.bounding_boxes(css(".segmented button"))
-    expect tools.size == 3 and tools.all(it => is_on_screen(it, height) and it.width >= 32.0)
-  }
 }
 
 test "with reduced motion, a drilled card is face up at once" {

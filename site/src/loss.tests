@@ -31,6 +31,18 @@ fn open_with_save(saved: Str, address: Str = "/") -> BrowserTab {
 
 fn message(tab: BrowserTab) -> Text { text_of(tab, ".loss p") }
 
+test "a damaged save gives a fresh crossing" {
+  tab = open_river(7)
+  tab.store(
+    :local,
+    "logbook",
+    `{"crossing":{"river":7,"bell":"church","moves":[{"haul":[9,{"lanes":[0]}]}]}}`,
+  )
+  tab.reload()
+  tab.click(card("C1"))
+  expect text_of(tab, ".gauges p") == "Day 1 of 6 | 11 coins"
+}
+
 test "a crossing that can't be read gives way to a new one, and the tally is kept" {
   damaged = sunk_save().replace("haul", "skate")
   is_by_link = each(false, true)

@@ -247,18 +247,6 @@ test "a broken link says so, and changes nothing" {
   expect text_of(tab, ".crossing") == "Church bell, river 7"
 }
 
-test "a damaged save gives a fresh crossing" {
-  tab = open_river(7)
-  tab.store(
-    :local,
-    "logbook",
-    `{"crossing":{"river":7,"bell":"church","moves":[{"haul":[9,{"lanes":[0]}]}]}}`,
-  )
-  tab.reload()
-  tab.click(card("C1"))
-  expect text_of(tab, ".gauges p") == "Day 1 of 6 | 11 coins"
-}
-
 test "a tab that has fallen behind doesn't deal over a crossing that it never showed" {
   tab = open_river(7)
   steer(tab, ["E1"])
