@@ -58,6 +58,19 @@ test "a team's risk and pace are those of its dice, once the cards ahead are kno
     == "F1 holds 2 horses: 100% passing, 0% stopping. The dice stop you here 50% of the time."
 }
 
+test "each team's risk and pace are marked as good, fair or poor" {
+  tab = open_river(7)
+  expect team_figures(tab, :risk)[..3] == ["2%", "11%", "29%"]
+  expect team_figures(tab, :risk, tone: "good") == ["2%"]
+  expect team_figures(tab, :risk, tone: "fair") == ["11%"]
+  expect team_figures(tab, :risk, tone: "poor") == team_figures(tab, :risk)[2..]
+
+  expect team_figures(tab, :in_time) == ["0%", "<1%", "70%", ">99%", ">99%"]
+  expect team_figures(tab, :in_time, tone: "poor") == ["0%", "<1%"]
+  expect team_figures(tab, :in_time, tone: "fair") == ["70%"]
+  expect team_figures(tab, :in_time, tone: "good") == [">99%", ">99%"]
+}
+
 test "a card that bears four horses is on their route, and five are led round it" {
   tab = open_river(7)
   tab.click(card("C10"))
@@ -78,6 +91,21 @@ test "flags bend the route for free, and clearing them gives it back" {
     and color_on(tab, "C5", -36.5, 10.0) != "#ffc94d"
   tab.click("Clear flags")
   expect route_shown(tab) == "CCCCCCCCCCCC"
+}
+
+test "a flag is pulled up by picking it again, and the news tells of that and of clearing them" {
+  tab = open_river(7)
+  tab.click("Steer")
+  tab.click(card("A1"))
+  expect route_shown(tab) == "AAAAAAAAAAAA" and tab.is_visible("Clear flags")
+  tab.click(card("A1"))
+  expect text_of(tab, ".news") == "You pull up the flag at A1."
+  expect route_shown(tab) == "CCCCCCCCCCCC" and not tab.is_visible("Clear flags")
+
+  tab.click(card("F6"))
+  tab.click("Clear flags")
+  expect text_of(tab, ".news") == "The route is the ferryman’s again."
+  expect text_of(tab, ".purse") == "12 coins"
 }
 
 test "a day can be played with the keyboard alone" {

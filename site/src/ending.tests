@@ -1,4 +1,4 @@
-import test_tabs { BrowserTab, css, wait }
+import test_tabs { BrowserTab, css, open_tab, role, wait }
 import ./visits {
   card, color_on, deliver, haul, open_river, plank, steer, steer_to_deliver, text_of,
 }
@@ -54,6 +54,37 @@ test "a team that's too slow is caught by the thaw" {
   expect text_of(tab, ".verdict h2") == "The thaw has come" and text_of(tab, ".day") == "Day 6 of 6"
   expect text_of(tab, ".verdict > p")
     == "The ice goes out with the sledge 7 stretches short of the bank. The closest call was C2, with 8 to spare."
+}
+
+test "a sledge that never leaves the bank is caught by the thaw, and has no table" {
+  set_time_limit(120s)
+
+  // A link that names no bell gives the church bell.
+  tab = open_tab("/?river=62")
+  tab.set_frame_rate(1)
+  for pips in [2, 2, 1, 2, 1, 1] {
+    haul(tab, 1)
+    expect text_of(tab, ".news")
+      == "You roll {pips}, too few to move. The sledge is still on the near bank."
+  }
+
+  expect text_of(tab, ".verdict h2") == "The thaw has come"
+  expect text_of(tab, ".verdict > p") == "The sledge never left the bank. Perhaps next winter."
+  expect tab.count(css(".margins, table")) == 0
+  expect text_of(tab, ".tally") == "Church bell: 0 of 1 delivered"
+  tab.reload()
+  expect text_of(tab, ".news") == "Every card is face up now."
+}
+
+test "the table can be sorted by how close each card came, either way" {
+  tab = open_river(7)
+  steer(tab, ["D1", "D2", "D3"])
+  for horses in [3, 5] { haul(tab, horses) }
+  expect column(tab, 1) == "D1, D2, D3"
+  for order in ["D3, D1, D2", "D2, D1, D3"] {
+    tab.click(role(:button, "How close it came"))
+    expect column(tab, 1) == order
+  }
 }
 
 test "no card is turned over until the last haul has been shown" {

@@ -67,6 +67,16 @@ test "when the tally can't be read either, the page says that both start afresh"
   expect message(tab) == "" and tab.stored(:local, "logbook.unread") == damaged
 }
 
+test "a second save that can't be read is kept beside the first" {
+  tab = open_with_save("first")
+  tab.click(card("C1"))
+  tab.close()
+  later = open_with_save("second")
+  later.click(card("C1"))
+  expect later.stored(:local, "logbook.unread") == "first"
+  expect later.stored(:local, "logbook.unread.2") == "second"
+}
+
 test "a first visit says nothing of a save" {
   expect open_tab(each("/", "/?river=9")).count(css(".loss")) == 0
 }

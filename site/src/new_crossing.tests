@@ -22,6 +22,17 @@ test "a new crossing starts afresh, even in the middle of a haul" {
   expect text_of(tab, ".news").starts_with("Get the bell to the church in 6 days.")
 }
 
+test "a tool and a team alone bring no warning, and a deal puts both back" {
+  tab = open_river(7)
+  for target in ["Planks", team(5), "New crossing"] { tab.click(target) }
+  expect tab.is_visible("A new crossing") and not tab.has_text(css("dialog"), "gives up")
+  tab.type("River number", "9")
+  tab.click("Deal the river")
+  expect text_of(tab, ".crossing") == "Church bell, river 9"
+  expect text_of(tab, ".tools [aria-pressed=true]") == "Drill"
+  expect text_of(tab, "#haul") == "Haul with 3 horses"
+}
+
 test "a mistyped river isn't dealt, and canceling keeps the crossing" {
   tab = open_river(7)
   tab.click(card("C2"))
@@ -230,6 +241,19 @@ test "a link asks before it replaces a crossing that's under way" {
   tab.visit("/?river=8&bell=chapel")
   tab.click("Give it up")
   expect text_of(tab, ".crossing") == "Chapel bell, river 8"
+}
+
+test "a link to the same river asks nothing, unless it's for another bell" {
+  tab = open_river(7)
+  tab.click(card("C1"))
+  tab.visit("/?river=7")
+  expect tab.count(css("dialog")) == 0 and text_of(tab, ".purse") == "11 coins"
+
+  tab.visit("/?river=7&bell=great")
+  expect tab.has_text(css("dialog"), "Give up your crossing for river 7?")
+  tab.click("Give it up")
+  expect text_of(tab, ".crossing, .purse") == "Great bell, river 7 | 12 coins"
+  expect tallies(tab) == "Not tried yet | 0 of 1 delivered | Not tried yet"
 }
 
 test "a link asks before it pulls up flags, though no move has been made" {

@@ -28,6 +28,19 @@ test "with five cards of a stretch under 14, the ferryman counts on the sixth" {
   expect tab.name_of(card("A1")).starts_with("A1: 14 thick") and text_of(tab, ".purse") == "6 coins"
 }
 
+test "he counts on it in the chances with planks too, and the card stays a guess under them" {
+  tab = open_drilled(296, ["B1", "C1", "D1", "E1", "F1"])
+  for target in [team(4), "Planks"] { tab.click(target) }
+  expect tip_of(tab, "A1")
+    == "A1 holds 4 horses: 100% passing, 10% stopping. "
+      + "With planks, for 2 coins: 100% passing, 100% stopping. "
+      + "The dice stop you here 3% of the time."
+
+  tab.click(card("A1"))
+  expect text_of(tab, ".purse") == "5 coins"
+  expect tab.name_of(card("A1")) == "A1: perhaps 14 thick, planked, on the route"
+}
+
 test "he does so at the other side of the river too" {
   tab = open_drilled(247, ["A1", "B1", "C1", "D1", "E1"])
   expect route_shown(tab).starts_with("F")
