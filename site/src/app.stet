@@ -10,6 +10,7 @@ import ./help { Help }
 import ./keys { Order }
 import ./loss { LossNotice }
 import ./new_crossing { NewCrossing }
+import ./picture/layout { Layout }
 import ./picture/reader { Nobody, Reader }
 import ./play
 import ./speaker { Speaker, WebAudio }
@@ -42,10 +43,18 @@ fn hear_key(event: KeyEvent) {
 }
 
 view Page() {
-  <main class="game" on.keydown={hear_key(event)}>
+  <main
+    class="game"
+    style.--wide-picture-shape="{Layout.wide.width / Layout.wide.height}"
+    on.keydown={hear_key(event)}
+  >
     <TopBar on.new_crossing={obey(:new_crossing)} on.help={obey(:help)}/>
     <Board/>
-    <div class="dock" class.floating={play.revealed is none}>
+    <div
+      class="dock"
+      class.floating={play.revealed is none}
+      class.with-notice={dealer.logbook.loss is not none}
+    >
       <LossNotice/>
       <p class="news" role="status">{play.news else story.opening(play.chart)}</p>
       if play.revealed is none {

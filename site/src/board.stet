@@ -12,9 +12,8 @@ import ./rules/chart { plank_price }
 import ./rules/river { Spot }
 import ./words
 
-// The style sheets have the same query.
-const small_screen =
-  "(max-width: 720px), (max-height: 500px), (max-width: 1000px) and (max-height: 600px)"
+// This is a copy of the query for "Upright" in layouts.css, which describes the layouts.
+const upright = "(width <= 720px), (height <= 500px), (width <= 1000px) and (height <= 600px)"
 
 const landscape = "(orientation: landscape)"
 
@@ -37,7 +36,7 @@ live scene = Scene {
 }
 
 fn fitting_layout() -> Layout {
-  if Window.matches_media(small_screen) { :tall } else { :wide }
+  if Window.matches_media(upright) { :tall } else { :wide }
 }
 
 task follow_window {

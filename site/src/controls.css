@@ -125,41 +125,6 @@ h2 b {
   font-weight: 700;
 }
 
-@media (max-width: 1000px), (max-height: 500px) {
-  .controls { grid-template-columns: repeat(2, minmax(0, 1fr)); }
-  .teams { grid-column: 1 / -1; }
-}
-
-@media (max-width: 720px), (max-height: 500px), (max-width: 1000px) and (max-height: 600px) {
-  .controls { gap: 6px 8px; }
-
-  section {
-    justify-content: end;
-    gap: 4px;
-    padding: 0;
-  }
-
-  .teams,
-  .hauling { justify-content: center; }
-
-  h2,
-  .hauling .hint { display: none; }
-
-  .hint { font-size: 0.72rem; }
-  .choices { gap: 3px; }
-
-  .team {
-    gap: 0;
-    padding: 3px 2px;
-    font-size: min(0.8rem, 3.9cqi);
-    line-height: 1.3;
-    text-align: center;
-  }
-
-  .team span { font-size: 0.62rem; letter-spacing: -0.02em; }
-  #haul { font-size: 0.9rem; }
-}
-
 /* What's chosen is filled in, so all of its words have to take the color that goes with the fill. */
 @media (forced-colors: active) {
   .team,

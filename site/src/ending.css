@@ -83,33 +83,3 @@ h2 {
   inset-block: 4px;
   background: currentColor;
 }
-
-@media (max-width: 900px) {
-  .ending { grid-template-columns: minmax(0, 1fr); }
-}
-
-@media (max-width: 720px), (max-height: 500px), (max-width: 1000px) and (max-height: 600px) {
-  .ending { display: contents; }
-
-  .verdict {
-    position: var(--bars);
-    bottom: 0;
-    gap: 6px;
-    padding: 10px 12px;
-    border-top: 1px solid var(--panel-edge);
-    border-radius: 0;
-    font-size: 0.9rem;
-  }
-
-  h2 { font-size: 1.4rem; }
-  .verdict .row { --gap: 4px; }
-  .verdict button { flex: auto; padding-inline: 6px; font-size: 0.8rem; }
-  .bar { display: none; }
-  .planked { float: none; display: block; width: fit-content; margin-inline: auto 0; padding: 0 2px; font-size: 0.6rem; }
-  .margins { padding-inline: 0; }
-  .margins :global(.data-table) { margin-inline: 0; padding-inline: 2px; }
-  .margins :global(:is(td, th)) { padding-inline: 4px; font-size: 0.8rem; }
-
-  /* The headings would otherwise push the margins off the side of a narrow phone. */
-  .margins :global(th:not([aria-sort$="scending"]) svg) { display: none; }
-}

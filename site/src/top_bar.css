@@ -63,28 +63,6 @@ h1 {
 .days .gone { background: var(--panel-edge); }
 .days .today { background: var(--gold); }
 
-@media (max-width: 1150px) {
-  .buttons span { display: none; }
-}
-
-@media (max-width: 720px), (max-height: 500px), (max-width: 1000px) and (max-height: 600px) {
-  /* The title scrolls away, and the day and the coins stay. */
-  header {
-    position: var(--bars);
-    top: -1.75rem;
-    z-index: 1;
-    background: var(--night);
-    gap: 2px 8px;
-    padding: 0 10px;
-  }
-
-  hgroup { flex: 1 0 100%; justify-content: space-between; gap: 6px; }
-  h1 { font-size: 1.3rem; }
-  .crossing { font-size: 0.72rem; }
-  .gauges { gap: 14px; margin-inline-end: auto; font-size: 0.9rem; }
-  .days { display: none; }
-}
-
 @media (forced-colors: active) {
   .purse :global(svg) { color: inherit; }
 }

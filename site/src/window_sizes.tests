@@ -8,6 +8,40 @@ import ./visits {
 
 with test_tabs
 
+// Tells the layouts of layouts.css apart by where the dock is, as the page opens.
+fn layout_shown(tab: BrowserTab) -> Text {
+  (board, dock) = (tab.bounding_box(css(".board")), tab.bounding_box(css(".dock")))
+  if dock.x >= board.x + board.width - 1.0 { return "sideways" }
+  if board.width > board.height { return "wide" }
+  if dock.y < board.y + board.height { "phone" } else { "zoomed" }
+}
+
+test "each window has the layout that layouts.css gives it, and the picture agrees" {
+  set_time_limit(120s)
+  (height, layouts) = each(
+    (359, "zoomed sideways sideways sideways sideways sideways"),
+    (360, "phone sideways sideways sideways sideways sideways"),
+    (500, "phone sideways sideways sideways sideways sideways"),
+    (501, "phone phone phone sideways sideways wide"),
+    (600, "phone phone phone sideways sideways wide"),
+    (601, "phone phone phone wide wide wide"),
+  )
+  tab = open_in_window(539, height)
+  var shown = List<Text>()
+  for width in [539, 540, 720, 721, 1000, 1001] {
+    tab.resize(width, height)
+    tab.reload()
+    shown.push(layout_shown(tab))
+
+    // The sheet hides the controls' headings just when it takes the picture to be upright.
+    is_upright = tab.bounding_box(card("A12")).y > tab.bounding_box(card("A1")).y
+    expect is_upright == (shown.last() != "wide")
+    expect is_upright != tab.is_visible(css("#teams-title"))
+  }
+
+  expect shown.join(" ") == layouts
+}
+
 test "on a phone the river is crossed downward, and fits the screen" {
   tab = open_river(7)
   expect tab.bounding_box(card("A12")).x > tab.bounding_box(card("A1")).x
