@@ -9,8 +9,8 @@
    Zoomed     under 540 wide and under 360 high     is upright  comes after it, and nothing floats
 
    The last three share the rules under "Upright", whose query is theirs put together. That query
-   has one copy, in src/board.stet, since the canvas has to be painted upright too and a style
-   sheet can't share a query with code. src/window_sizes.tests checks that they all agree.
+   has one copy, in src/board/stage.stet, since the canvas has to be painted upright too and a
+   style sheet can't share a query with code. src/window_sizes.tests checks that they all agree.
 
    The dock is `.floating` until the ending, and `.with-notice` while it's headed by the message
    about a lost save, which has to be in sight as the page opens.

@@ -2,7 +2,7 @@ import widgets/dialog
 import widgets/shortcuts
 import widgets/toasts
 import widgets/tooltips
-import ./board { Board }
+import ./board/board { Board }
 import ./controls { Controls }
 import ./dealer { Chance, Lottery }
 import ./ending { Ending }

@@ -1,6 +1,6 @@
 // Plays with a finger, which is held on a card to see its tip.
 import test_tabs { BrowserTab, css, open_blank_tab, role, wait }
-import ./visits { card, haul, is_on_screen, plank, scroll_to, steer, text_of, tip_of }
+import ../visits { card, haul, is_on_screen, plank, scroll_to, steer, text_of, tip_of }
 
 with test_tabs
 

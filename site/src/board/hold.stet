@@ -1,5 +1,7 @@
 // Tells a finger that's held on a card, to see its tip, from one that taps it or swipes over it.
-import ./rules/river { Spot }
+import widgets/floating
+import ../rules/river { Spot }
+import ./stage
 
 const hold_time = 500ms
 
@@ -33,4 +35,16 @@ task put_tip_away {
 
   await Window.wait_for(["pointerdown", "keydown"])
   @card = none
+}
+
+// The tooltips widget shows nothing to a finger. This goes above the card, where no hand hides it.
+pub view HeldTip(spot: Spot, said: Str) {
+  <floating.Panel
+    id="held-tip"
+    anchor={:element("#{stage.card_id(spot)}")}
+    placement={floating.Placement { side: :top, align: :center }}
+    popup_class="tip"
+  >
+    <div role="tooltip">{said}</div>
+  </floating.Panel>
 }

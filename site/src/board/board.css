@@ -9,14 +9,6 @@
   -webkit-touch-callout: none;
 }
 
-canvas {
-  position: absolute;
-  inset: 0;
-  width: 100%;
-  height: 100%;
-  border-radius: 14px;
-}
-
 .ice-card {
   position: absolute;
   min-width: 0;
@@ -39,12 +31,4 @@ canvas {
 
 .ice-card[aria-disabled="true"] {
   cursor: default;
-}
-
-/* This marks the sledge, and its margins are what should be in view around it. */
-#lookout {
-  position: absolute;
-  width: 1px;
-  height: 1px;
-  scroll-margin: 40px 0;
 }

@@ -1,8 +1,8 @@
 // Reads back the words and figures that are painted on the canvas. River 7 is in visits.tests.
 import test_tabs { BrowserTab, css, wait }
-import ./picture/reader { Nobody, Reader }
-import ./rules/river
-import ./visits { card, color_on, deliver, haul, open_river, plank, steer, team }
+import ../picture/reader { Nobody, Reader }
+import ../rules/river
+import ../visits { card, color_on, deliver, haul, open_river, plank, steer, team }
 
 with test_tabs, Reader = Nobody {}
 
