@@ -1,4 +1,5 @@
 import test_tabs { BrowserTab, css, open_tab, wait }
+import ./board/card_words
 import ./rules/game { Game }
 import ./rules/samples { at }
 import ./visits {
@@ -259,7 +260,8 @@ fn expect_advice_from(known: Chart, tab: BrowserTab, count: Team) {
   expect team_figures(tab, :risk) == plans.map(it => words.percent(it.risk))
   for spot in river.spots {
     said = tab.name_of(card(spot.name())).split_text(", ").list()[0]
-    expect said == "{spot.name()}: {words.card(known, guesses, spot, count).cut(',').0}"
+    expect said
+      == "{spot.name()}: {card_words.what_is_known(known, guesses, spot, count).cut(',').0}"
   }
 }
 

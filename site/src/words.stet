@@ -1,7 +1,7 @@
 // How the page puts things into words.
 import ./advice/belief { Belief }
 import ./rules/chart { Chart, Refusal, plank_price, plank_reach }
-import ./rules/ice { Burden, Clue }
+import ./rules/ice { Clue }
 import ./rules/river { Spot }
 import ./rules/team { Team }
 
@@ -58,30 +58,6 @@ pub fn footing(chart: Chart, spot: Spot, team: Team) -> Footing? {
   burden = chart.burden(spot, team)
   if clue.verdict(burden) == :breaks { return :rotten }
   if clue.verdict(burden.stopped()) == :breaks { :passable } else { :firm }
-}
-
-// All that a card shows, for someone who can't see the picture.
-pub fn card(chart: Chart, belief: Belief, spot: Spot, team: Team) -> Text {
-  clue = chart.clue(spot)
-  if footing(chart, spot, team) is some(known) { return "{clue.least} thick, {known.label}" }
-  if not clue.is_blank() { return "{clue_label(clue)} thick" }
-  if guess_at(belief, spot) is some(guess) { "perhaps {guess} thick" } else { "face down" }
-}
-
-pub fn odds(chart: Chart, belief: Belief, spot: Spot, team: Team) -> Text {
-  "{spot.name()} holds {horses(team)}: {chances(belief, spot, chart.burden(spot, team))}."
-}
-
-// What the odds would be, for a card that has no planks yet.
-pub fn odds_with_planks(chart: Chart, belief: Belief, spot: Spot, team: Team) -> Text {
-  eased = chart.burden(spot, team).planked()
-  "With planks, for {coins(plank_price)}: {chances(belief, spot, eased)}."
-}
-
-fn chances(belief: Belief, spot: Spot, burden: Burden) -> Text {
-  passing = percent(belief.chance_to_hold(spot, burden))
-  stopping = percent(belief.chance_to_hold(spot, burden.stopped()))
-  "{passing} passing, {stopping} stopping"
 }
 
 pub type Closeness = easy | close | broken

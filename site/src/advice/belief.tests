@@ -1,6 +1,6 @@
+import ../board/card_words
 import ../rules/game { Game }
 import ../rules/samples { at, river_of }
-import ../words
 
 test "a thin hole lowers the guess at its neighbors, less so further off, and not at all far away" {
   var game = Game(river_of(5), :church)
@@ -73,6 +73,6 @@ test "however thin the ice around it, he names 14 or more for the only way throu
     chart.clues[spot.index()] = if spot == way { Clue {} } else { Clue.exactly(thin) }
   }
 
-  said = words.card(chart, Belief(chart), way, 3)
+  said = card_words.what_is_known(chart, Belief(chart), way, 3)
   expect any guess in 14..=24 { said == "perhaps {guess} thick" }
 }

@@ -1,6 +1,8 @@
 // Tells a finger that's held on a card, to see its tip, from one that taps it or swipes over it.
 import widgets/floating
+import ../play
 import ../rules/river { Spot }
+import ./card_words
 import ./stage
 
 const hold_time = 500ms
@@ -38,7 +40,9 @@ task put_tip_away {
 }
 
 // The tooltips widget shows nothing to a finger. This goes above the card, where no hand hides it.
-pub view HeldTip(spot: Spot, said: Str) {
+pub view HeldTip(spot: Spot) {
+  said = card_words.tip(stage.scene, play.tool, spot) else return
+
   <floating.Panel
     id="held-tip"
     anchor={:element("#{stage.card_id(spot)}")}

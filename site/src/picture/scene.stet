@@ -4,7 +4,6 @@ import ../rules/chart { Chart }
 import ../rules/review { Margin }
 import ../rules/river { River, Spot }
 import ../rules/team { Team }
-import ../rules/team { Team }
 import ./layout { Layout, Point }
 
 // All that the picture shows.
@@ -42,6 +41,11 @@ pub fn Scene.brightness(self, spot: Spot) -> F64 {
 // It's true of no card unless a nearer one could be planked right now.
 pub fn Scene.is_too_far_for_planks(self, spot: Spot) -> Bool {
   not @plank_sites.is_empty() and @chart.plank_refusal(spot) == :too_far
+}
+
+// Whether it's one of the route's cards that the sledge has yet to reach.
+pub fn Scene.is_on_route(self, spot: Spot) -> Bool {
+  not @chart.is_over() and @plan.route.passes(spot) and spot.stretch >= @chart.trail.size
 }
 
 pub fn Scene.is_under_sledge(self, spot: Spot) -> Bool { @chart.underfoot()?.spot == spot }
