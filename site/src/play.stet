@@ -50,8 +50,7 @@ pub live margins = @revealed.map(cards => review.margins(@chart, cards)) else []
 
 pub live belief = Belief(@chart)
 
-pub live flags_ahead =
-  @choices.flags.filter(flag => flag.stretch >= @chart.trail.size and @chart.can_reach(flag))
+pub live flags_ahead = @choices.flags.filter(flag => @chart.can_steer_to(flag))
 
 // The cards that a pick would plank right now, which is none unless that's the chosen tool.
 pub live plank_sites = river.spots.filter(spot => {
@@ -90,7 +89,7 @@ pub fn choose(spot: Spot) {
 }
 
 fn flag(spot: Spot) {
-  if spot.stretch < @chart.trail.size or not @chart.can_reach(spot) {
+  if not @chart.can_steer_to(spot) {
     @news = words.refusal(:out_of_reach, @chart, spot)
     return
   }

@@ -38,7 +38,7 @@ fn risk_today(chart: Chart, take belief: Belief, horses: Team, route: Route) -> 
   var risk = 0.0, sunk_on_the_way = 0.0
   for distance, chance in pace.distance_chances(horses) {
     var holds_overnight = 1.0
-    if Stretch.of(chart.trail.size + distance - 1) is some(stretch) {
+    if Stretch.of(chart.stretch_after(distance)) is some(stretch) {
       spot = route.spot(stretch)
       burden = chart.burden(spot, horses)
       sunk_on_the_way = either(sunk_on_the_way, 1.0 - belief.chance_to_hold(spot, burden))

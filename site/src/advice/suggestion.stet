@@ -52,7 +52,7 @@ pub fn suggest(chart: Chart, belief: Belief, horses: Team, flags: [Spot]) -> Rou
     }
 
     if flags.any(flag => flag.stretch == spot.stretch and flag != spot) { return off_flag_toll }
-    risk_toll(chart, belief, horses, spot, stops[spot.stretch + 1 - chart.trail.size])
+    risk_toll(chart, belief, horses, spot, stops[chart.steps_to(spot.stretch)])
   })
 
   found = cheapest.cheapest(tolls)

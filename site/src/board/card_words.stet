@@ -69,7 +69,7 @@ fn plank_offer(scene: Scene, spot: Spot) -> Text? {
 
 fn stop_odds(scene: Scene, spot: Spot) -> Text? {
   if not scene.is_on_route(spot) { return none }
-  chance = try scene.plan.stops.get(spot.stretch + 1 - scene.chart.trail.size)
+  chance = try scene.plan.stops.get(scene.chart.steps_to(spot.stretch))
   "The dice stop you here {words.percent(chance)} of the time."
 }
 

@@ -1,19 +1,12 @@
 // The route ahead, the player's flags, where planks could go, and where today's dice may stop.
 import browser
-import ../rules/river { Spot, Stretch, stretch_count }
+import ../rules/river { stretch_count }
 import ../words
 import ./ink { Pen, at }
 import ./journey
 import ./layout { Point }
 import ./scene { Scene }
 import ./timber
-
-// The cards of the route that the sledge has yet to reach.
-fn ahead(scene: Scene) -> List<Spot> {
-  river.spots.filter(
-    spot => scene.plan.route.passes(spot) and spot.stretch >= scene.chart.trail.size
-  )
-}
 
 // This goes under the cards, so it shows only in the gaps and hides no number.
 pub fn draw_rope(pen: Pen, scene: Scene) {
@@ -23,7 +16,7 @@ pub fn draw_rope(pen: Pen, scene: Scene) {
     none => [scene.layout.point(-0.7, F64(lanes[0]))]
   }
 
-  for spot in ahead(scene) { points.push(scene.layout.center(spot)) }
+  for spot in scene.route_ahead() { points.push(scene.layout.center(spot)) }
   points.push(scene.layout.point(F64(stretch_count) - 0.3, F64(lanes[stretch_count - 1])))
   ink.line(pen, points.map(point => (point.x, point.y)), 8.0, ink.gold)
 }
@@ -35,7 +28,7 @@ pub fn draw_marks(pen: Pen, scene: Scene) {
     at(pen, layout.center(spot), () => timber.draw_corners(pen, layout, has_band))
   }
 
-  for spot in ahead(scene) {
+  for spot in scene.route_ahead() {
     at(pen, layout.center(spot), () => {
       ink.tile(pen, layout.card_width(), layout.card_height(), "transparent")
       ink.outline(pen, 3.0, ink.gold)
@@ -80,7 +73,7 @@ fn stuck_place(pen: Pen, scene: Scene, width: F64) -> Point {
 }
 
 fn place_ahead(scene: Scene, steps: Int) -> Point {
-  stretch = scene.chart.trail.size + steps - 1
+  stretch = scene.chart.stretch_after(steps)
   lane = scene.plan.route.lanes[min(stretch, stretch_count - 1)]
   scene.layout.point(F64(stretch), F64(lane))
 }

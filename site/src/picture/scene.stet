@@ -45,8 +45,10 @@ pub fn Scene.is_too_far_for_planks(self, spot: Spot) -> Bool {
 
 // Whether it's one of the route's cards that the sledge has yet to reach.
 pub fn Scene.is_on_route(self, spot: Spot) -> Bool {
-  not @chart.is_over() and @plan.route.passes(spot) and spot.stretch >= @chart.trail.size
+  not @chart.is_over() and @plan.route.passes(spot) and @chart.is_ahead(spot)
 }
+
+pub fn Scene.route_ahead(self) -> List<Spot> { river.spots.filter(spot => @is_on_route(spot)) }
 
 pub fn Scene.is_under_sledge(self, spot: Spot) -> Bool { @chart.underfoot()?.spot == spot }
 

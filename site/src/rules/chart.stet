@@ -47,8 +47,13 @@ pub fn Chart.clue(self, spot: Spot) -> Clue { @clues[spot.index()] }
 pub fn Chart.is_over(self) -> Bool { @fate != :crossing }
 pub fn Chart.days_left(self) -> Int { days_to_thaw - @days_used }
 
-// The far bank is one step past the last stretch.
-pub fn Chart.steps_left(self) -> Int { stretch_count + 1 - @trail.size }
+// Steps count from the sledge, so its own stretch is 0 steps away and the next is 1. The near bank
+// counts as stretch -1, and the far bank as the one after the last.
+pub fn Chart.steps_to(self, stretch: Int) -> Int { stretch - @stretch_after(0) }
+
+pub fn Chart.stretch_after(self, steps: Int) -> Int { @trail.size - 1 + steps }
+pub fn Chart.steps_left(self) -> Int { @steps_to(stretch_count) }
+pub fn Chart.is_ahead(self, spot: Spot) -> Bool { @steps_to(spot.stretch) > 0 }
 
 // The card under the sledge, which is none on either bank.
 pub fn Chart.underfoot(self) -> Visit? {
@@ -78,6 +83,9 @@ pub fn Chart.can_reach(self, spot: Spot) -> Bool {
   here = @trail.last() else return true
   here.spot == spot or here.spot.leads_to(spot)
 }
+
+// A flag counts only where the route could still be bent to pass it.
+pub fn Chart.can_steer_to(self, spot: Spot) -> Bool { @is_ahead(spot) and @can_reach(spot) }
 
 pub fn Chart.can_follow(self, route: Route) -> Bool {
   claim result
@@ -131,7 +139,7 @@ pub fn Chart.hear(edit self, burden: Burden, sound: Sound) {
 pub fn Chart.drill_price(self, spot: Spot) -> Int {
   claim result == (if spot.stretch - (@trail.size - 1) <= 3 { 1 } else { 2 })
 
-  if spot.stretch < @trail.size + cheap_reach { 1 } else { 2 }
+  if @steps_to(spot.stretch) <= cheap_reach { 1 } else { 2 }
 }
 
 pub type Refusal =
@@ -176,7 +184,7 @@ pub fn Chart.plank_refusal(self, spot: Spot) -> Refusal? {
 
   if @is_over() { return :over }
   if not @can_reach(spot) { return :out_of_reach }
-  if spot.stretch >= @trail.size + plank_reach { return :too_far }
+  if @steps_to(spot.stretch) > plank_reach { return :too_far }
   if @planks.has(spot) { return :already_planked }
   if @coins < plank_price { :too_poor_for_planks } else { none }
 }
