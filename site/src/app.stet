@@ -27,9 +27,7 @@ var listener = shortcuts.Listener()
 fn obey(order: Order) {
   match order {
     :hitch(horses) => play.hitch(horses)
-    :drill => play.pick_up(:drill)
-    :steer => play.pick_up(:flag)
-    :planks => play.pick_up(:plank)
+    :choose_tool(tool) => play.choose_tool(tool)
     :haul => play.haul()
     :mute => speaker.toggle()
     :new_crossing => @popup = :new_crossing

@@ -62,26 +62,26 @@ view Tools() {
   <section class="tools" aria-labelledby="tools-title">
     <h2 id="tools-title"><b>"2"</b>"Test the ice"</h2>
     <div class="segmented" role="group" aria-label="What choosing a card does">
-      <button aria-pressed={play.tool == :drill} on.click={play.pick_up(:drill)}>
+      <button aria-pressed={play.tool == :drill} on.click={play.choose_tool(:drill)}>
         <Icon name={icons.circle_dot}/>"Drill"
       </button>
-      <button aria-pressed={play.tool == :flag} on.click={play.pick_up(:flag)}>
+      <button aria-pressed={play.tool == :steer} on.click={play.choose_tool(:steer)}>
         <Icon name={icons.flag_triangle_right}/>"Steer"
       </button>
-      <button aria-pressed={play.tool == :plank} on.click={play.pick_up(:plank)}>
+      <button aria-pressed={play.tool == :planks} on.click={play.choose_tool(:planks)}>
         <Icon name={icons.rows_3}/>"Planks"
       </button>
     </div>
     <p class="hint">
       match play.tool {
         :drill => "Pick a card to turn it over. It costs a coin up to {cheap_reach} stretches ahead, and two beyond."
-        :flag => {
+        :steer => {
           "Pick a card to flag it, and the route will go that way. "
           if not play.flags_ahead.is_empty() {
             <button class="link" on.click={play.clear_flags()}>"Clear flags"</button>
           }
         }
-        :plank => "Pick a card within {plank_reach} stretches: {plank_relief} off its load, for {plank_price} coins. Pick again to take planks up."
+        :planks => "Pick a card within {plank_reach} stretches: {plank_relief} off its load, for {plank_price} coins. Pick again to take planks up."
       }
     </p>
   </section>

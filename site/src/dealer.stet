@@ -78,9 +78,9 @@ pub fn start(asked: RiverNumber?, bell: Bell) -> Bool {
   change(it => it.start(seen, number, bell))
 }
 
-pub fn choose(choices: Choices) -> Bool {
+pub fn set_choices(choices: Choices) -> Bool {
   seen = @logbook
-  change(it => it.choose(seen, choices))
+  change(it => it.set_choices(seen, choices))
 }
 
 pub fn dismiss_loss() { change(it => it.dismiss_loss()) }

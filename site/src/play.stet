@@ -18,8 +18,8 @@ import ./words
 const tumble_time = 800ms
 const moment_time = 450ms
 
-// What choosing a card does.
-pub type Tool = drill | flag | plank
+// What picking a card does. Each is named as on its button.
+pub type Tool = drill | steer | planks
 
 pub var tool = Tool.drill
 
@@ -54,7 +54,7 @@ pub live flags_ahead = @choices.flags.filter(flag => @chart.can_steer_to(flag))
 
 // The cards that a pick would plank right now, which is none unless that's the chosen tool.
 pub live plank_sites = river.spots.filter(spot => {
-  @tool == :plank and @showing is none and @chart.plank_refusal(spot) is none
+  @tool == :planks and @showing is none and @chart.plank_refusal(spot) is none
 })
 
 pub live forecasts = @showing?.forecasts else List.filled_by(
@@ -73,18 +73,18 @@ pub fn start(number: RiverNumber?, bell: Bell) {
 
 pub fn hitch(count: Team) {
   if haul.running or @chart.is_over() { return }
-  if not dealer.choose(Choices { ..@choices, horses: count }) { return catch_up() }
+  if not dealer.set_choices(Choices { ..@choices, horses: count }) { return catch_up() }
   @latest_roll = none
 }
 
-pub fn pick_up(chosen: Tool) { @tool = chosen }
+pub fn choose_tool(chosen: Tool) { @tool = chosen }
 
-pub fn choose(spot: Spot) {
+pub fn pick_card(spot: Spot) {
   if haul.running or @chart.is_over() { return }
   match @tool {
     :drill => drill(spot)
-    :flag => flag(spot)
-    :plank => if @chart.planks.has(spot) { take_up(spot) } else { plank(spot) }
+    :steer => flag(spot)
+    :planks => if @chart.planks.has(spot) { take_up(spot) } else { plank(spot) }
   }
 }
 
@@ -95,7 +95,7 @@ fn flag(spot: Spot) {
   }
 
   flags = suggestion.toggle_flag(@flags_ahead, spot)
-  if not dealer.choose(Choices { ..@choices, flags }) { return catch_up() }
+  if not dealer.set_choices(Choices { ..@choices, flags }) { return catch_up() }
   @news = if flags.has(spot) {
     "The route now goes by {spot.name()}."
   } else {
@@ -105,7 +105,7 @@ fn flag(spot: Spot) {
 
 pub fn clear_flags() {
   if haul.running { return }
-  if not dealer.choose(Choices { ..@choices, flags: [] }) { return catch_up() }
+  if not dealer.set_choices(Choices { ..@choices, flags: [] }) { return catch_up() }
   @news = "The route is the ferryman’s again."
 }
 

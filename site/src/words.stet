@@ -77,7 +77,7 @@ pub fn refusal(why: Refusal, chart: Chart, spot: Spot) -> Text {
     :out_of_reach =>
       "The sledge can’t get to {spot.name()}. It only goes forward, shifting a lane at a time."
     :already_known => "You already know that {spot.name()} is {chart.clue(spot).least} thick."
-    :too_poor =>
+    :too_poor_for_a_hole =>
       "A hole at {spot.name()} costs {coins(chart.drill_price(spot))}, and you have {chart.coins}."
     :too_far =>
       "{spot.name()} is too far ahead. Planks can be laid within {stretches(plank_reach)}."

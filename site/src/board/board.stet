@@ -39,6 +39,6 @@ view Card(spot: Spot) {
     on.pointerup={hold.release()}
     on.pointercancel={hold.release()}
     on.contextmenu={if event.touch { event.prevent_default() }}
-    on.click={if not hold.is_ended_by(event) { play.choose(spot) }}
+    on.click={if not hold.is_ended_by(event) { play.pick_card(spot) }}
   ></button>
 }

@@ -45,7 +45,7 @@ pub fn tip(scene: Scene, tool: Tool, spot: Spot) -> Text? {
   if scene.is_hauling or scene.chart.is_over() or not scene.chart.can_reach(spot) { return none }
   sentences: List<Text?> = [
     odds(scene.chart, scene.belief, spot, scene.horses()),
-    if tool == :plank { plank_offer(scene, spot) } else { none },
+    if tool == :planks { plank_offer(scene, spot) } else { none },
     stop_odds(scene, spot),
     if tool == :drill { drill_offer(scene.chart, spot) } else { none },
   ]

@@ -107,7 +107,7 @@ fn positions(number: Int) -> List<Logbook> {
     if planked_rivers.has(number) { lay_planks(edit book, near[0]) }
     for spot in near[..min(3, near.size)] { _ = book.record(copy book.crossing, :drill(spot)) }
     flags = near[..1].filter(spot => spot.stretch >= morning.trail.size)
-    expect book.choose(copy book, Choices { horses: 1 + rng.below(5), flags })
+    expect book.set_choices(copy book, Choices { horses: 1 + rng.below(5), flags })
     found.push(book)
 
     known = book.crossing.game().chart

@@ -26,7 +26,8 @@ pub data Visit {
   sound: Sound = :quiet,
 }
 
-pub fn Visit.bear(edit self, burden: Burden) {
+// Keeps the burden if it's the worst so far.
+pub fn Visit.note_burden(edit self, burden: Burden) {
   if burden.total() > @worst.total() { @worst = burden }
 }
 
@@ -130,7 +131,7 @@ pub fn Chart.hear(edit self, burden: Burden, sound: Sound) {
   require not @trail.is_empty()
 
   edit here = @trail[@trail.size - 1]
-  here.bear(burden)
+  here.note_burden(burden)
   here.sound = sound
   @clues[here.spot.index()] = @clues[here.spot.index()].after(burden, sound)
   if sound == :crack { @fate = :sunk }
@@ -146,7 +147,7 @@ pub type Refusal =
   | over
   | out_of_reach
   | already_known
-  | too_poor
+  | too_poor_for_a_hole
   | too_far
   | already_planked
   | too_poor_for_planks
@@ -166,7 +167,7 @@ pub fn Chart.drill_refusal(self, spot: Spot) -> Refusal? {
   if @is_over() { return :over }
   if not @can_reach(spot) { return :out_of_reach }
   if @clue(spot).is_exact() { return :already_known }
-  if @coins < @drill_price(spot) { :too_poor } else { none }
+  if @coins < @drill_price(spot) { :too_poor_for_a_hole } else { none }
 }
 
 // Why planks can't be laid here, or none if they can.

@@ -174,7 +174,7 @@ pub fn Game.take_up(edit self, spot: Spot) {
   @chart.planks.retain(other => other != spot)
 
   burden = @chart.burden(spot, @chart.horses)
-  if edit @chart.trail.last() is some(here) and here.spot == spot { here.bear(burden) }
+  if edit @chart.trail.last() is some(here) and here.spot == spot { here.note_burden(burden) }
 }
 
 spec fn gives_way(river: River, chart: Chart, horses: Team, spot: Spot, strain: Int) -> Bool {
@@ -233,7 +233,8 @@ spec fn is_up_to_date(visit: Visit, river: River, morning: Chart, roll: Roll) ->
   is_new_worst = load + strain > before.worst.load + before.worst.strain
 
   visit.strain == strain
-    and visit.sound == ice.bear(river.thickness(visit.spot), Burden { load, strain: visit.strain })
+    and visit.sound
+      == ice.sound_under(river.thickness(visit.spot), Burden { load, strain: visit.strain })
     and (if is_new_worst {
       visit.worst.load == load and visit.worst.strain == strain
     } else {
@@ -251,9 +252,9 @@ spec fn sounds_alike(
 ) -> Bool {
   arriving = morning.burden(spot, roll.horses())
   real = river.thickness(spot)
-  ice.bear(thickness, arriving) == ice.bear(real, arriving)
+  ice.sound_under(thickness, arriving) == ice.sound_under(real, arriving)
     and (if spends_the_night(river, morning, roll, spot) {
-      ice.bear(thickness, arriving.stopped()) == ice.bear(real, arriving.stopped())
+      ice.sound_under(thickness, arriving.stopped()) == ice.sound_under(real, arriving.stopped())
     })
 }
 
@@ -397,5 +398,5 @@ fn Game.stop(edit self) {
 fn weigh(edit chart: Chart, river: River) {
   here = chart.underfoot() else return
   burden = chart.burden(here.spot, chart.horses)
-  chart.hear(burden, ice.bear(river.thickness(here.spot), burden))
+  chart.hear(burden, ice.sound_under(river.thickness(here.spot), burden))
 }

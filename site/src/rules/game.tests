@@ -13,7 +13,7 @@ test "a card can't be drilled twice, or on credit" {
   var game = Game(river_of(20), :church)
   for name in ["A1", "A9", "B9", "C9", "D9", "E9"] { game.drill(at(name)) }
   expect game.drill(at("A1")) fails Refusal.already_known
-  expect game.drill(at("F9")) fails Refusal.too_poor
+  expect game.drill(at("F9")) fails Refusal.too_poor_for_a_hole
   game.drill(at("F1"))
   expect game.chart.coins == 0 and game.revealed() is none
 }

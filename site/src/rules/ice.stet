@@ -24,7 +24,8 @@ pub fn Burden.planked(self) -> Burden { Burden { ..self, load: @load - plank_rel
 
 pub type Sound = quiet | creak | crack
 
-pub fn bear(thickness: Thickness, burden: Burden) -> Sound {
+// What a card of this thickness does under the burden. It cracks just when it breaks.
+pub fn sound_under(thickness: Thickness, burden: Burden) -> Sound {
   claim (result == :crack) == (burden.load > thickness - burden.strain)
   claim (result == :creak) == (0 <= thickness - burden.strain - burden.load <= 2)
 
@@ -48,7 +49,7 @@ pub fn Clue.is_exact(self) -> Bool { @least == @most }
 pub fn Clue.after(self, burden: Burden, sound: Sound) -> Clue {
   // It keeps every thickness that would have made that sound, and no other.
   claim every thickness: Thickness {
-    result.allows(thickness) == (@allows(thickness) and bear(thickness, burden) == sound)
+    result.allows(thickness) == (@allows(thickness) and sound_under(thickness, burden) == sound)
   }
 
   needed = burden.total()
@@ -65,7 +66,7 @@ pub fn Clue.verdict(self, burden: Burden) -> Verdict {
   // Nobody is told that a card is safe when it could break, or the other way round.
   claim every thickness: Thickness {
     if @allows(thickness) and result != :unsure {
-      (result == :breaks) == (bear(thickness, burden) == :crack)
+      (result == :breaks) == (sound_under(thickness, burden) == :crack)
     }
   }
 

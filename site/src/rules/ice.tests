@@ -1,12 +1,12 @@
 test "ice holds a load that equals what is left of it, and breaks under one more" {
-  expect bear(14, Burden { load: 12, strain: 2 }) == :creak
-  expect bear(14, Burden { load: 13, strain: 2 }) == :crack
-  expect bear(14, Burden { load: 12, strain: 3 }) == :crack
+  expect sound_under(14, Burden { load: 12, strain: 2 }) == :creak
+  expect sound_under(14, Burden { load: 13, strain: 2 }) == :crack
+  expect sound_under(14, Burden { load: 12, strain: 3 }) == :crack
 }
 
 test "ice creaks with two to spare, and is quiet with three" {
-  expect bear(14, Burden { load: 12 }) == :creak
-  expect bear(15, Burden { load: 12 }) == :quiet
+  expect sound_under(14, Burden { load: 12 }) == :creak
+  expect sound_under(15, Burden { load: 12 }) == :quiet
 }
 
 test "crossing a card and then stopping on it narrows its clue twice" {

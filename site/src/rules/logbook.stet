@@ -166,7 +166,7 @@ pub fn Logbook.start(edit self, seen: Crossing, river: RiverNumber, bell: Bell) 
 }
 
 // It's refused if another tab has moved on since `seen`, or made choices of its own.
-pub fn Logbook.choose(edit self, seen: Logbook, choices: Choices) -> Bool {
+pub fn Logbook.set_choices(edit self, seen: Logbook, choices: Choices) -> Bool {
   claim result == (old self == seen)
   claim self == (if result { Logbook { ..seen, choices } } else { old self })
 

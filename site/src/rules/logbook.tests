@@ -83,7 +83,7 @@ test "each river that's tried and then finished or left is tallied once" (deeds:
         _ = book.record(seen, :take_up(spot))
       }
       :haul(horses) => _ = book.record(seen, :haul(horses, straight(3)))
-      :flag(spot) => _ = book.choose(copy book, Choices { flags: [spot] })
+      :flag(spot) => _ = book.set_choices(copy book, Choices { flags: [spot] })
       :deal(is_revisit, bell, is_stale) => {
         shown = if is_stale { Crossing { river: 1, bell } } else { seen }
         is_left = book.start(shown, if is_revisit { 7 } else { seen.river + 1 }, bell)

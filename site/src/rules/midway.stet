@@ -33,7 +33,7 @@ spec fn has_noted_arrivals(chart: Chart, river: River, morning: Chart, route: Ro
         spot,
         strain: before.strain,
         worst: if burden.total() > before.worst.total() { burden } else { before.worst },
-        sound: ice.bear(river.thickness(spot), burden),
+        sound: ice.sound_under(river.thickness(spot), burden),
       }
     }
   }
@@ -43,7 +43,8 @@ spec fn has_heard_arrivals(chart: Chart, river: River, morning: Chart, route: Ro
   every spot: Spot {
     if route.passes(spot) and morning.trail.size - 1 <= spot.stretch < chart.trail.size {
       burden = morning.burden(spot, chart.horses)
-      chart.clue(spot) == morning.clue(spot).after(burden, ice.bear(river.thickness(spot), burden))
+      chart.clue(spot)
+        == morning.clue(spot).after(burden, ice.sound_under(river.thickness(spot), burden))
     } else {
       chart.clue(spot) == morning.clue(spot)
     }

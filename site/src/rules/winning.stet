@@ -49,7 +49,7 @@ fn go_on(cards: River, bell: Bell, days: [List<Roll>], morning: Progress) -> Pla
 fn unbroken(cards: River, trails: [Trail], burden: Burden) -> List<Trail> {
   trails.filter(trail => {
     lane = trail.last() else return true
-    ice.bear(cards.thickness(Spot { stretch: trail.size - 1, lane }), burden) != :crack
+    ice.sound_under(cards.thickness(Spot { stretch: trail.size - 1, lane }), burden) != :crack
   })
 }
 
