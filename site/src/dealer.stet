@@ -7,7 +7,6 @@ import ./play
 import ./rules/chart { Chart }
 import ./rules/deal { RiverNumber }
 import ./rules/logbook { Choices, Logbook, Move, can_be_won, is_winnable }
-import ./rules/river { Spot }
 import ./rules/route { Route }
 import ./rules/team { Bell, Roll, Team }
 
@@ -85,9 +84,10 @@ pub fn set_choices(choices: Choices) -> Bool {
 
 pub fn dismiss_loss() { change(it => it.dismiss_loss()) }
 
-pub fn drill(spot: Spot) -> Bool { record(:drill(spot)) }
-pub fn plank(spot: Spot) -> Bool { record(:plank(spot)) }
-pub fn take_up(spot: Spot) -> Bool { record(:take_up(spot)) }
+pub fn record(move: Move) -> Bool {
+  seen = @crossing
+  change(it => it.record(seen, move))
+}
 
 // Gives the dice and the day's moments, but only once the haul can't be taken back.
 pub fn haul(horses: Team, route: Route) -> (Roll, List<Chart>)? {
@@ -95,9 +95,4 @@ pub fn haul(horses: Team, route: Route) -> (Roll, List<Chart>)? {
   var rehearsal = copy @game
   moments = rehearsal.haul(roll, route)
   if record(:haul(horses, route)) { (roll, moments) } else { none }
-}
-
-fn record(move: Move) -> Bool {
-  seen = @crossing
-  change(it => it.record(seen, move))
 }

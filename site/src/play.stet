@@ -6,7 +6,7 @@ import ./dealer
 import ./rules/chart { Chart, plank_price }
 import ./rules/deal { RiverNumber }
 import ./rules/ice { plank_relief }
-import ./rules/logbook { Choices, Logbook }
+import ./rules/logbook { Choices, Logbook, Move }
 import ./rules/review
 import ./rules/river { Spot }
 import ./rules/team { Bell, Roll, Team }
@@ -82,9 +82,33 @@ pub fn choose_tool(chosen: Tool) { @tool = chosen }
 pub fn pick_card(spot: Spot) {
   if haul.running or @chart.is_over() { return }
   match @tool {
-    :drill => drill(spot)
+    :drill => work_on(spot, :drill)
     :steer => flag(spot)
-    :planks => if @chart.planks.has(spot) { take_up(spot) } else { plank(spot) }
+    :planks => work_on(spot, if @chart.planks.has(spot) { :take_up } else { :plank })
+  }
+}
+
+// The moves that are made by picking a card.
+type Work = drill | plank | take_up
+
+fn work_on(spot: Spot, work: Work) {
+  (move, refusal) = match work {
+    :drill => (Move.drill(spot), @chart.drill_refusal(spot))
+    :plank => (Move.plank(spot), @chart.plank_refusal(spot))
+    :take_up => (Move.take_up(spot), @chart.take_up_refusal(spot))
+  }
+
+  if refusal is some(why) {
+    @news = words.refusal(why, @chart, spot)
+    return
+  }
+
+  if not dealer.record(move) { return catch_up() }
+  if work == :drill { speaker.sound(:drill) }
+  @news = match work {
+    :drill => "The drill shows that {spot.name()} is {@chart.clue(spot).least} thick."
+    :plank => "You lay planks on {spot.name()}, which take {plank_relief} off its load."
+    :take_up => "You take up the planks on {spot.name()}, and get {words.coins(plank_price)} back."
   }
 }
 
@@ -107,37 +131,6 @@ pub fn clear_flags() {
   if haul.running { return }
   if not dealer.set_choices(Choices { ..@choices, flags: [] }) { return catch_up() }
   @news = "The route is the ferryman’s again."
-}
-
-fn drill(spot: Spot) {
-  if @chart.drill_refusal(spot) is some(why) {
-    @news = words.refusal(why, @chart, spot)
-  } else if dealer.drill(spot) {
-    speaker.sound(:drill)
-    @news = "The drill shows that {spot.name()} is {@chart.clue(spot).least} thick."
-  } else {
-    catch_up()
-  }
-}
-
-fn plank(spot: Spot) {
-  if @chart.plank_refusal(spot) is some(why) {
-    @news = words.refusal(why, @chart, spot)
-  } else if dealer.plank(spot) {
-    @news = "You lay planks on {spot.name()}, which take {plank_relief} off its load."
-  } else {
-    catch_up()
-  }
-}
-
-fn take_up(spot: Spot) {
-  if @chart.take_up_refusal(spot) is some(why) {
-    @news = words.refusal(why, @chart, spot)
-  } else if dealer.take_up(spot) {
-    @news = "You take up the planks on {spot.name()}, and get {words.coins(plank_price)} back."
-  } else {
-    catch_up()
-  }
 }
 
 pub action haul() {

@@ -72,7 +72,6 @@ pub fn spare(left: Int) -> Text {
 
 pub fn refusal(why: Refusal, chart: Chart, spot: Spot) -> Text {
   match why {
-    :over => "The crossing is over."
     :out_of_reach if chart.underfoot()?.spot == spot => "The sledge is already on {spot.name()}."
     :out_of_reach =>
       "The sledge can’t get to {spot.name()}. It only goes forward, shifting a lane at a time."
@@ -81,9 +80,13 @@ pub fn refusal(why: Refusal, chart: Chart, spot: Spot) -> Text {
       "A hole at {spot.name()} costs {coins(chart.drill_price(spot))}, and you have {chart.coins}."
     :too_far =>
       "{spot.name()} is too far ahead. Planks can be laid within {stretches(plank_reach)}."
-    :already_planked => "{spot.name()} has planks already."
     :too_poor_for_planks => "Planks cost {coins(plank_price)}, and you have {chart.coins}."
-    :not_planked => "{spot.name()} has no planks."
     :holding_the_sledge => "Without its planks, {spot.name()} would break under the sledge and the {horses(chart.horses)} that brought it."
+
+    // No pick gets these answers. `play.pick_card` does nothing once the crossing is over, and
+    // chooses between laying planks and taking them up by whether the card has any.
+    :over => "The crossing is over."
+    :already_planked => "{spot.name()} has planks already."
+    :not_planked => "{spot.name()} has no planks."
   }
 }
