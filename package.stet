@@ -6,12 +6,14 @@ limits site
 
   // A river's number gives its hidden cards and dice to whoever can deal it or try out a move.
   only site/src/rules/deal, site/src/rules/team may use random
-  only site/src/rules/logbook may use site/src/rules/deal.deal, site/src/rules/team.roll
-  only site/src/rules/logbook may use site/src/rules/game.Game.new, site/src/rules/game.Game.drill
-  only site/src/rules/logbook may use site/src/rules/game.Game.plank, site/src/rules/game.Game.take_up
-  only site/src/rules/logbook, site/src/dealer may use site/src/rules/game.Game.haul
-  only site/src/dealer may use site/src/rules/logbook.Crossing.game, site/src/rules/logbook.Crossing.roll
+  only site/src/rules/crossing, site/src/rules/winning may use site/src/rules/deal.deal, site/src/rules/team.roll
+  only site/src/rules/crossing may use site/src/rules/game.Game.new, site/src/rules/game.Game.drill
+  only site/src/rules/crossing may use site/src/rules/game.Game.plank, site/src/rules/game.Game.take_up
+  only site/src/rules/crossing, site/src/dealer may use site/src/rules/game.Game.haul
+  only site/src/rules/logbook, site/src/rules/winning, site/src/dealer may use site/src/rules/crossing.Crossing.game
+  only site/src/rules/logbook may use site/src/rules/crossing.Crossing.play
+  only site/src/dealer may use site/src/rules/crossing.Crossing.roll
   only site/src/dealer may use site/src/rules/logbook.Logbook.record
-  only site/src/dealer may use site/src/rules/logbook.is_winnable
+  only site/src/dealer may use site/src/rules/winning.is_winnable
 
 ui site/

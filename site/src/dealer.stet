@@ -5,10 +5,12 @@ import json
 import storage
 import ./play
 import ./rules/chart { Chart }
+import ./rules/crossing { Move }
 import ./rules/deal { RiverNumber }
-import ./rules/logbook { Choices, Logbook, Move, can_be_won, is_winnable }
+import ./rules/logbook { Choices, Logbook }
 import ./rules/route { Route }
 import ./rules/team { Bell, Roll, Team }
+import ./rules/winning { can_be_won, is_winnable }
 
 // Rivers are drawn through a port, so that a test can choose which come up.
 pub port Lottery {

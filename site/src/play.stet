@@ -4,9 +4,10 @@ import ./advice/forecast { Forecast }
 import ./advice/suggestion
 import ./dealer
 import ./rules/chart { Chart, plank_price }
+import ./rules/crossing { Move }
 import ./rules/deal { RiverNumber }
 import ./rules/ice { plank_relief }
-import ./rules/logbook { Choices, Logbook, Move }
+import ./rules/logbook { Choices, Logbook }
 import ./rules/review
 import ./rules/river { Spot }
 import ./rules/team { Bell, Roll, Team }

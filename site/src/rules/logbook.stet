@@ -1,18 +1,11 @@
-// What's kept in the browser: the moves of the latest crossing, the choices for its next haul, and
-// a tally of the earlier ones. The game is always worked out again from its moves, so nothing
-// that's saved can break its rules.
+// What's kept in the browser: the latest crossing, the choices for its next haul, and a tally of
+// the earlier ones.
 import json { Json }
-import ./chart { days_to_thaw }
+import ./crossing { Crossing, Move }
 import ./deal { RiverNumber }
 import ./game { Game }
 import ./river { Spot }
-import ./route { Route }
-import ./team { Bell, Roll, Team, largest_team }
-import ./winning
-
-pub type Move = drill(Spot) | haul(Team, Route) | plank(Spot) | take_up(Spot)
-
-pub data Crossing { river: RiverNumber, bell: Bell, moves: List<Move> = [] }
+import ./team { Bell, Team }
 
 // What the player has in mind for the next haul. Unlike a move, it can be taken back.
 pub data Choices { horses: Team = 3, flags: List<Spot> = [] }
@@ -75,55 +68,6 @@ pub fn Logbook.dismiss_loss(edit self) {
   claim self == Logbook { ..old self, loss: none }
 
   @loss = none
-}
-
-pub fn Crossing.roll(self, game: Game, horses: Team) -> Roll {
-  claim result.horses() == horses
-
-  team.roll(@river, game.chart.days_used, horses)
-}
-
-// A move that the rules refuse can only have been saved by hand, and is passed over.
-pub fn Crossing.game(self) -> Game {
-  // Whatever moves are made or saved, the cards are the ones that the river's number deals.
-  claim result.cards() == deal.deal(@river) and result.chart.bell == @bell
-
-  var game = Game(deal.deal(@river), @bell)
-  for move in @moves { _ = @play(edit game, move) }
-  game
-}
-
-// Returns false if the rules refuse the move.
-fn Crossing.play(self, edit game: Game, move: Move) -> Bool {
-  match move {
-    :drill(spot) => game.drill(spot) catch _ { return false }
-    :haul(horses, route) => _ = game.haul(@roll(game, horses), route) catch _ { return false }
-    :plank(spot) => game.plank(spot) catch _ { return false }
-    :take_up(spot) => game.take_up(spot) catch _ { return false }
-  }
-
-  true
-}
-
-// Whether the bell can be delivered without planks.
-pub spec fn can_be_won(river: RiverNumber, bell: Bell) -> Bool {
-  any moves: List<Move> {
-    moves.all(move => move is not :plank(_))
-      and Crossing { river, bell, moves }.game().chart.fate == :delivered
-  }
-}
-
-// The search only proposes a plan, and the game itself says whether that delivers the bell.
-pub fn is_winnable(river: RiverNumber, bell: Bell) -> Bool {
-  claim if result { can_be_won(river, bell) }
-
-  days = List.filled_by(days_to_thaw, day => {
-    List.filled_by(largest_team, i => team.roll(river, day, i + 1))
-  })
-
-  plan = winning.find_plan(deal.deal(river), bell, days) else return false
-  moves = plan.teams.map(horses => Move.haul(horses, plan.route))
-  Crossing { river, bell, moves }.game().chart.fate == :delivered
 }
 
 // Whether the tally has gained this crossing as it stands, unless its river had been tried before.

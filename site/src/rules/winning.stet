@@ -1,11 +1,36 @@
-// Looks for a way to deliver the bell, with the cards face up and every day's dice known.
+// Checks that a river can be won, by looking for a way over with the cards face up and every day's
+// dice known.
+import ./chart { days_to_thaw }
+import ./crossing { Crossing, Move }
+import ./deal { RiverNumber }
 import ./ice { Burden, strain_per_stop }
 import ./river { Lane, River, Spot, lane_count, stretch_count }
 import ./route { Route }
-import ./team { Bell, Roll, Team }
+import ./team { Bell, Roll, Team, largest_team }
+
+// Whether the bell can be delivered without planks.
+pub spec fn can_be_won(river: RiverNumber, bell: Bell) -> Bool {
+  any moves: List<Move> {
+    moves.all(move => move is not :plank(_))
+      and Crossing { river, bell, moves }.game().chart.fate == :delivered
+  }
+}
+
+// The search only proposes a plan, and the game itself says whether that delivers the bell.
+pub fn is_winnable(river: RiverNumber, bell: Bell) -> Bool {
+  claim if result { can_be_won(river, bell) }
+
+  days = List.filled_by(days_to_thaw, day => {
+    List.filled_by(largest_team, i => team.roll(river, day, i + 1))
+  })
+
+  plan = find_plan(deal.deal(river), bell, days) else return false
+  moves = plan.teams.map(horses => Move.haul(horses, plan.route))
+  Crossing { river, bell, moves }.game().chart.fate == :delivered
+}
 
 // A team for each day, all of which follow the one route.
-pub data Plan { teams: List<Team>, route: Route }
+data Plan { teams: List<Team>, route: Route }
 
 // The lanes that the sledge has taken so far.
 type Trail = List<Lane>
@@ -15,7 +40,7 @@ type Trail = List<Lane>
 data Progress { teams: List<Team> = [], strain: Int = 0, trails: List<Trail> = [[]] }
 
 // `days` has what each team would roll on each day.
-pub fn find_plan(cards: River, bell: Bell, days: [List<Roll>]) -> Plan? {
+fn find_plan(cards: River, bell: Bell, days: [List<Roll>]) -> Plan? {
   go_on(cards, bell, days, Progress {})
 }
 
