@@ -32,7 +32,7 @@ pub view Ending(on.new_crossing) {
         <button on.click={new_crossing.copy_link()}>"Share this river"</button>
       </div>
       <small class="tally">
-        "{play.crossing.bell.title}: {new_crossing.tally(play.crossing.bell).lower_ascii()}"
+        "{play.crossing.bell.title}: {new_crossing.score_in_words(play.crossing.bell).lower_ascii()}"
       </small>
     </section>
     if not play.margins.is_empty() { <Margins/> }

@@ -46,7 +46,7 @@ pub view NewCrossing(on.close) {
               <strong>{choice.title}</strong>
               <small>"Weighs {choice.weight}. {difficulty(choice)}."</small>
             </span>
-            <small class="tally">{tally(choice)}</small>
+            <small class="tally">{score_in_words(choice)}</small>
           </label>
         }
       </fieldset>
@@ -78,9 +78,9 @@ pub view NewCrossing(on.close) {
   </dialog.Dialog>
 }
 
-pub fn tally(bell: Bell) -> Text {
-  (delivered, tries) = play.logbook.tally(bell)
-  if tries == 0 { "Not tried yet" } else { "{delivered} of {tries} delivered" }
+pub fn score_in_words(bell: Bell) -> Text {
+  score = play.logbook.score(bell)
+  if score.tries == 0 { "Not tried yet" } else { "{score.delivered} of {score.tries} delivered" }
 }
 
 fn river_number(text: Str) -> RiverNumber? { RiverNumber.of(try text.trim().to_int()) }

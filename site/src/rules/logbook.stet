@@ -7,14 +7,11 @@ import ./game { Game }
 import ./river { Spot }
 import ./team { Bell, Team }
 
+part salvage
+part tally
+
 // What the player has in mind for the next haul. Unlike a move, it can be taken back.
 pub data Choices { horses: Team = 3, flags: List<Spot> = [] }
-
-// How a crossing ended, or that it was given up.
-pub data Result { river: RiverNumber, bell: Bell, is_delivered: Bool }
-
-// What was lost with a save that couldn't be read.
-pub type Loss = crossing | crossing_and_tally
 
 // Every tab shares this, and a tab may have missed what another saved. So it changes only by the
 // methods here, each of which is told what the player was looking at.
@@ -23,7 +20,7 @@ pub type Logbook {
   pub readonly choices: Choices = Choices {},
   // The player is told of this until they dismiss it or make a move.
   pub readonly loss: Loss? = none,
-  // This comes last, where `read_tally` looks for it.
+  // This comes last, where salvage.stet looks for it.
   pub readonly results: List<Result> = [],
 }
 
@@ -31,50 +28,6 @@ pub Logbook is Json
 
 pub fn Logbook.new(river: RiverNumber, bell: Bell) -> Logbook {
   Logbook { crossing: Crossing { river, bell } }
-}
-
-// The part of a saved logbook that's worth keeping without the rest.
-data Tally is Json { results: List<Result> }
-
-// Starts a new crossing in place of a save that can't be read, and keeps its tally if that can be.
-pub fn Logbook.salvage(unread: Str, river: RiverNumber, bell: Bell) -> Logbook {
-  claim result.crossing == Crossing { river, bell } and result.choices == Choices {}
-
-  // Whatever stands where the crossing should be, it neither costs a result nor adds one.
-  claim if json.try_decode<Tally>(unread) is some(tally) {
-    result.results == tally.results and result.loss == :crossing
-  }
-
-  // Nothing is lost without a word, and nobody whose tally was kept is told otherwise.
-  claim result.loss is not none
-  claim if result.loss == :crossing_and_tally { result.results.is_empty() }
-
-  crossing = Crossing { river, bell }
-  match read_tally(unread) {
-    some(tally) => Logbook { crossing, loss: :crossing, results: tally.results }
-    none => Logbook { crossing, loss: :crossing_and_tally }
-  }
-}
-
-// The tally may be whole even where the text around it is no longer JSON.
-fn read_tally(text: Str) -> Tally? {
-  if json.try_decode<Tally>(text) is some(tally) { return tally }
-  rest = try text.split_text("results").list().last()
-  (list, some(_)) = rest.cut_last(']') else return none
-  json.try_decode<Tally>(`{"results` + list + `]}`)
-}
-
-pub fn Logbook.dismiss_loss(edit self) {
-  claim self == Logbook { ..old self, loss: none }
-
-  @loss = none
-}
-
-// Whether the tally has gained this crossing as it stands, unless its river had been tried before.
-spec fn has_tallied(before: [Result], after: [Result], tried: Crossing) -> Bool {
-  is_delivered = tried.game().chart.fate == :delivered
-  if before.any(it => it.river == tried.river) { return after == before }
-  after == before + [Result { river: tried.river, bell: tried.bell, is_delivered }]
 }
 
 // Gives up `seen` for a new crossing. It's refused if another tab has moved on since.
@@ -159,20 +112,4 @@ pub fn Logbook.record(edit self, seen: Crossing, move: Move) -> Bool {
   @loss = none
   if @crossing.game().chart.is_over() { @note_result() }
   true
-}
-
-// Only the first try at a river counts, since some of its cards have been seen after that.
-fn Logbook.note_result(edit self) {
-  if @results.any(earlier => earlier.river == @crossing.river) { return }
-  is_delivered = @crossing.game().chart.fate == :delivered
-  @results.push(Result { river: @crossing.river, bell: @crossing.bell, is_delivered })
-}
-
-// How many of this bell's crossings succeeded, and how many were finished or given up.
-pub fn Logbook.tally(self, bell: Bell) -> (Int, Int) {
-  claim result.0 == @results.count(it => it.bell == bell and it.is_delivered)
-  claim result.1 == @results.count(it => it.bell == bell)
-
-  tries = @results.filter(it => it.bell == bell)
-  (tries.count(it => it.is_delivered), tries.size)
 }

@@ -3,7 +3,7 @@ import random
 import ./chart { Fate }
 import ./deal { RiverNumber }
 import ./game { Game }
-import ./logbook { Logbook }
+import ./logbook { Logbook, Score }
 import ./review
 import ./river { Spot }
 import ./route { Route }
@@ -177,7 +177,8 @@ fn play_beside_model(number: RiverNumber, bell: Bell, uses_planks: Bool) -> Fate
     model.expect_same_as(book.crossing.game())
   }
 
-  expect book.tally(bell) == (if model.fate == :delivered { 1 } else { 0 }, 1)
+  delivered = if model.fate == :delivered { 1 } else { 0 }
+  expect book.score(bell) == Score { delivered, tries: 1 }
   model.fate
 }
 
