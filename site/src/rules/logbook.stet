@@ -32,9 +32,8 @@ pub fn Logbook.new(river: RiverNumber, bell: Bell) -> Logbook {
 
 // Gives up `seen` for a new crossing. It's refused if another tab has moved on since.
 pub fn Logbook.start(edit self, seen: Crossing, river: RiverNumber, bell: Bell) -> Bool {
-  // Nobody loses a crossing that they weren't looking at, or any of their tally.
+  // Nobody loses a crossing that they weren't looking at.
   claim if old @crossing != seen { identical(self, old self) }
-  claim @results.size >= old @results.size and @results[..old @results.size] == old @results
 
   // Giving up counts once there's been a hole, planks or a haul, even if the planks were taken up.
   claim if result and not seen.moves.is_empty() {
@@ -95,9 +94,6 @@ pub fn Logbook.record(edit self, seen: Crossing, move: Move) -> Bool {
 
   // Nobody is refused a move that the rules allow.
   claim if old @crossing == seen { result == is_allowed(move, seen.game()) }
-
-  // No earlier result ever drops out of the tally.
-  claim @results.size >= old @results.size and @results[..old @results.size] == old @results
 
   // The move that ends a crossing tallies it, and no other move does.
   claim if result and @crossing.game().chart.fate != :crossing {

@@ -13,6 +13,9 @@ spec fn has_tallied(before: [Result], after: [Result], tried: Crossing) -> Bool 
 
 // Only the first try at a river counts, since some of its cards have been seen after that.
 fn Logbook.note_result(edit self) {
+  // No earlier result ever drops out of the tally.
+  claim @results.size >= old @results.size and @results[..old @results.size] == old @results
+
   if @results.any(earlier => earlier.river == @crossing.river) { return }
   is_delivered = @crossing.game().chart.fate == :delivered
   @results.push(Result { river: @crossing.river, bell: @crossing.bell, is_delivered })
