@@ -13,7 +13,7 @@ limits site
   only site/src/rules/logbook, site/src/rules/winning, site/src/dealer may use site/src/rules/crossing.Crossing.game
   only site/src/rules/logbook may use site/src/rules/crossing.Crossing.play
   only site/src/dealer may use site/src/rules/crossing.Crossing.roll
-  only site/src/dealer may use site/src/rules/logbook.Logbook.record
+  only site/src/dealer may use site/src/rules/logbook.Logbook.record, site/src/rules/logbook.Logbook.start
   only site/src/dealer may use site/src/rules/winning.is_winnable
 
 ui site/
