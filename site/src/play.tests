@@ -8,12 +8,29 @@ import ./visits {
 
 with test_tabs
 
+fn three_dice(tab: BrowserTab) -> List<Text> {
+  [1, 2, 3].map(i => tab.name_of(css(".rolled svg:nth-child({i})")))
+}
+
+test "the first day in README.md goes as it says" {
+  tab = open_tab("/?river=7")
+  tab.set_frame_rate(2)
+  expect text_of(tab, "header p") == "Church bell, river 7 | Day 1 of 6 | 12 coins"
+  expect route_shown(tab) == "CCCCCCCCCCCC"
+  tab.click(card("C2"))
+  expect text_of(tab, ".purse, .news") == "11 coins | The drill shows that C2 is 18 thick."
+  tab.click("Haul with 3 horses")
+  wait(6s)
+  expect three_dice(tab) == ["5", "2", "6"]
+  expect text_of(tab, ".news")
+    == "You roll 13, enough for 3 stretches. The sledge spends the night on C3, whose strain is now 2."
+}
+
 test "a haul shows its dice, moves the sledge, and says what the ice gave away" {
   tab = open_river(7)
   steer(tab, ["D1", "D2", "D3"])
   haul(tab, 3)
-  dice = [1, 2, 3].map(i => tab.name_of(css(".rolled svg:nth-child({i})")))
-  expect dice == ["5", "2", "6"] and tab.count(css(".rolled circle")) == 13
+  expect three_dice(tab) == ["5", "2", "6"] and tab.count(css(".rolled circle")) == 13
   expect text_of(tab, ".news")
     == "You roll 13, enough for 3 stretches. The ice creaks at D1, D2, D3. The sledge spends the night on D3, whose strain is now 2."
   expect tab.name_of(card("D1")) == "D1: 12–14 thick"
